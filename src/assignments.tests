@@ -1,0 +1,32 @@
+test "kits are sorted, and the first kit's group comes first" {
+  expect parse("kit,group\n003,active\n001,placebo\n002,active\n") == Assignments {
+    kits: ["001", "002", "003"],
+    groups: [:first, :second, :second],
+    first_name: "placebo",
+    second_name: "active",
+  }
+}
+
+test "a spreadsheet's export is understood" {
+  exported = "\u{feff}Site;Group; Kit\r\nOslo; A ;1\r\n\r\nBern;B;\"2\"\r\n"
+  expect parse(exported) == parse("kit,group\n1,A\n2,B")
+}
+
+test "a list that can't be trusted is refused" {
+  expect parse("1,a\n2,b\n3,a\n") fails ListError.missing_column
+  expect parse("kit,group\n1,a\n2,\n") fails ListError.empty_cell(3)
+  expect parse("kit,group\n1,a\n2,b\n1,a\n") fails ListError.repeated_kit(4)
+  expect parse("kit,group\n1,active\n2,placebo\n3,Placebo\n") fails ListError.third_group(4)
+  expect parse("kit,group\n1,a\n2,a\n") fails ListError.too_few_groups
+  expect parse("kit,group\n") fails ListError.too_few_groups
+  expect parse("") fails ListError.too_few_groups
+}
+
+test "a damaged list is refused, or still has two groups" (position: u8, new_byte: u8?) {
+  var bytes = copy "kit,group\n1,a\n\"2\",b\r\n3,a\n".bytes
+  at = Int(position) % bytes.size
+  if new_byte is some(byte) { bytes[at] = byte } else { bytes.truncate(at) }
+  list = parse(bytes.utf8_lossy()) catch _ { return }
+  expect list.groups.has(:first) and list.groups.has(:second)
+  expect list.kits.size == list.groups.size
+}

@@ -1,0 +1,23 @@
+// The command line of folder-tell.
+import cli
+import io
+import system
+import ./assignments
+
+// Checks whether the kits' document folders give away which kits are the placebo.
+data Options {
+  list: cli.File,  // the private list of assignments: CSV with the columns kit and group
+}
+
+Options is cli.Cli { list as "LIST" }
+
+// Prints the message on standard error, with any control characters escaped.
+fn give_up(message: Str) -> u8 { io.report(2, "folder-tell: {system.unquoted_line(message)}") }
+
+fn main() -> u8 {
+  options = cli.read<Options>("folder-tell") catch e { return cli.report(e) }
+  text = io.read_text(options.list.path()) catch e { return give_up("{e}") }
+  list = assignments.parse(text) catch e { return give_up("{options.list.text()}: {e}") }
+  Console.print("{list.kits.size} kits")
+  0
+}
