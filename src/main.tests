@@ -9,8 +9,8 @@ fn refusal(message: Str) -> CommandResult {
 
 test "a bad list is refused without quoting it" with scenarios {
   with_tool(() => {
-    expect run_command("list.csv") == refusal("\"list.csv\": no such file or folder")
+    expect run_command("kits list.csv") == refusal("\"list.csv\": no such file or folder")
     write_file("list.csv", "kit,group\n1,active\n1,placebo\n")
-    expect run_command("list.csv") == refusal("list.csv: line 3: this kit is already listed")
+    expect run_command("kits list.csv") == refusal("list.csv: line 3: this kit is already listed")
   })
 }

@@ -1,0 +1,99 @@
+// Reads what a study site could see in a listing of each kit's folder. It opens no document and
+// follows no link.
+import file_details
+import file_trees
+import io
+import system { FileKind, FileTime }
+import unix
+
+// A file, folder or link in a kit, or the kit's folder itself.
+pub data Entry {
+  path: Text,  // from the kit's folder, whose own path is empty
+  name: Text,
+  kind: FileKind,
+  size: Int,
+  mode: Int,
+  user: Int,
+  group: Int,
+  modified: FileTime,
+  hard_links: Int,
+  identity: (Int, Int),  // the device and the inode, which hard links to one file share
+  target: Text?,         // of a symbolic link, as it's stored
+}
+
+// The kit's folder comes first, and the rest are in order of their names.
+pub data Kit { entries: List<Entry> }
+
+pub type Mismatch = no_folder(kit: Text) | not_listed(name: Text)
+
+Mismatch is Shown {
+  fn text(self) -> LogLine {
+    match self {
+      :no_folder(kit) => "kit {kit} is in the list, but has no folder"
+      :not_listed(name) => "{name} isn't in the list. If it's not a kit, name it with --ignore"
+    }
+  }
+}
+
+// Surveys the named kits in that order. It fails if any part of one can't be read, or if the folder
+// holds something else that isn't `ignored`, since that could be a kit that the list left out.
+pub fn read_kits(top: Path, names: [Text], ignored: [Text]) -> List<Kit> {
+  folder = io.Folder.open_to_read(top)
+  check_names(folder.list_names(), names, ignored)
+  names.map(name => read_kit(folder.subfolder(name), name))
+}
+
+fn check_names(found: [Text], listed: [Text], ignored: [Text]) {
+  found_set = Set.of(found)
+  for name in listed {
+    if not found_set.has(name) { fail Mismatch.no_folder(name) }
+  }
+
+  listed_set = Set.of(listed)
+  for name in found {
+    if not listed_set.has(name) and not ignored.has(name) { fail Mismatch.not_listed(name) }
+  }
+}
+
+fn read_kit(folder: io.Folder, name: Str) -> Kit {
+  var entries: List<Entry> = [entry_of("", name, file_details.metadata_of(folder), none)]
+  file_trees.walk_in(folder, step => {
+    match step.event {
+      :found(_) => entries.push(read_entry(step))
+      :failed(reason) => fail file_trees.error_at(step, reason)
+      :leaving(..) => {}
+    }
+
+    :enter
+  })
+
+  Kit { entries }
+}
+
+fn read_entry(step: file_trees.WalkEntry) -> Entry {
+  metadata = file_trees.metadata_of(step) else fail file_trees.error_at(step, :changed)
+  target: Text? = if metadata.kind is :link {
+    system.decode_file_name(file_trees.link_target_of(step))
+  } else {
+    none
+  }
+
+  path = system.decode_file_name(step.relative_path)
+  entry_of(path, system.decode_file_name(step.name), metadata, target)
+}
+
+fn entry_of(path: Str, name: Str, metadata: unix.Metadata, take target: Text?) -> Entry {
+  Entry {
+    path,
+    name,
+    kind: metadata.kind,
+    size: metadata.size,
+    mode: metadata.mode,
+    user: metadata.user,
+    group: metadata.group,
+    modified: metadata.modified,
+    hard_links: metadata.links,
+    identity: (metadata.device, metadata.inode),
+    target,
+  }
+}

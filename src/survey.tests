@@ -1,0 +1,54 @@
+import system { FakeDisk }
+
+fn two_kits() -> FakeDisk {
+  var disk = FakeDisk.new()
+  disk.write_file("kits/1/label.pdf", "abc")
+  disk.write_file("kits/1/docs/use.txt", "abcde")
+  disk.write_file("kits/2/label.pdf", "abcd")
+  disk
+}
+
+with Fs, Disk, FileInfo, FileControl = two_kits()
+
+test "a survey has every entry, with its size, mode and time" {
+  time = FileTime.from_seconds(1000, 5)
+  file_details.chmod("kits/1/label.pdf", 0o640)
+  file_details.set_times("kits/1/label.pdf", time, time)
+
+  kits = read_kits("kits", ["1", "2"], [])
+  expect kits[0].entries.map(entry => entry.path) == ["", "docs", "docs/use.txt", "label.pdf"]
+  expect kits[0].entries.map(entry => entry.name) == ["1", "docs", "use.txt", "label.pdf"]
+  label = kits[0].entries[3]
+  expect (label.size, label.mode, label.modified) == (3, 0o640, time)
+  expect kits[1].entries[1].size == 4
+}
+
+test "links are recorded and not followed" {
+  file_details.make_symlink("../1/docs", "kits/2/docs")
+  file_details.make_hard_link("kits/1/label.pdf", "kits/2/twin.pdf")
+
+  kits = read_kits("kits", ["1", "2"], [])
+  expect kits[1].entries.map(entry => entry.path) == ["", "docs", "label.pdf", "twin.pdf"]
+  expect kits[1].entries[1].target == "../1/docs"
+  expect kits[1].entries[3].identity == kits[0].entries[3].identity
+  expect kits[1].entries[3].hard_links == 2
+}
+
+test "the list and the folders have to agree" {
+  expect read_kits("kits", ["1", "2", "3"], []) fails Mismatch.no_folder("3")
+  expect read_kits("kits", ["1", "2", "../kits/1"], []) fails Mismatch.no_folder("../kits/1")
+  expect read_kits("kits", ["1"], []) fails Mismatch.not_listed("2")
+  expect read_kits("kits", ["1"], ["2"]).size == 1
+}
+
+test "a kit that's a link or a file is refused" {
+  file_details.make_symlink("1", "kits/3")
+  io.save("kits/4", "an archive")
+  expect read_kits("kits", ["1", "2", "3"], ["4"]) fails io.Error { reason: :link, .. }
+  expect read_kits("kits", ["1", "2", "4"], ["3"]) fails io.Error { reason: :not_folder, .. }
+}
+
+test "a folder that can't be listed or searched stops the survey" {
+  file_details.chmod(each<Path>("kits/1", "kits/1/docs"), each(0o000, 0o300, 0o600))
+  expect read_kits("kits", ["1", "2"], []) fails io.Error { reason: :denied, .. }
+}
