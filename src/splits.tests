@@ -1,0 +1,75 @@
+// Each character is one kit's value, and a dash means that it has none.
+fn column_of(values: Str) -> Column {
+  distinct = Set.of(values.bytes.filter(value => value != '-')).keys().sorted()
+  holders = distinct.map(value => {
+    List.filled_by(values.size, kit => Size(kit)).filter(kit => values[kit] == value)
+  })
+
+  Column(holders, values.size)
+}
+
+fn allocation_of(groups: Str) -> Allocation {
+  Allocation(groups.bytes.map(letter => if letter == 'a' { Group.first } else { Group.second }))
+}
+
+fn perfect(values: Str, groups: Str) -> Split? {
+  perfect_split(column_of(values), allocation_of(groups))
+}
+
+test "a range can pick out either group" {
+  expect perfect("1234", "aabb") == :range(0, 1)
+  expect perfect("1234", "abba") == :range(1, 2)
+  expect perfect("-1-1", "abab") == :range(0, 0)
+  expect perfect("-123", "abba") == :range(0, 1)
+  expect perfect("12", "ab") == :range(0, 0)
+}
+
+test "a tie or a gap in both groups spoils a separation" {
+  expect perfect("1223", "aabb") is none
+  expect perfect("-12-", "aabb") is none
+  expect perfect("1111", "aabb") is none
+}
+
+test "values that alternate between the groups count only if they repeat" {
+  expect perfect("11223344", "aabbaabb") == :by_value
+  expect perfect("11223456", "aabbabab") == :by_value
+  expect perfect("11234567", "aabababb") is none
+}
+
+type Digit = u8 where '1' <= it <= '6'
+data Sample { value: Digit?, is_first: Bool }
+
+// Adds a kit of each group, since a list never has an empty one.
+fn trial_of(first: Digit?, second: Digit?, rest: [Sample]) -> (Text, Text) {
+  var values = "", groups = "ab"
+  for value in [first, second] { values.push(value else '-') }
+  for sample in rest.first_items(10) {
+    values.push(sample.value else '-')
+    groups.push(if sample.is_first { 'a' } else { 'b' })
+  }
+
+  (values, groups)
+}
+
+// The definition in NOTES.md, tried by brute force.
+fn is_separable(values: Str, groups: Str) -> Bool {
+  kits = List.filled_by(values.size, kit => kit)
+  for low in "123456".bytes {
+    for high in "123456".bytes {
+      for group in "ab".bytes {
+        if kits.all(kit => (low <= values[kit] <= high) == (groups[kit] == group)) { return true }
+      }
+    }
+  }
+
+  sharing = kits.count(kit => kits.any(other => other != kit and values[other] == values[kit]))
+  2 * sharing >= kits.size
+    and kits.all(
+      kit => kits.all(other => values[kit] != values[other] or groups[kit] == groups[other])
+    )
+}
+
+test "a split is perfect just when brute force says so" (a: Digit?, b: Digit?, rest: List<Sample>) {
+  (values, groups) = trial_of(a, b, rest)
+  expect (perfect(values, groups) is not none) == is_separable(values, groups)
+}
