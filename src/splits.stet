@@ -82,3 +82,74 @@ fn is_all_read(column: Column, allocation: Allocation, group: Group) -> Bool {
   found = column.readings.count(reading => allocation.groups[reading.kit] == group)
   found == allocation.size_of(group)
 }
+
+// A strength is the squared correlation between a split and the groups, from 0 for a split that
+// tells nothing to 1 for a perfect one. Unlike a count of right guesses, it's fair to groups of
+// unequal size, and notices one small batch that's all placebo.
+pub data Scored { split: Split, strength: F64 }
+
+// Some kits, and how many of them are in the first group.
+data Tally { kits: Int = 0, firsts: Int = 0 }
+
+fn Tally.plus(self, other: Tally) -> Tally {
+  Tally { kits: @kits + other.kits, firsts: @firsts + other.firsts }
+}
+
+fn Tally.minus(self, other: Tally) -> Tally {
+  Tally { kits: @kits - other.kits, firsts: @firsts - other.firsts }
+}
+
+fn Tally.is_one_group(self) -> Bool { @firsts == 0 or @firsts == @kits }
+
+// Tries each threshold, each single value, each run of values that only one group has, and the
+// split by value. This runs for every feature in every shuffle, so it allocates nothing.
+pub fn strongest_split(column: Column, allocation: Allocation) -> Scored {
+  readings = column.readings
+  everyone = Tally { kits: allocation.groups.size, firsts: allocation.first_size }
+  all_read = Tally {
+    kits: readings.size,
+    firsts: readings.count(reading => allocation.groups[reading.kit] == :first),
+  }
+
+  top_level = readings.last()?.level else 0
+  var best = Scored { split: :range(0, 0), strength: 0.0 }
+  var below = Tally {}, value = Tally {}, run = Tally {}, run_start: Size = 0
+  for at, reading in readings {
+    value.kits += 1
+    if allocation.groups[reading.kit] == :first { value.firsts += 1 }
+    level = reading.level
+    if at + 1 < readings.size and readings[at + 1].level == level { continue }
+
+    run = run.plus(value)
+    if not run.is_one_group() {
+      run = value
+      run_start = level
+    }
+
+    best.improve(run_start, level, run, everyone)
+    best.improve(level, top_level, all_read.minus(below), everyone)
+    below = below.plus(value)
+    best.improve(0, level, below, everyone)
+    value = Tally {}
+  }
+
+  // The more values there are, the easier it is for each to fall in one group by luck.
+  if everyone.kits > 2 and separates_by_value(column, allocation) {
+    strength = F64(everyone.kits - column.value_count) / F64(everyone.kits - 2)
+    if strength > best.strength { best = Scored { split: :by_value, strength } }
+  }
+
+  best
+}
+
+// Takes the range that picks out these kits if it's stronger.
+fn Scored.improve(edit self, low: Size, high: Size, picked: Tally, everyone: Tally) {
+  lean = F64(picked.firsts * everyone.kits - picked.kits * everyone.firsts)
+  spread = F64(picked.kits * (everyone.kits - picked.kits))
+    * F64(everyone.firsts * (everyone.kits - everyone.firsts))
+
+  // Picking every kit has no spread, and tells nothing.
+  if spread == 0.0 { return }
+  strength = lean * lean / spread
+  if strength > @strength { self = Scored { split: :range(low, high), strength } }
+}

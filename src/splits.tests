@@ -62,6 +62,11 @@ fn is_separable(values: Str, groups: Str) -> Bool {
     }
   }
 
+  is_separable_by_value(values, groups)
+}
+
+fn is_separable_by_value(values: Str, groups: Str) -> Bool {
+  kits = List.filled_by(values.size, kit => kit)
   sharing = kits.count(kit => kits.any(other => other != kit and values[other] == values[kit]))
   2 * sharing >= kits.size
     and kits.all(
@@ -72,4 +77,48 @@ fn is_separable(values: Str, groups: Str) -> Bool {
 test "a split is perfect just when brute force says so" (a: Digit?, b: Digit?, rest: List<Sample>) {
   (values, groups) = trial_of(a, b, rest)
   expect (perfect(values, groups) is not none) == is_separable(values, groups)
+}
+
+fn strongest(values: Str, groups: Str) -> Scored {
+  strongest_split(column_of(values), allocation_of(groups))
+}
+
+test "strength runs from 0 to 1" {
+  expect strongest("1122", "abab").strength == 0.0
+  expect strongest("111222", "aababb").strength == 1.0 / 9.0
+  expect strongest("1234", "abba") == Scored { split: :range(1, 2), strength: 1.0 }
+  expect strongest("11223344", "aabbaabb") == Scored { split: :by_value, strength: 4.0 / 6.0 }
+}
+
+// The textbook formula for the squared correlation in a two-by-two table.
+fn phi_squared(values: Str, groups: Str, low: u8, high: u8) -> F64 {
+  var cells = [0, 0, 0, 0]
+  for kit, value in values.bytes {
+    row = if low <= value <= high { 0 } else { 2 }
+    cells[row + (if groups[kit] == 'a' { 0 } else { 1 })] += 1
+  }
+
+  [a, b, c, d] = cells
+  margins = (a + b) * (c + d) * (a + c) * (b + d)
+  if margins == 0 { 0.0 } else { F64((a * d - b * c).pow(2)) / F64(margins) }
+}
+
+test "the strongest split matches brute force" (a: Digit?, b: Digit?, rest: List<Sample>) {
+  (values, groups) = trial_of(a, b, rest)
+  kits = List.filled_by(values.size, kit => kit)
+  var expected = 0.0
+  for low in "123456".bytes {
+    for high in "123456".bytes {
+      picked = Set.of(kits.filter(kit => low <= values[kit] <= high).map(kit => groups[kit]))
+      if low == '1' or high == '6' or low == high or picked.size == 1 {
+        expected = max(expected, phi_squared(values, groups, low, high))
+      }
+    }
+  }
+
+  if kits.size > 2 and is_separable_by_value(values, groups) {
+    expected = max(expected, F64(kits.size - Set.of(values.bytes).size) / F64(kits.size - 2))
+  }
+
+  expect strongest(values, groups).strength == expected
 }
