@@ -23,3 +23,21 @@ pub fn extension(name: Str) -> Text {
 expect extension("label.v2.pdf") == ".pdf"
 expect extension("README") == ""
 expect extension(".hidden") == ""
+
+// Returns each run of digits without its leading zeros. They stay text, since they can be any size.
+pub fn numbers(name: Str) -> List<Text> {
+  var found = List<Text>(), digits = ""
+  for char in "{name} ".chars {
+    if char.is_digit() {
+      if digits == "0" { digits.clear() }
+      digits.push_char(char)
+    } else if not digits.is_empty() {
+      found.push(replace(edit digits, ""))
+    }
+  }
+
+  found
+}
+
+expect numbers("label-0040-v00.2") == ["40", "0", "2"]
+expect numbers("label").is_empty()

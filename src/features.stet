@@ -1,0 +1,121 @@
+// Measures everything that could differ between the kits. Like the lineup, it never sees the
+// assignments.
+import ./aspects { Aspect }
+import ./lineup { Slot }
+import ./names
+import ./splits { Column }
+import ./survey { Entry, Kit }
+import ./values { Value }
+
+// `values` has the value of each of the column's levels.
+pub data Feature { aspect: Aspect, title: Text, values: List<Value>, column: Column }
+
+// Returns the features that vary, since the others can't tell anything.
+pub fn measure(kits: [Kit]) -> List<Feature> {
+  var found = Features { kit_count: kits.size }
+  for slot in lineup.slots(kits) { found.measure_slot(kits, slot) }
+  found.measure_whole_kits(kits)
+  found.list
+}
+
+data Features { kit_count: Size, list: List<Feature> = [] }
+
+// Something to measure, and the kit that it comes from.
+data Subject<T> { kit: Size, item: T }
+
+fn Features.measure_slot(edit self, kits: [Kit], slot: Slot) {
+  title = slot.title
+  entries = slot.members.map(member => Subject {
+    kit: member.kit,
+    item: kits[member.kit].entries[member.entry],
+  })
+
+  if entries.size < @kit_count {
+    holders = entries.map(entry => entry.kit)
+    @push(:contents, "presence of {title}", [:word("present")], [holders])
+  }
+
+  @add(:contents, "kind of {title}", entries, entry => :word(entry.kind.name))
+  @add_texts(:name, :name_length, "name of {title}", entries, entry => entry.name)
+  @add(:size, "size of {title}", entries, entry => {
+    if entry.kind is :file { :amount(entry.size) } else { none }
+  })
+
+  // A link's mode is always the same, and only repeats its kind.
+  @add(:mode, "mode of {title}", entries, entry => {
+    if entry.kind is :link { none } else { :mode(entry.mode) }
+  })
+
+  @add(:owner, "user of {title}", entries, entry => :amount(entry.user))
+  @add(:owner, "group of {title}", entries, entry => :amount(entry.group))
+}
+
+// These catch a difference among files that the lineup matched badly.
+fn Features.measure_whole_kits(edit self, kits: [Kit]) {
+  contents = List.filled_by(kits.size, kit => Subject { kit, item: copy kits[kit].entries[1..] })
+  @add(:contents, "number of entries", contents, entries => :amount(entries.size))
+  @add(:name_length, "total length of the names", contents, entries => {
+    :amount(entries.sum(entry => entry.name.char_count()))
+  })
+
+  @add(:name_length, "length of the longest name", contents, entries => {
+    :amount(try entries.map(entry => entry.name.char_count()).max())
+  })
+
+  @add(:size, "total size", contents, entries => :amount(sizes(entries).sum()))
+  @add(:size, "size of the largest file", contents, entries => :amount(try sizes(entries).max()))
+  @add(:size, "size of the smallest file", contents, entries => :amount(try sizes(entries).min()))
+}
+
+fn sizes(entries: [Entry]) -> List<Int> {
+  entries.filter(entry => entry.kind is :file).map(entry => entry.size)
+}
+
+// Measures a text as a whole, and by its parts, because one that includes the kit's number is
+// different in every kit.
+fn Features.add_texts(
+  edit self,
+  aspect: Aspect,
+  length_aspect: Aspect,
+  title: Str,
+  entries: [Subject<Entry>],
+  text_of: fn(Entry) -> Text?,
+) {
+  texts = entries.map(entry => Subject { kit: entry.kit, item: text_of(entry.item) })
+  @add(aspect, title, texts, text => :text(try text))
+  @add(length_aspect, "length of the {title}", texts, text => :amount((try text).char_count()))
+  @add(aspect, "pattern of the {title}", texts, text => :text(names.pattern(try text)))
+
+  numbers = texts.map(text => Subject { kit: text.kit, item: names.numbers(text.item else "") })
+  for at in 0..(numbers.map(each => each.item.size).max() else 0) {
+    @add(aspect, "number {at + 1} in the {title}", numbers, all => :digits(try all.get(at)))
+  }
+}
+
+// If all the subjects have the same value, it tells no more than their presence does.
+fn Features.add<T>(
+  edit self,
+  aspect: Aspect,
+  title: Str,
+  subjects: [Subject<T>],
+  value_of: fn(T) -> Value?,
+) {
+  var holders = Map<Value, List<Size>>()
+  for subject in subjects {
+    if value_of(subject.item) is some(value) { holders.get_or_insert(value, []).push(subject.kit) }
+  }
+
+  if holders.all((_, kits) => kits.size == subjects.size) { return }
+  sorted = holders.entry_list().sorted_by(entry => entry.key.sort_key())
+  @push(aspect, title, sorted.map(entry => entry.key), sorted.map(entry => entry.value))
+}
+
+fn Features.push(
+  edit self,
+  aspect: Aspect,
+  title: Str,
+  take values: List<Value>,
+  holders: [List<Size>],
+) {
+  @list.push(Feature { aspect, title, values, column: Column(holders, @kit_count) })
+}
