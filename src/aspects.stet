@@ -8,4 +8,7 @@ pub table Aspect | title: Str              | advice: Str {
   size           | "file sizes"            | "Pad each document to one size in every kit."
   mode           | "modes"                 | "Give each file the same permissions in every kit."
   owner          | "owners"                | "Give every file the same user and group."
+  time           | "modification times"    | "As the last step, set every file, link and folder to one time."
+  link_target    | "link targets"          | "Replace each link with a copy of its target, and check again."
+  hard_link      | "hard links"            | "Give every kit its own copy of each file."
 }

@@ -1,7 +1,8 @@
 // Measures everything that could differ between the kits. Like the lineup, it never sees the
 // assignments.
+import system { FileTime }
 import ./aspects { Aspect }
-import ./lineup { Slot }
+import ./lineup
 import ./names
 import ./splits { Column }
 import ./survey { Entry, Kit }
@@ -13,7 +14,18 @@ pub data Feature { aspect: Aspect, title: Text, values: List<Value>, column: Col
 // Returns the features that vary, since the others can't tell anything.
 pub fn measure(kits: [Kit]) -> List<Feature> {
   var found = Features { kit_count: kits.size }
-  for slot in lineup.slots(kits) { found.measure_slot(kits, slot) }
+  timelines = kits.map(kit => timeline(kit.entries))
+  for slot in lineup.slots(kits) {
+    entries = slot.members.map(member => Subject {
+      kit: member.kit,
+      item: kits[member.kit].entries[member.entry],
+    })
+
+    found.measure_basics(slot.title, entries)
+    found.measure_times(slot.title, entries, timelines)
+    found.measure_links(slot.title, entries, kits)
+  }
+
   found.measure_whole_kits(kits)
   found.list
 }
@@ -23,13 +35,7 @@ data Features { kit_count: Size, list: List<Feature> = [] }
 // Something to measure, and the kit that it comes from.
 data Subject<T> { kit: Size, item: T }
 
-fn Features.measure_slot(edit self, kits: [Kit], slot: Slot) {
-  title = slot.title
-  entries = slot.members.map(member => Subject {
-    kit: member.kit,
-    item: kits[member.kit].entries[member.entry],
-  })
-
+fn Features.measure_basics(edit self, title: Str, entries: [Subject<Entry>]) {
   if entries.size < @kit_count {
     holders = entries.map(entry => entry.kit)
     @push(:contents, "presence of {title}", [:word("present")], [holders])
@@ -50,6 +56,52 @@ fn Features.measure_slot(edit self, kits: [Kit], slot: Slot) {
   @add(:owner, "group of {title}", entries, entry => :amount(entry.group))
 }
 
+fn Features.measure_times(
+  edit self,
+  title: Str,
+  entries: [Subject<Entry>],
+  timelines: [List<FileTime>],
+) {
+  @add(:time, "time of {title}", entries, entry => :time(entry.modified))
+
+  // A file that came out of an archive has often lost the fraction of its second.
+  @add(:time, "precision of the time of {title}", entries, entry => {
+    :word(if entry.modified.subsecond_nanos == 0 { "whole seconds" } else { "finer" })
+  })
+
+  older_counts = entries.filter(entry => entry.item.kind is not :folder).map(entry => Subject {
+    kit: entry.kit,
+    item: timelines[entry.kit].partition_point(time => time < entry.item.modified),
+  })
+
+  @add(:time, "number of the kit's files older than {title}", older_counts, count => :amount(count))
+}
+
+// Returns the times of all but the folders, from the oldest.
+fn timeline(entries: [Entry]) -> List<FileTime> {
+  entries.filter(entry => entry.kind is not :folder).map(entry => entry.modified).sorted()
+}
+
+fn Features.measure_links(edit self, title: Str, entries: [Subject<Entry>], kits: [Kit]) {
+  @add_texts(:link_target, :link_target, "target of {title}", entries, entry => entry.target)
+
+  // A folder's count of links only repeats how many folders it holds.
+  files = entries.filter(entry => entry.item.kind is not :folder)
+  @add(:hard_link, "number of hard links to {title}", files, file => :amount(file.hard_links))
+
+  // A shared file is named after the first kit that has it, since inodes change with each copy.
+  var first_holders = Map<(Int, Int), Size>()
+  for file in files {
+    if file.item.hard_links > 1 {
+      _ = first_holders.get_or_insert(file.item.identity, file.kit)
+    }
+  }
+
+  @add(:hard_link, "first kit that shares {title}", files, file => {
+    :text(kits[try first_holders.get(file.identity)].entries[0].name)
+  })
+}
+
 // These catch a difference among files that the lineup matched badly.
 fn Features.measure_whole_kits(edit self, kits: [Kit]) {
   contents = List.filled_by(kits.size, kit => Subject { kit, item: copy kits[kit].entries[1..] })
@@ -65,6 +117,12 @@ fn Features.measure_whole_kits(edit self, kits: [Kit]) {
   @add(:size, "total size", contents, entries => :amount(sizes(entries).sum()))
   @add(:size, "size of the largest file", contents, entries => :amount(try sizes(entries).max()))
   @add(:size, "size of the smallest file", contents, entries => :amount(try sizes(entries).min()))
+  @add(:time, "time of the oldest file", contents, entries => :time(try timeline(entries).first()))
+  @add(:time, "time of the newest file", contents, entries => :time(try timeline(entries).last()))
+  @add(:time, "time from the oldest file to the newest", contents, entries => {
+    times = timeline(entries)
+    :span(values.nanos_of(try times.last()) - values.nanos_of(try times.first()))
+  })
 }
 
 fn sizes(entries: [Entry]) -> List<Int> {

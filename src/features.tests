@@ -56,3 +56,54 @@ test "levels follow the order of the values" {
   expect feature.column.readings.map(reading => (reading.kit, reading.level))
     == [(1, 0), (0, 1), (2, 1), (3, 2)]
 }
+
+fn file_at(path: Str, seconds: Int, nanos: Int = 0) -> Entry {
+  Entry { ..file(path), modified: FileTime.from_seconds(seconds, nanos) }
+}
+
+test "times are compared between kits, and within each" {
+  found = measured([
+    kit([file_at("a", 10), file_at("b", 20)]),
+    kit([file_at("a", 31, 7), file_at("b", 30)]),
+  ])
+
+  expect found == [
+    `time: time of "a": 1970-01-01T00:00:10Z 1970-01-01T00:00:31.000000007Z`,
+    `time: precision of the time of "a": whole seconds finer`,
+    `time: number of the kit's files older than "a": 0 1`,
+    `time: time of "b": 1970-01-01T00:00:20Z 1970-01-01T00:00:30Z`,
+    `time: number of the kit's files older than "b": 1 0`,
+    "time: time of the oldest file: 1970-01-01T00:00:10Z 1970-01-01T00:00:30Z",
+    "time: time of the newest file: 1970-01-01T00:00:20Z 1970-01-01T00:00:31.000000007Z",
+    "time: time from the oldest file to the newest: 10 s 1.000000007 s",
+  ]
+}
+
+test "the most distant times can be measured" {
+  extremes = kit([file_at("a", Int.min_value()), file_at("b", Int.max_value(), 999_999_999)])
+  expect measured([extremes, kit([file("a"), file("b")])])
+    .has("time: time from the oldest file to the newest: 18446744073709551615.999999999 s 0 s")
+}
+
+fn link(target: Str) -> Entry { Entry { ..file("a"), kind: :link, target: Text(target) } }
+
+test "a link's target is measured whole and by its parts" {
+  expect measured([kit([link("../1/x")]), kit([link("../2/yy")])]) == [
+    `link_target: target of "a": "../1/x" "../2/yy"`,
+    `link_target: length of the target of "a": 6 7`,
+    `link_target: pattern of the target of "a": "../#/x" "../#/yy"`,
+    `link_target: number 1 in the target of "a": 1 2`,
+  ]
+
+  expect changes(link("x")).has(`contents: kind of "a": file link`)
+}
+
+test "hard links are told apart by the file that they share" {
+  kits = [("w", 9), ("x", 5), ("y", 9), ("z", 5)].map(((name, inode)) => {
+    kit([Entry { ..file("a"), hard_links: 2, identity: (1, inode) }], name)
+  })
+
+  expect measured(kits).has(`hard_link: first kit that shares "a": "w" "x" "w" "x"`)
+  expect changes(Entry { ..file("a"), hard_links: 3 })
+    .has(`hard_link: number of hard links to "a": 1 3`)
+}
