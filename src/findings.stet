@@ -1,0 +1,50 @@
+// Decides which features are reported, and in what order.
+import ./features { Feature }
+import ./shuffles
+import ./splits { Allocation, Split }
+
+// A feature that separates the groups.
+pub data Finding {
+  feature: Size,  // its position among the features
+  split: Split,
+  strength: F64,
+  is_perfect: Bool,
+  matching_shuffles: Size,  // the shuffles in which some feature was at least as strong
+  could_be_chance: Bool,
+}
+
+// The real assignment counts as one more shuffle, and chance is ruled out at 1 in 20.
+fn could_be_chance(matching_shuffles: Size, shuffle_count: Size) -> Bool {
+  20 * (matching_shuffles + 1) > shuffle_count + 1
+}
+
+expect not could_be_chance(0, 19) and could_be_chance(1, 19)
+expect not could_be_chance(499, 10_000) and could_be_chance(500, 10_000)
+
+// Returns each feature that separates the groups perfectly, and then each that does so better than
+// chance, with the strongest first.
+pub fn find(features: [Feature], real: Allocation, plan: shuffles.Plan) -> List<Finding>
+    uses nothing {
+  lucky = shuffles.best_strengths(features.map(feature => feature.column), real, plan)
+  var found = List<Finding>()
+  for at, feature in features {
+    finding = judge(at, feature.column, real, lucky)
+    if finding.is_perfect or not finding.could_be_chance { found.push(finding) }
+  }
+
+  found.sorted_by(finding => (not finding.is_perfect, -finding.strength))
+}
+
+fn judge(feature: Size, column: splits.Column, real: Allocation, lucky: [F64]) -> Finding {
+  perfect = splits.perfect_split(column, real)
+  strongest = splits.strongest_split(column, real)
+  matching_shuffles = lucky.count(strength => strength >= strongest.strength)
+  Finding {
+    feature,
+    split: perfect else strongest.split,
+    strength: strongest.strength,
+    is_perfect: perfect is not none,
+    matching_shuffles,
+    could_be_chance: could_be_chance(matching_shuffles, lucky.size),
+  }
+}
