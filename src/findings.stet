@@ -32,7 +32,10 @@ pub fn find(features: [Feature], real: Allocation, plan: shuffles.Plan) -> List<
     if finding.is_perfect or not finding.could_be_chance { found.push(finding) }
   }
 
-  found.sorted_by(finding => (not finding.is_perfect, -finding.strength))
+  // Ties go by aspect, so that the summary's order says nothing about the files' names.
+  found.sorted_by(finding => {
+    (not finding.is_perfect, -finding.strength, Int(features[finding.feature].aspect))
+  })
 }
 
 fn judge(feature: Size, column: splits.Column, real: Allocation, lucky: [F64]) -> Finding {

@@ -14,3 +14,94 @@ test "a bad list is refused without quoting it" with scenarios {
     expect run_command("kits list.csv") == refusal("list.csv: line 3: this kit is already listed")
   })
 }
+
+// Writes a list in which the odd kits are the placebo, and gives each kit one file.
+fn write_trial(count: Size, file_of: fn(Int) -> (Text, Text)) {
+  var list = "kit,group\n"
+  for kit in 1..=count {
+    (name, contents) = file_of(kit)
+    write_file("kits/{kit}/{name}", contents)
+    list.add("{kit},{if kit % 2 == 1 { "placebo" } else { "active" }}\n")
+  }
+
+  write_file("list.csv", list)
+}
+
+fn label_by_group(kit: Int) -> (Text, Text) { ("label.pdf", "x".repeat(700 + kit % 2 * 77)) }
+
+test "uniform kits get an all-clear" with scenarios {
+  with_tool(() => {
+    write_trial(12, _ => ("label.pdf", "same"))
+    expect run_command("kits list.csv --shuffles 99") == CommandResult {
+      stdout: """
+        Does the Folder Tell: shareable summary
+        Checked 12 kits against 99 shuffled assignments (seed 1).
+
+        No feature separates the groups perfectly, or better than chance.
+
+        Not examined: what the documents say, and the files that links lead to.
+
+        """,
+    }
+  })
+}
+
+test "a small trial's leak is reported with a note" with scenarios {
+  with_tool(() => {
+    write_trial(6, label_by_group)
+    expect run_command("kits list.csv --shuffles 999 --seed 5") == CommandResult {
+      exit_code: 1,
+      stdout: """
+        Does the Folder Tell: shareable summary
+        Checked 6 kits against 999 shuffled assignments (seed 5).
+
+        What separates the groups, strongest first:
+
+        1. file sizes: perfect separation
+           Note: chance could explain this.
+           Pad each document to one size in every kit.
+
+        Not examined: what the documents say, and the files that links lead to.
+
+        """,
+    }
+  })
+}
+
+test "the summary is the same whichever kits are the placebo, and whatever tells" with scenarios {
+  with_tool(() => {
+    write_trial(16, kit => (if kit % 2 == 1 { "dummy.pdf" } else { "drug.pdf" }, "x"))
+    first = run_command("kits list.csv --shuffles 99")
+    expect first.exit_code == 1 and first.stdout.contains("name lengths: perfect separation")
+
+    // In this trial the placebo is in other kits, and the files have other names and sizes.
+    var list = "kit,group\n"
+    for index, kit in "kcmaeoigjbndfplh".char_list() {
+      write_file("other/{kit}/{if index % 2 == 0 { "verum.txt" } else { "sugar-pill.txt" }}", "xyz")
+      list.add("{kit},{if index % 2 == 0 { "A" } else { "B" }}\n")
+    }
+
+    write_file("other.csv", list)
+    expect run_command("other other.csv --shuffles 99") == first
+  })
+}
+
+test "a kit that's missing from the list or the tree stops the check" with scenarios {
+  with_tool(() => {
+    write_trial(2, label_by_group)
+    write_file("kits/spare/label.pdf", "")
+    expect run_command("kits list.csv")
+      == refusal("\"spare\" isn't in the list. If it's not a kit, name it with --ignore")
+    expect run_command("kits list.csv --ignore spare --shuffles 19").exit_code == 1
+
+    write_file("list.csv", "kit,group\n1,a\n2,b\n3,a\n")
+    expect run_command("kits list.csv") == refusal("kit 3 is in the list, but has no folder")
+  })
+}
+
+test "too few shuffles to rule out chance are refused" with scenarios {
+  with_tool(() => {
+    refused = run_command("kits list.csv --shuffles 18")
+    expect refused.exit_code == 2 and refused.stderr.contains("must be at least 19")
+  })
+}
