@@ -1,10 +1,12 @@
 // The command line of folder-tell.
 import cli
+import file_details
 import io
 import system
 import ./assignments
 import ./features
 import ./findings
+import ./report
 import ./shuffles
 import ./splits { Allocation }
 import ./summary
@@ -16,6 +18,7 @@ import ./survey
 data Options {
   kits: cli.File,  // the folder that holds one folder for each kit
   list: cli.File,  // the private list of assignments: CSV with the columns kit and group
+  report: cli.File?,  // where to save the private report, which can unblind the trial
   ignore: List<Text>,  // a name in KITS that isn't a kit
   seed: Int = 1,  // chooses the shuffles
   shuffles: shuffles.Count = 10_000,  // how many shuffled assignments to compare with
@@ -35,17 +38,41 @@ Refusal is Shown {
   fn text(self) -> Text { @message }
 }
 
-fn read_list(file: cli.File) -> assignments.Assignments {
-  text = io.read_text(file.path())
-  assignments.parse(text) catch e { fail Refusal { message: "{file.text()}: {e}" } }
+fn read_list(options: Options) -> assignments.Assignments {
+  path = options.list.path()
+  if io.is_within(path, options.kits.path()) { fail among_kits(options.list) }
+  text = io.read_text(path)
+  assignments.parse(text) catch e { fail Refusal { message: "{options.list.text()}: {e}" } }
+}
+
+// Whatever is among the kits will be sent out with them.
+fn among_kits(file: cli.File) -> Refusal {
+  Refusal { message: "{file.text()} is private, so it can't be among the kits" }
+}
+
+fn check_report_place(file: cli.File, options: Options) {
+  // A link to a file that doesn't exist yet could lead among the kits, and is_within wouldn't know.
+  if file_details.metadata(file.path(), follow: false)?.kind == :link {
+    fail Refusal { message: "the report can't be saved through a link" }
+  }
+
+  if io.is_within(file.path(), options.kits.path()) { fail among_kits(file) }
+  if io.is_same_file(file.path(), options.list.path()) {
+    fail Refusal { message: "the report would replace the list of assignments" }
+  }
 }
 
 fn check(options: Options) -> Outcome {
-  list = read_list(options.list)
+  if options.report is some(file) { check_report_place(file, options) }
+  list = read_list(options)
   kits = survey.read_kits(options.kits.path(), list.kits, options.ignore)
   measured = features.measure(kits)
   plan = shuffles.Plan { seed: options.seed, count: options.shuffles }
   found = findings.find(measured, Allocation(list.groups), plan)
+  if options.report is some(file) {
+    io.save_private(file.path(), report.text(found, measured, list, plan))
+  }
+
   io.write_stdout(summary.text(found, measured, kits.size, plan))
   if found.is_empty() { :all_clear } else { :tells }
 }

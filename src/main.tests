@@ -1,5 +1,5 @@
 // These tests run the real main on a simulated machine.
-import server/scenarios { CommandResult, run_command, write_file }
+import server/scenarios { CommandResult, check_all_or_nothing, read_file, run_command, write_file }
 
 fn with_tool(scene: fn()) { scenarios.run(main, autostart: false, scene) }
 
@@ -103,5 +103,57 @@ test "too few shuffles to rule out chance are refused" with scenarios {
   with_tool(() => {
     refused = run_command("kits list.csv --shuffles 18")
     expect refused.exit_code == 2 and refused.stderr.contains("must be at least 19")
+  })
+}
+
+test "only the private report has the values" with scenarios {
+  with_tool(() => {
+    write_trial(12, label_by_group)
+    shared = run_command("kits list.csv --shuffles 99 --report private.txt")
+    expect shared == run_command("kits list.csv --shuffles 99")
+    private = read_file("private.txt") else panic("there's no report")
+    for secret in ["placebo", "active", "label.pdf", "700", "777"] {
+      expect private.contains(secret) and not shared.stdout.contains(secret)
+    }
+  })
+}
+
+test "the order of the list's rows doesn't change the report" with scenarios {
+  with_tool(() => {
+    write_trial(6, label_by_group)
+    rows = (read_file("list.csv") else panic("there's no list")).lines()[1..].reversed().join("\n")
+    write_file("reversed.csv", "kit,group\n{rows}")
+    _ = run_command("kits list.csv --shuffles 500 --report first.txt")
+    _ = run_command("kits reversed.csv --shuffles 500 --report again.txt")
+    _ = run_command("kits list.csv --shuffles 500 --report other.txt --seed 2")
+    expect read_file("first.txt") is not none and read_file("first.txt") == read_file("again.txt")
+    expect read_file("first.txt") != read_file("other.txt")
+  })
+}
+
+test "private files can't be among the kits, and the list isn't replaced" with scenarios {
+  with_tool(() => {
+    write_trial(2, label_by_group)
+    expect run_command("kits list.csv --report kits/1/report.txt")
+      == refusal("kits/1/report.txt is private, so it can't be among the kits")
+    expect read_file("kits/1/report.txt") is none
+    expect run_command("kits list.csv --report ./list.csv")
+      == refusal("the report would replace the list of assignments")
+
+    file_details.make_symlink("kits/1/new.txt", "link.txt")
+    expect run_command("kits list.csv --report link.txt")
+      == refusal("the report can't be saved through a link")
+
+    write_file("kits/list.csv", "kit,group\n1,a\n2,b\n")
+    expect run_command("kits kits/list.csv --ignore list.csv")
+      == refusal("kits/list.csv is private, so it can't be among the kits")
+  })
+}
+
+test "whatever fails, the report is the old one or the new one" with scenarios {
+  with_tool(() => {
+    write_trial(4, _ => ("label.pdf", "same"))
+    write_file("private.txt", "an earlier report")
+    check_all_or_nothing("kits list.csv --shuffles 19 --report private.txt")
   })
 }

@@ -1,0 +1,87 @@
+// The coordinator's private report, which names the files and shows each group's values.
+import printf
+import ./assignments { Assignments, Group }
+import ./features { Feature }
+import ./findings { Finding }
+import ./shuffles { Plan }
+import ./splits { Reading }
+import ./summary
+
+// If a group has more values than this, only its lowest and highest are shown.
+const max_values_shown = 4
+
+pub fn text(found: [Finding], features: [Feature], list: Assignments, plan: Plan) -> Text {
+  var lines: List<Text> = [
+    "Does the Folder Tell: PRIVATE report",
+    "This can unblind the trial. Keep it with the list of assignments.",
+    summary.describe_run(list.kits.size, plan),
+    "Features that vary: {features.size}. Features that separate the groups: {found.size}.",
+    "",
+  ]
+
+  if found.is_empty() { lines.extend([summary.all_clear, ""]) }
+  for index, finding in found {
+    feature = features[finding.feature]
+    lines.push("{index + 1}. {feature.title}: {summary.degree(finding.is_perfect)}")
+    for line in details(finding, feature, list, plan) { lines.push("   {line}") }
+    lines.push("")
+  }
+
+  lines.push(summary.scope_note)
+
+  // A file's name may hold a line break or a terminal's escape.
+  lines.map(line => "{printf.replace_control_chars(line)}\n").join("")
+}
+
+fn details(finding: Finding, feature: Feature, list: Assignments, plan: Plan) -> List<Text> {
+  var lines = Group.all.map(group => "{list.name_of(group)}: {values_of(feature, list, group)}")
+  lines.push("Split: {describe_split(finding.split, feature, list)}")
+  lines.push(
+    "Strength: {finding.strength.to_fixed(2)}. Some feature was as strong in "
+      + "{finding.matching_shuffles.with_commas()} of {Int(plan.count).with_commas()} shuffles."
+  )
+
+  if finding.could_be_chance { lines.push(summary.chance_note) }
+  lines.push(feature.aspect.advice)
+  lines
+}
+
+fn values_of(feature: Feature, list: Assignments, group: Group) -> Text {
+  readings = readings_of(feature, list, group)
+  var counts = Map<Size, Int>()
+  for reading in readings { counts.increment(reading.level) }
+
+  var parts = if counts.size <= max_values_shown {
+    counts.map((level, count) => "{feature.values[level].describe()} in {kits(count)}")
+  } else {
+    span = describe_range(feature, readings[0].level, readings[readings.size - 1].level)
+    ["{counts.size.with_commas()} values {span} in {kits(readings.size)}"]
+  }
+
+  missing = size_of(list, group) - readings.size
+  if missing > 0 { parts.push("none in {kits(missing)}") }
+  parts.join(", ")
+}
+
+fn describe_split(split: splits.Split, feature: Feature, list: Assignments) -> Text {
+  :range(low, high) = split else return "no value occurs in both groups."
+  shares = Group.all.map(group => {
+    picked = readings_of(feature, list, group).count(reading => low <= reading.level <= high)
+    "{picked.with_commas()} of {size_of(list, group).with_commas()} {list.name_of(group)}"
+  })
+
+  "{describe_range(feature, low, high)} picks out {shares.join(" and ")}."
+}
+
+fn describe_range(feature: Feature, low: Size, high: Size) -> Text {
+  if low == high { return feature.values[low].describe() }
+  "from {feature.values[low].describe()} to {feature.values[high].describe()}"
+}
+
+fn readings_of(feature: Feature, list: Assignments, group: Group) -> List<Reading> {
+  feature.column.readings.filter(reading => list.groups[reading.kit] == group)
+}
+
+fn size_of(list: Assignments, group: Group) -> Int { list.groups.count(each => each == group) }
+
+fn kits(count: Int) -> Text { count.with_noun("kit", "kits") }

@@ -1,0 +1,50 @@
+import ./samples
+import ./splits { Allocation }
+import ./survey { Entry }
+
+// Reports on twelve kits with one file each. The even ones are the placebo.
+fn report_on(file_of: fn(Int) -> Entry) -> Text {
+  rows = List.filled_by(12, kit => "{10 + kit},{if kit % 2 == 0 { "placebo" } else { "active" }}")
+  list = assignments.parse("kit,group\n{rows.join("\n")}")
+  measured = features.measure(List.filled_by(12, kit => samples.kit([file_of(kit)])))
+  plan = Plan { seed: 1, count: 99 }
+  text(findings.find(measured, Allocation(list.groups), plan), measured, list, plan)
+}
+
+test "a finding shows the values, the split and the advice" {
+  expect report_on(kit => Entry {
+    ..samples.file("a"),
+    mode: if kit % 2 == 0 { kit } else { 0o644 },
+  }) == """
+    Does the Folder Tell: PRIVATE report
+    This can unblind the trial. Keep it with the list of assignments.
+    Checked 12 kits against 99 shuffled assignments (seed 1).
+    Features that vary: 1. Features that separate the groups: 1.
+
+    1. mode of "a": perfect separation
+       placebo: 6 values from 0000 to 0012 in 6 kits
+       active: 0644 in 6 kits
+       Split: from 0000 to 0012 picks out 6 of 6 placebo and 0 of 6 active.
+       Strength: 1.00. Some feature was as strong in 0 of 99 shuffles.
+       Give each file the same permissions in every kit.
+
+    Not examined: what the documents say, and the files that links lead to.
+
+    """
+}
+
+test "values that alternate between the groups are listed" {
+  shown = report_on(kit => Entry { ..samples.file("a"), user: kit % 4 })
+  expect shown.contains("placebo: 0 in 3 kits, 2 in 3 kits\n")
+  expect shown.contains("Split: no value occurs in both groups.\n")
+}
+
+test "a missing file is shown, and a name can't control the terminal" {
+  shown = report_on(kit => samples.file(if kit % 2 == 0 { "a\n\u{1b}b" } else { "c" }))
+  expect shown.contains("presence of \"a\u{fffd}\u{fffd}b\": perfect separation\n")
+  expect shown.contains("placebo: present in 6 kits\n   active: none in 6 kits\n")
+}
+
+test "an all-clear says so" {
+  expect report_on(_ => samples.file("a")).contains(summary.all_clear)
+}
