@@ -1,11 +1,13 @@
 // Decides which features are reported, and in what order.
+import ./aspects { Aspect }
 import ./features { Feature }
 import ./shuffles
 import ./splits { Allocation, Split }
 
 // A feature that separates the groups.
 pub data Finding {
-  feature: Size,  // its position among the features
+  feature: Size,   // its position among the features
+  aspect: Aspect,  // what has to be made uniform
   split: Split,
   strength: F64,
   is_perfect: Bool,
@@ -28,26 +30,35 @@ pub fn find(features: [Feature], real: Allocation, plan: shuffles.Plan) -> List<
   lucky = shuffles.best_strengths(features.map(feature => feature.column), real, plan)
   var found = List<Finding>()
   for at, feature in features {
-    finding = judge(at, feature.column, real, lucky)
+    finding = judge(at, feature, real, lucky)
     if finding.is_perfect or not finding.could_be_chance { found.push(finding) }
   }
 
   // Ties go by aspect, so that the summary's order says nothing about the files' names.
-  found.sorted_by(finding => {
-    (not finding.is_perfect, -finding.strength, Int(features[finding.feature].aspect))
-  })
+  found.sorted_by(finding => (not finding.is_perfect, -finding.strength, Int(finding.aspect)))
 }
 
-fn judge(feature: Size, column: splits.Column, real: Allocation, lucky: [F64]) -> Finding {
-  perfect = splits.perfect_split(column, real)
-  strongest = splits.strongest_split(column, real)
+fn judge(at: Size, feature: Feature, real: Allocation, lucky: [F64]) -> Finding {
+  perfect = splits.perfect_split(feature.column, real)
+  strongest = splits.strongest_split(feature.column, real)
+  split = perfect else strongest.split
   matching_shuffles = lucky.count(strength => strength >= strongest.strength)
   Finding {
-    feature,
-    split: perfect else strongest.split,
+    feature: at,
+    aspect: aspect_to_mend(feature, split),
+    split,
     strength: strongest.strength,
     is_perfect: perfect is not none,
     matching_shuffles,
     could_be_chance: could_be_chance(matching_shuffles, lucky.size),
   }
+}
+
+// If only one group has a file, then its size and time separate the groups too. But making those
+// uniform wouldn't help.
+fn aspect_to_mend(feature: Feature, split: Split) -> Aspect {
+  takes_every_value = split is :range(0, high) and high == feature.values.size - 1
+  if takes_every_value and feature.aspect is :size | :mode | :owner | :time { return :contents }
+
+  feature.aspect
 }

@@ -16,7 +16,7 @@ fn found_with(count: Size, file_of: fn(Int) -> Entry) -> List<Text> {
     .map(finding => {
       degree = if finding.is_perfect { "perfect" } else { "partial" }
       note = if finding.could_be_chance { ", chance" } else { "" }
-      "{measured[finding.feature].aspect.name}: {degree}{note}"
+      "{finding.aspect.name}: {degree}{note}"
     })
 }
 
@@ -30,6 +30,11 @@ test "a perfect separation is reported, with a note if there are few kits" {
 test "a partial separation is reported only if it beats chance" {
   expect found_with(6, kit => sized(if kit == 0 { 1 } else { kit % 2 })).is_empty()
   expect found_with(30, kit => sized(if kit == 0 { 1 } else { kit % 2 })) == ["size: partial"]
+}
+
+test "a file that only one group has isn't blamed on its size" {
+  expect found_with(20, kit => if kit % 2 == 0 { sized(kit) } else { samples.file("b") })
+    == ["contents: perfect", "contents: perfect"]
 }
 
 test "one small batch from a single group is noticed" {

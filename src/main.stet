@@ -73,7 +73,7 @@ fn check(options: Options) -> Outcome {
     io.save_private(file.path(), report.text(found, measured, list, plan))
   }
 
-  io.write_stdout(summary.text(found, measured, kits.size, plan))
+  io.write_stdout(summary.text(found, kits.size, plan))
   if found.is_empty() { :all_clear } else { :tells }
 }
 

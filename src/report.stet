@@ -42,7 +42,7 @@ fn details(finding: Finding, feature: Feature, list: Assignments, plan: Plan) ->
   )
 
   if finding.could_be_chance { lines.push(summary.chance_note) }
-  lines.push(feature.aspect.advice)
+  lines.push(finding.aspect.advice)
   lines
 }
 

@@ -1,15 +1,14 @@
 // The summary that can be shown to people who must stay blinded. It's written from headlines, which
 // have no room for a kit, a group, a file's name or a value.
 import ./aspects { Aspect }
-import ./features { Feature }
 import ./findings { Finding }
 import ./shuffles { Plan }
 
 data Headline { aspect: Aspect, is_perfect: Bool, could_be_chance: Bool }
 
-pub fn text(found: [Finding], features: [Feature], kit_count: Size, plan: Plan) -> Text {
+pub fn text(found: [Finding], kit_count: Size, plan: Plan) -> Text {
   headlines = found.map(finding => Headline {
-    aspect: features[finding.feature].aspect,
+    aspect: finding.aspect,
     is_perfect: finding.is_perfect,
     could_be_chance: finding.could_be_chance,
   })
