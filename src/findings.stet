@@ -27,6 +27,26 @@ expect not could_be_chance(499, 10_000) and could_be_chance(500, 10_000)
 // chance, with the strongest first.
 pub fn find(features: [Feature], real: Allocation, plan: shuffles.Plan) -> List<Finding>
     uses nothing {
+  // Every perfect separation is reported, and nothing else is called perfect.
+  claim every at in 0..features.size {
+    every split: Split {
+      if splits.is_exact(split, features[at].column, real.groups) {
+        any finding in result { finding.feature == at and finding.is_perfect }
+      }
+    }
+  }
+
+  claim every finding in result {
+    finding.feature < features.size
+      and finding.is_perfect
+        == splits.is_exact(finding.split, features[finding.feature].column, real.groups)
+  }
+
+  // A finding has the note just if more than 5% of the assignments, with the real one, did as well.
+  claim every finding in result {
+    finding.could_be_chance == (100 * (finding.matching_shuffles + 1) > 5 * (plan.count + 1))
+  }
+
   lucky = shuffles.best_strengths(features.map(feature => feature.column), real, plan)
   var found = List<Finding>()
   for at, feature in features {

@@ -10,6 +10,9 @@ pub type Column {
   pub readonly value_count: Int,   // Having no reading counts as one more value.
   pub readonly has_repeats: Bool,  // At least half of the kits share their value with another.
 }
+  claim every i in 0..@readings.size {
+    every j in i..@readings.size { @readings[i].level <= @readings[j].level }
+  }
 
 // Takes the kits that have each value, from the lowest value to the highest.
 pub fn Column.new(holders: [List<Size>], kit_count: Size) -> Column {
@@ -34,6 +37,8 @@ pub fn Allocation.new(take groups: List<Group>) -> Allocation {
 }
 
 pub fn Allocation.size_of(self, group: Group) -> Int {
+  claim result == @groups.count(each => each == group)
+
   match group {
     :first => @first_size
     :second => @groups.size - @first_size
@@ -45,8 +50,46 @@ pub type Split =
   | range(low: Size, high: Size)  // the kits with these levels, and the rest
   | by_value                      // each value belongs to one pile
 
+// No kit of this group lacks a reading.
+pub spec fn covers(column: Column, groups: [Group], group: Group) -> Bool {
+  column.readings.count(reading => groups.get(reading.kit) == group)
+    == groups.count(each => each == group)
+}
+
+// The kits with these levels are just the kits of this group.
+pub spec fn picks_out(column: Column, groups: [Group], low: Int, high: Int, group: Group) -> Bool {
+  groups.has(group) and covers(column, groups, group) and every reading in column.readings {
+    (low <= reading.level <= high) == (groups.get(reading.kit) == group)
+  }
+}
+
+// Values repeat, yet two kits with the same value, or with none, are always in the same group.
+pub spec fn shares_no_value(column: Column, groups: [Group]) -> Bool {
+  column.has_repeats
+    and (covers(column, groups, :first) or covers(column, groups, :second))
+    and every a in column.readings {
+      every b in column.readings {
+        if a.level == b.level { groups.get(a.kit) == groups.get(b.kit) }
+      }
+    }
+}
+
+// Whether this split gets every kit right.
+pub spec fn is_exact(split: Split, column: Column, groups: [Group]) -> Bool {
+  match split {
+    :range(low, high) =>
+      picks_out(column, groups, low, high, :first) or picks_out(column, groups, low, high, :second)
+    :by_value => shares_no_value(column, groups)
+  }
+}
+
 // Returns a split that gets every kit right, if there is one.
 pub fn perfect_split(column: Column, allocation: Allocation) -> Split? {
+  claim if result is some(split) { is_exact(split, column, allocation.groups) }
+  claim if result is none {
+    every split: Split { not is_exact(split, column, allocation.groups) }
+  }
+
   range = range_of(column, allocation, :first) else range_of(column, allocation, :second)
   if range is some(split) { return split }
   if separates_by_value(column, allocation) { :by_value } else { none }
@@ -54,6 +97,14 @@ pub fn perfect_split(column: Column, allocation: Allocation) -> Split? {
 
 // Returns the range of levels that picks out all of this group and none of the other.
 fn range_of(column: Column, allocation: Allocation, group: Group) -> Split? {
+  claim if result is some(split) {
+    split is :range(low, high) and picks_out(column, allocation.groups, low, high, group)
+  }
+
+  claim if result is none {
+    every low: Int, high: Int { not picks_out(column, allocation.groups, low, high, group) }
+  }
+
   members = column.readings.filter(reading => allocation.groups[reading.kit] == group)
   if members.size != allocation.size_of(group) { return none }
   low = (try members.min_by(reading => reading.level)).level
@@ -67,6 +118,8 @@ fn range_of(column: Column, allocation: Allocation, group: Group) -> Split? {
 
 // Whether no value occurs in both groups. That means nothing unless values repeat.
 fn separates_by_value(column: Column, allocation: Allocation) -> Bool {
+  claim result == shares_no_value(column, allocation.groups)
+
   if not column.has_repeats { return false }
   readings = column.readings
   for at in 1..readings.size {
@@ -79,6 +132,8 @@ fn separates_by_value(column: Column, allocation: Allocation) -> Bool {
 }
 
 fn is_all_read(column: Column, allocation: Allocation, group: Group) -> Bool {
+  claim result == covers(column, allocation.groups, group)
+
   found = column.readings.count(reading => allocation.groups[reading.kit] == group)
   found == allocation.size_of(group)
 }
