@@ -12,7 +12,7 @@ import ./values { Value }
 pub data Feature { aspect: Aspect, title: Text, values: List<Value>, column: Column }
 
 // Returns the features that vary, since the others can't tell anything.
-pub fn measure(kits: [Kit]) -> List<Feature> {
+pub fn measure(kits: [Kit]) -> List<Feature> uses nothing {
   var found = Features { kit_count: kits.size }
   timelines = kits.map(kit => timeline(kit.entries))
   for slot in lineup.slots(kits) {

@@ -63,6 +63,29 @@ fn check_report_place(file: cli.File, options: Options) {
 }
 
 fn check(options: Options) -> Outcome {
+  // It prints the summary of what was found, and gives an all-clear only if that's nothing.
+  claim before io.write_stdout(printed) {
+    any summary.text(_, _, _) returned text { printed == text.bytes }
+  }
+
+  claim if succeeds {
+    any findings.find(_, _, _) returned found { (result == :all_clear) == found.is_empty() }
+  }
+
+  claim never uses Console except [io.write_stdout]
+  claim never uses Stdout except [io.write_stdout]
+
+  // Nothing is judged unless the survey succeeded.
+  claim before findings.find(_, _, _) { survey.read_kits returned _ }
+
+  // The report is all that it writes, and only at a place that was found to be outside the kits.
+  claim never uses files except [files.read, io.save_private]
+  claim before io.save_private(saved, _) {
+    any io.is_within(path, folder) returned false {
+      path == saved and folder == options.kits.path()
+    }
+  }
+
   if options.report is some(file) { check_report_place(file, options) }
   list = read_list(options)
   kits = survey.read_kits(options.kits.path(), list.kits, options.ignore)

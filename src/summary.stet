@@ -16,6 +16,19 @@ pub fn text(found: [Finding], kit_count: Size, plan: Plan) -> Text {
   render(headlines, kit_count, plan)
 }
 
+// Two trials get the same summary if their findings agree in these three ways, whichever kits are
+// the placebo, and whichever files and values tell.
+pub proof fn hides_the_details(a: [Finding], b: [Finding], kit_count: Size, plan: Plan) {
+  require a.size == b.size
+  require every at in 0..a.size {
+    a[at].aspect == b[at].aspect
+      and a[at].is_perfect == b[at].is_perfect
+      and a[at].could_be_chance == b[at].could_be_chance
+  }
+
+  claim text(a, kit_count, plan) == text(b, kit_count, plan)
+}
+
 fn render(headlines: [Headline], kit_count: Size, plan: Plan) -> Text {
   var out = "Does the Folder Tell: shareable summary\n{describe_run(kit_count, plan)}\n\n"
   if headlines.is_empty() {

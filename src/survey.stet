@@ -38,12 +38,18 @@ Mismatch is Shown {
 // Surveys the named kits in that order. It fails if any part of one can't be read, or if the folder
 // holds something else that isn't `ignored`, since that could be a kit that the list left out.
 pub fn read_kits(top: Path, names: [Text], ignored: [Text]) -> List<Kit> {
+  claim if succeeds { result.size == names.size }
+
   folder = io.Folder.open_to_read(top)
   check_names(folder.list_names(), names, ignored)
   names.map(name => read_kit(folder.subfolder(name), name))
 }
 
 fn check_names(found: [Text], listed: [Text], ignored: [Text]) {
+  claim succeeds
+    == (listed.all(name => found.has(name))
+      and found.all(name => listed.has(name) or ignored.has(name)))
+
   found_set = Set.of(found)
   for name in listed {
     if not found_set.has(name) { fail Mismatch.no_folder(name) }
