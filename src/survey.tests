@@ -52,3 +52,11 @@ test "a folder that can't be listed or searched stops the survey" {
   file_details.chmod(each<Path>("kits/1", "kits/1/docs"), each(0o000, 0o300, 0o600))
   expect read_kits("kits", ["1", "2"], []) fails io.Error { reason: :denied, .. }
 }
+
+test "whichever call fails, the survey is complete or refused" {
+  file_details.make_symlink("label.pdf", "kits/2/link")
+  complete = read_kits("kits", ["1", "2"], [])
+  Fs.failing_calls = [each(0..40)]
+  kits = read_kits("kits", ["1", "2"], []) catch io.Error(_) { return }
+  expect kits == complete
+}
