@@ -25,3 +25,23 @@
 4. The same seed and tree give me the same findings.
 5. I never get an all-clear if a kit was left out or couldn't be read.
 6. The check never changes the kits' folders, and never puts the private report among them.
+
+## Other rules that a user would notice
+
+- Files are matched across kits by path, then by path with any numbers masked (`label-#.pdf`), then
+  by extension (`*.pdf`). Several that match in one kit are paired off in name order, so documents
+  with wholly random names may be paired wrongly. Each kit's totals and extremes are tested too.
+- The name of a kit's own folder is a feature, so kit numbers that were given out by group tell.
+- A kit has to be a real folder. One that's a link or an archive stops the check.
+- A name's length is counted in characters. Extended attributes and ACLs aren't surveyed.
+- A perfect separation gives exit code 1 even if chance could explain it.
+- Perfect findings rank first, and then the stronger ones. A split by value is marked down for how
+  many values there are, so it can be perfect with a strength below 1.
+- If a size, mode, owner or time tells only because some kits lack the file, the advice is to give
+  every kit the same files.
+- Shuffles keep the sizes of the groups, and know nothing of blocks or strata. There must be at
+  least 19, or chance could never be ruled out.
+- The list may use commas, semicolons or tabs. The order of its rows, other columns, the case of
+  the headings and spaces around a cell are ignored. The case of a kit or a group matters.
+- The list and the report can't be inside `KITS`, and the report can't be the list or a link.
+- If a check stops before it has any findings, an earlier report is left as it was.
