@@ -47,10 +47,10 @@ pub fn find(features: [Feature], real: Allocation, plan: shuffles.Plan) -> List<
     finding.could_be_chance == (100 * (finding.matching_shuffles + 1) > 5 * (plan.count + 1))
   }
 
-  lucky = shuffles.best_strengths(features.map(feature => feature.column), real, plan)
+  matches = shuffles.count_matches(features.map(feature => feature.column), real, plan)
   var found = List<Finding>()
   for at, feature in features {
-    finding = judge(at, feature, real, lucky)
+    finding = judge(at, feature, real, matches[at], plan)
     if finding.is_perfect or not finding.could_be_chance { found.push(finding) }
   }
 
@@ -58,11 +58,16 @@ pub fn find(features: [Feature], real: Allocation, plan: shuffles.Plan) -> List<
   found.sorted_by(finding => (not finding.is_perfect, -finding.strength, Int(finding.aspect)))
 }
 
-fn judge(at: Size, feature: Feature, real: Allocation, lucky: [F64]) -> Finding {
+fn judge(
+  at: Size,
+  feature: Feature,
+  real: Allocation,
+  matching_shuffles: Size,
+  plan: shuffles.Plan,
+) -> Finding {
   perfect = splits.perfect_split(feature.column, real)
   strongest = splits.strongest_split(feature.column, real)
   split = perfect else strongest.split
-  matching_shuffles = lucky.count(strength => strength >= strongest.strength)
   Finding {
     feature: at,
     aspect: aspect_to_mend(feature, split),
@@ -70,7 +75,7 @@ fn judge(at: Size, feature: Feature, real: Allocation, lucky: [F64]) -> Finding 
     strength: strongest.strength,
     is_perfect: perfect is not none,
     matching_shuffles,
-    could_be_chance: could_be_chance(matching_shuffles, lucky.size),
+    could_be_chance: could_be_chance(matching_shuffles, plan.count),
   }
 }
 

@@ -9,10 +9,32 @@ pub type Count = u32 where it >= 19, "must be at least 19"
 
 pub data Plan { seed: Int, count: Count }
 
-// Returns, for each shuffle, the strength of the best split of any column. Comparing a real split
-// with these allows for how many features were tried.
-pub fn best_strengths(columns: [Column], real: Allocation, plan: Plan) -> List<F64> uses nothing {
-  // Many features put the kits in the same order, and one of them is enough.
+// The shuffles are shared among the cores in this many parts.
+const part_count = 64
+
+// Returns, for each column, the number of shuffles in which some column was as strong as that one
+// really is. Comparing with the best of all allows for how many features were tried.
+pub fn count_matches(columns: [Column], real: Allocation, plan: Plan) -> List<Size> uses nothing {
+  strengths = columns.map(column => splits.strongest_split(column, real).strength)
+  distinct = without_repeats(columns)
+  parallel.fold(
+    plan.count,
+    part_count,
+    List.filled(columns.size, Size(0)),
+    (edit counts, index) => {
+      best = best_strength(distinct, shuffled(real, plan.seed, index))
+      for at, strength in strengths {
+        if best >= strength { counts[at] += 1 }
+      }
+    },
+    (edit counts, take more) => {
+      for at, count in more { counts[at] += count }
+    },
+  )
+}
+
+// Many features put the kits in the same order, and shuffling one of them is enough.
+fn without_repeats(columns: [Column]) -> List<Column> {
   var seen = Set<List<Reading>>(), distinct = List<Column>()
   for column in columns {
     if not seen.has(column.readings) {
@@ -21,15 +43,16 @@ pub fn best_strengths(columns: [Column], real: Allocation, plan: Plan) -> List<F
     }
   }
 
-  parallel.filled_by(plan.count, index => {
-    allocation = shuffled(real, plan.seed, index)
-    var best = 0.0
-    for column in distinct {
-      best = max(best, splits.strongest_split(column, allocation).strength)
-    }
+  distinct
+}
 
-    best
-  })
+fn best_strength(columns: [Column], allocation: Allocation) -> F64 {
+  var best = 0.0
+  for column in columns {
+    best = max(best, splits.strongest_split(column, allocation).strength)
+  }
+
+  best
 }
 
 // Each shuffle has its own generator, so the results don't depend on the number of cores. Of the

@@ -6,7 +6,7 @@ test "a shuffle keeps the sizes of the groups" (groups: List<Group>, seed: Int, 
 
 fn perfect_count(columns: [Column], seed: Int) -> Int {
   real = Allocation([:first, :first, :first, :second, :second, :second])
-  best_strengths(columns, real, Plan { seed, count: 2000 }).count(strength => strength == 1.0)
+  count_matches(columns, real, Plan { seed, count: 2000 })[0]
 }
 
 // There are 20 ways to choose three kits of six, and each of these columns separates two of them.
