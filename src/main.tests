@@ -1,5 +1,7 @@
 // These tests run the real main on a simulated machine.
+import system { FileTime }
 import server/scenarios { CommandResult, check_all_or_nothing, read_file, run_command, write_file }
+import ./aspects { Aspect }
 
 fn with_tool(scene: fn()) { scenarios.run(main, autostart: false, scene) }
 
@@ -64,6 +66,79 @@ test "a small trial's leak is reported with a note" with scenarios {
         Not examined: what the documents say, and the files that links lead to.
 
         """,
+    }
+  })
+}
+
+// Makes one kit differ from the usual in this aspect, and returns the feature that should show it.
+fn plant_leak(aspect: Aspect, kit: Int) -> Text {
+  label: Path = "kits/{kit}/label.pdf"
+  match aspect {
+    :contents => {
+      write_file("kits/{kit}/extra.txt", "")
+      "number of entries"
+    }
+    :name_length => {
+      io.rename(label, "kits/{kit}/label-p.pdf")
+      `length of the name of "*.pdf"`
+    }
+    :name => {
+      io.rename(label, "kits/{kit}/LABEL.pdf")
+      `name of "*.pdf"`
+    }
+    :size => {
+      write_file("kits/{kit}/label.pdf", "longer")
+      `size of "label.pdf"`
+    }
+    :mode => {
+      file_details.chmod(label, 0o400)
+      `mode of "label.pdf"`
+    }
+    :owner => {
+      file_details.chown(label, 7, none)
+      `user of "label.pdf"`
+    }
+    :time => {
+      file_details.set_times(label, FileTime.from_seconds(5), FileTime.from_seconds(5))
+      `time of "label.pdf"`
+    }
+    :link_target => {
+      io.remove("kits/{kit}/link")
+      file_details.make_symlink("other.pdf", "kits/{kit}/link")
+      `target of "link"`
+    }
+    :hard_link => {
+      file_details.make_hard_link(label, "twin-{kit}")
+      `number of hard links to "label.pdf"`
+    }
+  }
+}
+
+// Returns the lines from this heading to the next blank one.
+fn paragraph(text: Str, heading: Str) -> Text? {
+  (_, rest) = text.cut_text(". {heading}\n")
+  (try rest).cut_text("\n\n").0
+}
+
+test "each kind of leak is in the summary and the report, with a note if kits are few"
+    with scenarios {
+  aspect = each(Aspect.all)
+  (kit_count, is_few) = each((2, true), (5, true), (16, false))
+  with_tool(() => {
+    write_trial(kit_count, _ => ("label.pdf", "same"))
+    var feature = ""
+    for kit in 1..=kit_count {
+      file_details.make_symlink("label.pdf", "kits/{kit}/link")
+      if kit % 2 == 1 { feature = plant_leak(aspect, kit) }
+    }
+
+    run = run_command("kits list.csv --shuffles 199 --report private.txt")
+    private = read_file("private.txt") else panic("there's no report")
+    expect run.exit_code == 1 and run.stderr == ""
+    for (text, title) in [(run.stdout, Text(aspect.title)), (private, feature)] {
+      shown = paragraph(text, "{title}: perfect separation") else panic("{title} is missing")
+      expect shown.contains("chance could explain") == is_few
+      expect shown.ends_with(aspect.advice)
     }
   })
 }
