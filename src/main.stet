@@ -62,28 +62,81 @@ fn check_report_place(file: cli.File, options: Options) {
   }
 }
 
+spec fn is_asked_for(plan: shuffles.Plan, options: Options) -> Bool {
+  plan.seed == options.seed and plan.count == options.shuffles
+}
+
 fn check(options: Options) -> Outcome {
-  // It prints the summary of what was found, and gives an all-clear only if that's nothing.
+  // Each step is given all that the one before it returned, so nothing is lost between them.
+  claim before io.read_text(path, _) { path == options.list.path() }
+  claim before assignments.parse(parsed) {
+    any io.read_text returned text { parsed == text }
+  }
+
+  claim before survey.read_kits(top, names, ignored) {
+    top == options.kits.path()
+      and ignored == options.ignore
+      and any assignments.parse returned list { names == list.kits }
+  }
+
+  claim before features.measure(measuring) {
+    any survey.read_kits returned kits { measuring == kits }
+  }
+
+  claim before findings.find(judged, real, plan) {
+    is_asked_for(plan, options)
+      and (any features.measure returned measured { identical(judged, measured) })
+      and any assignments.parse returned list { real.groups == list.groups }
+  }
+
+  // The summary is of all the findings, and its other inputs say nothing about the groups.
+  claim before summary.text(summarized, kit_count, plan) {
+    is_asked_for(plan, options)
+      and (any findings.find returned found { identical(summarized, found) })
+      and any assignments.parse returned list { kit_count == list.kits.size }
+  }
+
+  // The report is of all the findings too.
+  claim before report.text(reported, described, named, plan) {
+    is_asked_for(plan, options)
+      and (any findings.find returned found { identical(reported, found) })
+      and (any features.measure returned measured { identical(described, measured) })
+      and any assignments.parse returned list { named == list }
+  }
+
+  // It prints the summary once, and nothing else on either stream.
   claim before io.write_stdout(printed) {
-    any summary.text(_, _, _) returned text { printed == text.bytes }
+    any summary.text returned text { printed == text.bytes }
   }
 
-  claim if succeeds {
-    any findings.find(_, _, _) returned found { (result == :all_clear) == found.is_empty() }
-  }
-
-  claim never uses Console except [io.write_stdout]
+  claim io.write_stdout.calls.size <= 1
+  claim if succeeds { io.write_stdout returned _ }
   claim never uses Stdout except [io.write_stdout]
+  claim never uses Log
 
-  // Nothing is judged unless the survey succeeded.
-  claim before findings.find(_, _, _) { survey.read_kits returned _ }
-
-  // The report is all that it writes, and only at a place that was found to be outside the kits.
-  claim never uses files except [files.read, io.save_private]
-  claim before io.save_private(saved, _) {
-    any io.is_within(path, folder) returned false {
-      path == saved and folder == options.kits.path()
+  // It gives an all-clear just if nothing was found.
+  claim if succeeds {
+    any findings.find returned found {
+      result == if found.is_empty() { :all_clear } else { :tells }
     }
+  }
+
+  // The report is all that it writes, and it's saved if it was asked for.
+  claim never uses files except [files.read, io.save_private]
+  claim if succeeds and options.report is not none { io.save_private returned _ }
+  claim before io.save_private(path, saved) {
+    options.report is some(file)
+      and path == file.path()
+      and any report.text returned text { saved == text.bytes }
+  }
+
+  // The report's place was found to be outside the kits, and to be neither a link nor the list.
+  claim before io.save_private(path, _) {
+    io.is_within(path, options.kits.path()) returned false
+      and io.is_same_file(path, options.list.path()) returned false
+      and any file_details.metadata(asked, follow) returned metadata {
+        asked == path and not follow and metadata?.kind != :link
+      }
   }
 
   if options.report is some(file) { check_report_place(file, options) }
@@ -101,6 +154,19 @@ fn check(options: Options) -> Outcome {
 }
 
 fn main() -> u8 {
+  // It runs the check that was asked for, and reaches files and standard output in no other way.
+  claim before check(checked) {
+    any cli.read<Options> returned options { identical(checked, options) }
+  }
+
+  claim never uses files except [check]
+  claim never uses Stdout except [check, cli.read, cli.report]
+
+  // Once the command line is accepted, the exit code says how the check ended.
+  claim if cli.read<Options> returned _ {
+    result == if check returned :all_clear { 0 } else if check returned :tells { 1 } else { 2 }
+  }
+
   options = cli.read<Options>("folder-tell") catch e { return cli.report(e) }
   outcome = check(options) catch e {
     message = system.unquoted_line("{e}")
