@@ -1,30 +1,95 @@
 // Tests how well the values of one feature tell the groups apart.
 import ./assignments { Group }
 
+part proofs/splits
+
 // A value's level is its position among the feature's distinct values, from the lowest.
 pub data Reading { kit: Size, level: Size }
 
 // One feature's readings, sorted by level. A kit has at most one, and none if it lacks the file.
 pub type Column {
   pub readonly readings: List<Reading>,
-  pub readonly value_count: Int,   // Having no reading counts as one more value.
-  pub readonly has_repeats: Bool,  // At least half of the kits share their value with another.
+  pub readonly kit_count: Size,
+  pub readonly value_count: Int,  // Having no reading counts as one more value.
+  pub readonly has_repeats: Bool,
 }
   claim every i in 0..@readings.size {
     every j in i..@readings.size { @readings[i].level <= @readings[j].level }
   }
+  claim is_one_per_kit(@readings, @kit_count)
+
+  // Values repeat if at least half of the kits share their value, or their lack of one.
+  claim @has_repeats == (2 * sharing_count(@readings, @kit_count) >= @kit_count)
+
+pub spec fn is_one_per_kit(readings: [Reading], kit_count: Int) -> Bool {
+  every i, reading in readings {
+    reading.kit < kit_count and every j in 0..i { readings[j].kit != reading.kit }
+  }
+}
+
+pub spec fn level_of(readings: [Reading], kit: Int) -> Size? {
+  readings.first_where(reading => reading.kit == kit)?.level
+}
+
+pub spec fn has_twin(readings: [Reading], kit_count: Int, kit: Int) -> Bool {
+  any other in 0..kit_count {
+    other != kit and level_of(readings, other) == level_of(readings, kit)
+  }
+}
+
+pub spec fn sharing_count(readings: [Reading], kit_count: Int) -> Int {
+  opaque
+  range_list(0, kit_count).count(kit => has_twin(readings, kit_count, kit))
+}
 
 // Takes the kits that have each value, from the lowest value to the highest.
 pub fn Column.new(holders: [List<Size>], kit_count: Size) -> Column {
-  var readings = List<Reading>()
-  for level, kits in holders {
-    for kit in kits { readings.push(Reading { kit, level }) }
+  claim result.kit_count == kit_count
+  claim every level, kits in holders {
+    every kit in kits { result.readings.has(Reading { kit, level }) }
   }
 
-  var sizes = holders.map(kits => Int(kits.size))
-  if readings.size < kit_count { sizes.push(kit_count - readings.size) }
-  sharing = sizes.filter(size => size > 1).sum()
-  Column { readings, value_count: sizes.size, has_repeats: 2 * sharing >= kit_count }
+  claim every reading in result.readings {
+    reading.level < holders.size and holders[reading.level].has(reading.kit)
+  }
+
+  var readings = List<Reading>(), sharing = 0
+  for level, kits in holders {
+    invariant every reading in readings { reading.level < level }
+    invariant sharing == shared_readings(readings)
+
+    spec before = readings
+    added = kits.map(kit => Reading { kit, level })
+    readings.extend(added)
+    if kits.size > 1 { sharing += kits.size }
+    proof shared_readings_grow(before, added, level)
+  }
+
+  check_one_per_kit(readings, kit_count)
+  missing = kit_count - readings.size
+  if missing > 1 { sharing += missing }
+  proof sharing_by_readings(readings, kit_count)
+  Column {
+    readings,
+    kit_count,
+    value_count: holders.size + (if missing > 0 { 1 } else { 0 }),
+    has_repeats: 2 * sharing >= kit_count,
+  }
+}
+
+// The splits count readings in place of kits, so a kit with two could hide a perfect separation.
+fn check_one_per_kit(readings: [Reading], kit_count: Size) {
+  claim is_one_per_kit(readings, kit_count)
+
+  var is_read = List.filled(kit_count, false)
+  for at, reading in readings {
+    invariant is_read.size == kit_count
+    invariant every i in 0..at { readings[i].kit < kit_count and is_read[readings[i].kit] }
+    invariant is_one_per_kit(readings[..at], kit_count)
+
+    if is_read[reading.kit] { panic("a kit has two values for one feature") }
+    is_read[reading.kit] = true
+  }
 }
 
 // The real assignment of kits to groups, or a shuffled one.

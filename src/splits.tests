@@ -36,6 +36,11 @@ test "values that alternate between the groups count only if they repeat" {
   expect perfect("11234567", "aabababb") is none
 }
 
+test "values repeat if at least half of the kits share one, or share the lack of one" {
+  expect column_of(each("11", "--", "1123", "--12", "11-23-", "111234")).has_repeats
+  expect not column_of(each("12", "1-", "11234", "--123", "11-23", "1112345")).has_repeats
+}
+
 type Digit = u8 where '1' <= it <= '6'
 data Sample { value: Digit?, is_first: Bool }
 
