@@ -115,28 +115,21 @@ pub type Split =
   | range(low: Size, high: Size)  // the kits with these levels, and the rest
   | by_value                      // each value belongs to one pile
 
-// No kit of this group lacks a reading.
-pub spec fn covers(column: Column, groups: [Group], group: Group) -> Bool {
-  column.readings.count(reading => groups.get(reading.kit) == group)
-    == groups.count(each => each == group)
-}
-
 // The kits with these levels are just the kits of this group.
 pub spec fn picks_out(column: Column, groups: [Group], low: Int, high: Int, group: Group) -> Bool {
-  groups.has(group) and covers(column, groups, group) and every reading in column.readings {
-    (low <= reading.level <= high) == (groups.get(reading.kit) == group)
+  groups.has(group) and every kit in 0..groups.size {
+    (level_of(column.readings, kit) is some(level) and low <= level <= high)
+      == (groups[kit] == group)
   }
 }
 
 // Values repeat, yet two kits with the same value, or with none, are always in the same group.
 pub spec fn shares_no_value(column: Column, groups: [Group]) -> Bool {
-  column.has_repeats
-    and (covers(column, groups, :first) or covers(column, groups, :second))
-    and every a in column.readings {
-      every b in column.readings {
-        if a.level == b.level { groups.get(a.kit) == groups.get(b.kit) }
-      }
+  2 * sharing_count(column.readings, groups.size) >= groups.size and every a in 0..groups.size {
+    every b in 0..groups.size {
+      if level_of(column.readings, a) == level_of(column.readings, b) { groups[a] == groups[b] }
     }
+  }
 }
 
 // Whether this split gets every kit right.
@@ -150,6 +143,7 @@ pub spec fn is_exact(split: Split, column: Column, groups: [Group]) -> Bool {
 
 // Returns a split that gets every kit right, if there is one.
 pub fn perfect_split(column: Column, allocation: Allocation) -> Split? {
+  require column.kit_count == allocation.groups.size
   claim if result is some(split) { is_exact(split, column, allocation.groups) }
   claim if result is none {
     every split: Split { not is_exact(split, column, allocation.groups) }
@@ -162,6 +156,7 @@ pub fn perfect_split(column: Column, allocation: Allocation) -> Split? {
 
 // Returns the range of levels that picks out all of this group and none of the other.
 fn range_of(column: Column, allocation: Allocation, group: Group) -> Split? {
+  require column.kit_count == allocation.groups.size
   claim if result is some(split) {
     split is :range(low, high) and picks_out(column, allocation.groups, low, high, group)
   }
@@ -170,6 +165,8 @@ fn range_of(column: Column, allocation: Allocation, group: Group) -> Split? {
     every low: Int, high: Int { not picks_out(column, allocation.groups, low, high, group) }
   }
 
+  proof count_shows_coverage(column, allocation.groups, group)
+  proof level_of_readings(column.readings, column.kit_count)
   members = column.readings.filter(reading => allocation.groups[reading.kit] == group)
   if members.size != allocation.size_of(group) { return none }
   low = (try members.min_by(reading => reading.level)).level
@@ -183,8 +180,10 @@ fn range_of(column: Column, allocation: Allocation, group: Group) -> Split? {
 
 // Whether no value occurs in both groups. That means nothing unless values repeat.
 fn separates_by_value(column: Column, allocation: Allocation) -> Bool {
+  require column.kit_count == allocation.groups.size
   claim result == shares_no_value(column, allocation.groups)
 
+  proof level_of_readings(column.readings, column.kit_count)
   if not column.has_repeats { return false }
   readings = column.readings
   for at in 1..readings.size {
@@ -193,12 +192,27 @@ fn separates_by_value(column: Column, allocation: Allocation) -> Bool {
     if is_same_value and not is_same_group { return false }
   }
 
+  prove every a in readings {
+    every b in readings {
+      if a.level == b.level { allocation.groups[a.kit] == allocation.groups[b.kit] }
+    }
+  }
+
   is_all_read(column, allocation, :first) or is_all_read(column, allocation, :second)
 }
 
+// No kit of this group lacks a reading.
+spec fn covers(column: Column, groups: [Group], group: Group) -> Bool {
+  every kit in 0..groups.size {
+    if groups[kit] == group { level_of(column.readings, kit) is not none }
+  }
+}
+
 fn is_all_read(column: Column, allocation: Allocation, group: Group) -> Bool {
+  require column.kit_count == allocation.groups.size
   claim result == covers(column, allocation.groups, group)
 
+  proof count_shows_coverage(column, allocation.groups, group)
   found = column.readings.count(reading => allocation.groups[reading.kit] == group)
   found == allocation.size_of(group)
 }

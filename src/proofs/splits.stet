@@ -29,6 +29,22 @@ proof fn count_by_kits(readings: [Reading], kit_count: Size, is_counted: fn(Int)
   }
 }
 
+proof fn count_shows_coverage(column: Column, groups: [Group], group: Group) {
+  require column.kit_count == groups.size
+  claim covers(column, groups, group)
+    == (column.readings.count(reading => groups.get(reading.kit) == group)
+      == groups.count(each => each == group))
+
+  readings = column.readings
+  kits = range_list(0, groups.size)
+  count_by_kits(readings, column.kit_count, kit => groups.get(kit) == group)
+  prove groups.count(each => each == group) == kits.count(kit => groups.get(kit) == group)
+  prove kits.count(kit => groups.get(kit) == group)
+    == kits.count(kit => level_of(readings, kit) is not none and groups.get(kit) == group)
+      + kits.count(kit => level_of(readings, kit) is none and groups.get(kit) == group)
+  count_range(kits, kit => level_of(readings, kit) is none and groups.get(kit) == group)
+}
+
 spec fn level_size(readings: [Reading], level: Int) -> Int {
   readings.count(reading => reading.level == level)
 }
