@@ -47,12 +47,43 @@ pub fn find(features: [Feature], real: Allocation, plan: shuffles.Plan) -> List<
     finding.could_be_chance == (100 * (finding.matching_shuffles + 1) > 5 * (plan.count + 1))
   }
 
+  // Each finding has its own feature's count, and every feature that beats chance is reported.
+  claim before shuffles.count_matches(columns, compared, planned) {
+    columns == features.map(feature => feature.column) and compared == real and planned == plan
+  }
+
+  claim any shuffles.count_matches returned counts {
+    (every finding in result { counts.get(finding.feature) == finding.matching_shuffles })
+      and every at in 0..features.size {
+        if counts.get(at) is some(count) and 100 * (count + 1) <= 5 * (plan.count + 1) {
+          any finding in result { finding.feature == at }
+        }
+      }
+  }
+
+  // Nothing else is reported, and a finding is blamed on its feature's aspect or on a missing file.
+  claim every finding in result {
+    (finding.is_perfect or not finding.could_be_chance)
+      and (finding.aspect == features[finding.feature].aspect or finding.aspect == :contents)
+  }
+
+  // Perfect findings rank first, and then the stronger ones.
+  claim every at in 1..result.size {
+    if result[at - 1].is_perfect == result[at].is_perfect {
+      result[at - 1].strength >= result[at].strength
+    } else {
+      result[at - 1].is_perfect
+    }
+  }
+
   matches = shuffles.count_matches(features.map(feature => feature.column), real, plan)
   var found = List<Finding>()
   for at, feature in features {
     finding = judge(at, feature, real, matches[at], plan)
     if finding.is_perfect or not finding.could_be_chance { found.push(finding) }
   }
+
+  prove every finding in found { finding.strength >= 0.0 }
 
   // Ties go by aspect, so that the summary's order says nothing about the files' names.
   found.sorted_by(finding => (not finding.is_perfect, -finding.strength, Int(finding.aspect)))

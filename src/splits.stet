@@ -238,6 +238,8 @@ fn Tally.is_one_group(self) -> Bool { @firsts == 0 or @firsts == @kits }
 // Tries each threshold, each single value, each run of values that only one group has, and the
 // split by value. This runs for every feature in every shuffle, so it allocates nothing.
 pub fn strongest_split(column: Column, allocation: Allocation) -> Scored {
+  claim result.strength >= 0.0  // So it's never NaN, which would upset the ranking.
+
   readings = column.readings
   everyone = Tally { kits: allocation.groups.size, firsts: allocation.first_size }
   all_read = Tally {
