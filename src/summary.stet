@@ -6,14 +6,41 @@ import ./shuffles { Plan }
 
 data Headline { aspect: Aspect, is_perfect: Bool, could_be_chance: Bool }
 
+// What a reader must see of a finding. The words are spelled out, so that a slip in the code's own
+// can't change them.
+pub spec fn entry(aspect: Aspect, is_perfect: Bool, could_be_chance: Bool) -> [u8] {
+  opaque
+  aspect.title.bytes
+    + (if is_perfect { ": perfect separation\n" } else { ": partial separation\n" }).bytes
+    + (if could_be_chance { "   Note: chance could explain this.\n" } else { "" }).bytes
+    + "   {aspect.advice}\n".bytes
+}
+
 pub fn text(found: [Finding], kit_count: Size, plan: Plan) -> Text {
+  // The first finding of each aspect is shown, with the note if chance could explain it.
+  claim every at, finding in found {
+    if found[..at].all(earlier => earlier.aspect != finding.aspect) {
+      result.bytes.contains(entry(finding.aspect, finding.is_perfect, finding.could_be_chance))
+    }
+  }
+
+  // No finding is played down: one of its aspect is shown that's at least as bad in both ways.
+  claim every finding in found {
+    any shown in found {
+      shown.aspect == finding.aspect
+        and (shown.is_perfect or not finding.is_perfect)
+        and (finding.could_be_chance or not shown.could_be_chance)
+        and result.bytes.contains(entry(shown.aspect, shown.is_perfect, shown.could_be_chance))
+    }
+  }
+
   headlines = found.map(finding => Headline {
     aspect: finding.aspect,
     is_perfect: finding.is_perfect,
     could_be_chance: finding.could_be_chance,
   })
 
-  render(headlines, kit_count, plan)
+  render(without_repeats(headlines), kit_count, plan)
 }
 
 // Two trials get the same summary if their findings agree in these three ways, whichever kits are
@@ -30,6 +57,10 @@ pub proof fn hides_the_details(a: [Finding], b: [Finding], kit_count: Size, plan
 }
 
 fn render(headlines: [Headline], kit_count: Size, plan: Plan) -> Text {
+  claim every headline in headlines {
+    result.bytes.contains(entry(headline.aspect, headline.is_perfect, headline.could_be_chance))
+  }
+
   var out = "Does the Folder Tell: shareable summary\n{describe_run(kit_count, plan)}\n\n"
   if headlines.is_empty() {
     out.add("{all_clear}\n")
@@ -37,30 +68,52 @@ fn render(headlines: [Headline], kit_count: Size, plan: Plan) -> Text {
     out.add("What separates the groups, strongest first:\n")
   }
 
-  for index, headline in without_repeats(headlines) {
-    aspect = headline.aspect
-    out.add("\n{index + 1}. {aspect.title}: {degree(headline.is_perfect)}\n")
-    if headline.could_be_chance { out.add("   {chance_note}\n") }
-    out.add("   {aspect.advice}\n")
+  for index, headline in headlines {
+    invariant every done in headlines[..index] {
+      out.bytes.contains(entry(done.aspect, done.is_perfect, done.could_be_chance))
+    }
+
+    out.add("\n{index + 1}. ")
+    out.add(describe(headline))
   }
 
   out + "\n{scope_note}\n"
 }
 
-// Keeps the first headline of each aspect, and a later one only if it's the first to rule out
-// chance.
-fn without_repeats(headlines: [Headline]) -> List<Headline> {
-  var kept = List<Headline>()
-  for headline in headlines {
-    is_repeat = kept.any(earlier => {
-      earlier.aspect == headline.aspect
-        and (headline.could_be_chance or not earlier.could_be_chance)
-    })
+fn describe(headline: Headline) -> Text {
+  claim result.bytes == entry(headline.aspect, headline.is_perfect, headline.could_be_chance)
 
-    if not is_repeat { kept.push(headline) }
+  var out = "{headline.aspect.title}: {degree(headline.is_perfect)}\n"
+  if headline.could_be_chance { out.add("   {chance_note}\n") }
+  out + "   {headline.aspect.advice}\n"
+}
+
+// Keeps the first headline of each aspect, and a later one only if it adds something, as the first
+// to rule out chance does.
+fn without_repeats(headlines: [Headline]) -> List<Headline> {
+  claim every headline in result { headlines.has(headline) }
+  claim every headline in headlines {
+    any kept in result { kept.stands_for(headline) }
+  }
+
+  claim every at, headline in headlines {
+    if headlines[..at].all(earlier => earlier.aspect != headline.aspect) { result.has(headline) }
+  }
+
+  var kept = List<Headline>()
+  for at, headline in headlines {
+    invariant every each in kept { headlines[..at].has(each) }
+
+    if not kept.any(earlier => earlier.stands_for(headline)) { kept.push(headline) }
   }
 
   kept
+}
+
+fn Headline.stands_for(self, other: Headline) -> Bool {
+  @aspect == other.aspect
+    and (@is_perfect or not other.is_perfect)
+    and (other.could_be_chance or not @could_be_chance)
 }
 
 // The private report uses these words too.

@@ -3,10 +3,11 @@ test "an aspect is named once, unless a later finding rules out chance" {
   partial = Headline { aspect: :size, is_perfect: false, could_be_chance: false }
   mode = Headline { aspect: :mode, is_perfect: true, could_be_chance: false }
   expect without_repeats([mode, lucky, lucky, partial, partial, mode]) == [mode, lucky, partial]
+  expect without_repeats([partial, lucky]) == [partial, lucky]
 }
 
 test "the summary names just the aspects that were found" (headlines: List<Headline>) {
-  shown = render(headlines, 10, Plan { seed: 1, count: 99 })
+  shown = render(without_repeats(headlines), 10, Plan { seed: 1, count: 99 })
   for aspect in Aspect.all {
     own = headlines.filter(headline => headline.aspect == aspect)
     expect shown.contains(". {aspect.title}: ") == not own.is_empty()
