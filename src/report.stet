@@ -11,39 +11,66 @@ import ./summary
 const max_values_shown = 4
 
 pub fn text(found: [Finding], features: [Feature], list: Assignments, plan: Plan) -> Text {
-  var lines: List<Text> = [
-    "Does the Folder Tell: PRIVATE report",
-    "This can unblind the trial. Keep it with the list of assignments.",
-    summary.describe_run(list.kits.size, plan),
-    "Features that vary: {features.size}. Features that separate the groups: {found.size}.",
-    "",
-  ]
-
-  if found.is_empty() { lines.extend([summary.all_clear, ""]) }
-  for index, finding in found {
-    feature = features[finding.feature]
-    lines.push("{index + 1}. {feature.title}: {summary.degree(finding.is_perfect)}")
-    for line in details(finding, feature, list, plan) { lines.push("   {line}") }
-    lines.push("")
+  // Every finding has an entry, under its own feature's title.
+  claim every index, finding in found {
+    finding.feature < features.size
+      and result.contains(entry(index + 1, finding, features[finding.feature], list, plan))
   }
 
-  lines.push(summary.scope_note)
+  var out = """
+    Does the Folder Tell: PRIVATE report
+    This can unblind the trial. Keep it with the list of assignments.
+    {summary.describe_run(list.kits.size, plan)}
+    Features that vary: {features.size}. Features that separate the groups: {found.size}.
 
-  // A file's name may hold a line break or a terminal's escape.
-  lines.map(line => "{printf.replace_control_chars(line)}\n").join("")
+
+    """
+
+  if found.is_empty() { out.add("{summary.all_clear}\n\n") }
+  for index, finding in found {
+    invariant every at in 0..index {
+      found[at].feature < features.size
+        and out.contains(entry(at + 1, found[at], features[found[at].feature], list, plan))
+    }
+
+    out.add(entry(index + 1, finding, features[finding.feature], list, plan))
+  }
+
+  out + "{summary.scope_note}\n"
 }
 
-fn details(finding: Finding, feature: Feature, list: Assignments, plan: Plan) -> List<Text> {
-  var lines = Group.all.map(group => "{list.name_of(group)}: {values_of(feature, list, group)}")
-  lines.push("Split: {describe_split(finding.split, feature, list)}")
-  lines.push(
-    "Strength: {finding.strength.to_fixed(2)}. Some feature was as strong in "
-      + "{finding.matching_shuffles.with_commas()} of {Int(plan.count).with_commas()} shuffles."
+// A name may hold a line break or a terminal's escape, so those are replaced.
+fn entry(rank: Int, finding: Finding, feature: Feature, list: Assignments, plan: Plan) -> Text {
+  // It begins with the title and the degree. The words are spelled out, so that a slip in the
+  // code's own can't change them.
+  claim result.bytes.starts_with(
+    "{rank}. {printf.replace_control_chars(feature.title)}: ".bytes
+      + (if finding.is_perfect { "perfect separation\n" } else { "partial separation\n" }).bytes
   )
 
-  if finding.could_be_chance { lines.push(summary.chance_note) }
-  lines.push(finding.aspect.advice)
-  lines
+  // Between the count of shuffles and the advice is the note, just if chance could explain it.
+  claim result.bytes.ends_with(
+    " shuffles.\n".bytes
+      + (if finding.could_be_chance { "   Note: chance could explain this.\n" } else { "" }).bytes
+      + "   {finding.aspect.advice}\n\n".bytes
+  )
+
+  title = printf.replace_control_chars(feature.title)
+  var out = "{rank}. {title}: {summary.degree(finding.is_perfect)}\n"
+  out.add(details(finding.split, feature, list))
+  out.add(
+    "   Strength: {finding.strength.to_fixed(2)}. Some feature was as strong in "
+      + "{finding.matching_shuffles.with_commas()} of {Int(plan.count).with_commas()} shuffles.\n"
+  )
+
+  if finding.could_be_chance { out.add("   {summary.chance_note}\n") }
+  out + "   {finding.aspect.advice}\n\n"
+}
+
+fn details(split: splits.Split, feature: Feature, list: Assignments) -> Text {
+  var lines = Group.all.map(group => "{list.name_of(group)}: {values_of(feature, list, group)}")
+  lines.push("Split: {describe_split(split, feature, list)}")
+  lines.map(line => "   {printf.replace_control_chars(line)}\n").join("")
 }
 
 fn values_of(feature: Feature, list: Assignments, group: Group) -> Text {

@@ -45,6 +45,17 @@ test "a missing file is shown, and a name can't control the terminal" {
   expect shown.contains("placebo: present in 6 kits\n   active: none in 6 kits\n")
 }
 
+test "a value can't control the terminal either" {
+  shown = report_on(kit => Entry {
+    ..samples.file("a"),
+    kind: :link,
+    target: Text(if kit % 2 == 0 { "x\n\u{1b}" } else { "y" }),
+  })
+
+  expect shown.contains("placebo: \"x\u{fffd}\u{fffd}\" in 6 kits\n")
+    and not shown.contains("\u{1b}")
+}
+
 test "an all-clear says so" {
   expect report_on(_ => samples.file("a")).contains(summary.all_clear)
 }
