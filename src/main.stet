@@ -3,6 +3,7 @@ import cli
 import file_details
 import io
 import system
+import ./aspects { Aspect }
 import ./assignments
 import ./features
 import ./findings
@@ -66,7 +67,29 @@ spec fn is_asked_for(plan: shuffles.Plan, options: Options) -> Bool {
   plan.seed == options.seed and plan.count == options.shuffles
 }
 
+// The summary names this aspect as a perfect separation, with the note or without it.
+spec fn calls_perfect(text: [u8], aspect: Aspect) -> Bool {
+  text.contains(summary.entry(aspect, true, true))
+    or text.contains(summary.entry(aspect, true, false))
+}
+
 fn check(options: Options) -> Outcome {
+  // Whoever runs it is told of any measured feature that gives the groups away.
+  claim if succeeds {
+    any features.measure returned measured {
+      any assignments.parse returned list {
+        any io.write_stdout(printed) returned _ {
+          every feature in measured {
+            if any split: splits.Split { splits.is_exact(split, feature.column, list.groups) } {
+              result == :tells
+                and (calls_perfect(printed, feature.aspect) or calls_perfect(printed, :contents))
+            }
+          }
+        }
+      }
+    }
+  }
+
   // Each step is given all that the one before it returned, so nothing is lost between them.
   claim before io.read_text(path, _) { path == options.list.path() }
   claim before assignments.parse(parsed) {
