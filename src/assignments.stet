@@ -39,6 +39,24 @@ data Row { kit: Text, group: Text }
 
 // Reads CSV that has the columns kit and group, and ignores any others.
 pub fn parse(text: Str) -> Assignments {
+  // No row is lost or added, and each kit is in the group that its row names.
+  claim if succeeds {
+    any read_rows returned rows {
+      result.kits.size == rows.size and result.groups.size == rows.size and every row in rows {
+        any at, kit in result.kits {
+          kit == row.kit and result.name_of(result.groups[at]) == row.group
+        }
+      }
+    }
+  }
+
+  // There are two different groups, and neither is empty.
+  claim if succeeds {
+    result.first_name != result.second_name
+      and result.groups.has(:first)
+      and result.groups.has(:second)
+  }
+
   rows = read_rows(text).sorted_by(row => row.kit[..])
   first = rows.first() else fail ListError.too_few_groups
   second = rows.first_where(row => row.group != first.group) else fail ListError.too_few_groups
@@ -51,11 +69,24 @@ pub fn parse(text: Str) -> Assignments {
 }
 
 fn read_rows(text: Str) -> List<Row> {
+  // There's no third group.
+  claim if succeeds {
+    every a in result {
+      every b in result {
+        every c in result {
+          a.group == b.group or b.group == c.group or a.group == c.group
+        }
+      }
+    }
+  }
+
   var reader = csv.named_reader(text, csv.guess_separator(text))
   reader.rename_columns(name => name.trim().lower_ascii())
 
   var rows = List<Row>(), kits = Set<Text>(), groups = Set<Text>()
   while reader.next() {
+    invariant groups.size <= 2 and every row in rows { groups.has(row.group) }
+
     kit = (reader.get("kit") else fail ListError.missing_column).trim()
     group = (reader.get("group") else fail ListError.missing_column).trim()
     if kit.is_empty() or group.is_empty() { fail ListError.empty_cell(reader.line) }

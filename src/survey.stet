@@ -38,7 +38,24 @@ Mismatch is Shown {
 // Surveys the named kits in that order. It fails if any part of one can't be read, or if the folder
 // holds something else that isn't `ignored`, since that could be a kit that the list left out.
 pub fn read_kits(top: Path, names: [Text], ignored: [Text]) -> List<Kit> {
-  claim if succeeds { result.size == names.size }
+  // Each listed kit is surveyed in its place in the list, which is how it's tied to its group.
+  claim if succeeds {
+    result.size == names.size
+      and every at, name in names { result[at].entries.first()?.name == name }
+  }
+
+  // Whatever else the folder holds was ignored by name.
+  claim before io.Folder.open_to_read(opened) { opened == top }
+  claim if succeeds {
+    any io.Folder.list_names(_, below) returned found {
+      below == "" and every name in found { names.has(name) or ignored.has(name) }
+    }
+  }
+
+  // A folder or an entry that can't be read is never passed over.
+  claim if succeeds {
+    io.Folder.subfolder never failed and file_trees.walk_in never failed and read_entry never failed
+  }
 
   folder = io.Folder.open_to_read(top)
   check_names(folder.list_names(), names, ignored)
@@ -62,8 +79,17 @@ fn check_names(found: [Text], listed: [Text], ignored: [Text]) {
 }
 
 fn read_kit(folder: io.Folder, name: Str) -> Kit {
+  claim if succeeds { result.entries.first()?.name == name }
+
   var entries: List<Entry> = [entry_of("", name, file_details.metadata_of(folder), none)]
   file_trees.walk_in(folder, step => {
+    // The walk records all that it finds, enters every folder and stops at the first failure.
+    claim if step.event is :failed(_) { fails }
+    claim if succeeds { result is :enter }
+    claim if succeeds and step.event is :found(_) {
+      any read_entry returned entry { entries == old entries + [entry] }
+    }
+
     match step.event {
       :found(_) => entries.push(read_entry(step))
       :failed(reason) => fail file_trees.error_at(step, reason)
