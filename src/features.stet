@@ -43,6 +43,12 @@ fn Features.measure_basics(edit self, title: Str, entries: [Subject<Entry>]) {
 
   @add(:contents, "kind of {title}", entries, entry => :word(entry.kind.name))
   @add_texts(:name, :name_length, "name of {title}", entries, entry => entry.name)
+
+  // The lineup can match files that are in different folders, such as v1 and v2.
+  @add_texts(:name, :name_length, "folder path of {title}", entries, entry => {
+    names.folder(entry.path)
+  })
+
   @add(:size, "size of {title}", entries, entry => {
     if entry.kind is :file { :amount(entry.size) } else { none }
   })

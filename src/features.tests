@@ -42,6 +42,13 @@ test "a name is measured whole and by its parts" {
   expect changes(file("abc")).has("name_length: length of the longest name: 1 3")
 }
 
+test "matched files that are in different folders" {
+  expect measured([kit([file("v1/label-7.pdf")]), kit([file("v2/label-7.pdf")])]) == [
+    `name: folder path of "v#/label-#.pdf": "v1" "v2"`,
+    `name: number 1 in the folder path of "v#/label-#.pdf": 1 2`,
+  ]
+}
+
 test "a file that only some kits have" {
   found = measured([kit([file("a")]), kit([file("a"), file("b.txt")])])
   expect found.filter(line => line.contains("b.txt") or line.contains("*"))

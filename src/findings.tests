@@ -1,4 +1,5 @@
 import random
+import system { FileTime }
 import ./assignments { Group }
 import ./samples
 import ./survey { Entry }
@@ -65,4 +66,87 @@ test "noise seldom passes for a leak" {
   }
 
   expect 1 <= alarms <= 18
+}
+
+// In a name, N stands for the kit's number. Every kit has all of these folders.
+table Folder | prefix: Str {
+  top        | ""
+  first      | "v1/"
+  second     | "v2/"
+  named      | "docs/"
+  numbered   | "N-v1/"
+  renumbered | "N-v2/"
+}
+
+table Name | text: Str {
+  plain    | "use.txt"
+  other    | "fyi.txt"
+  bare     | "use"
+  label    | "label-N.pdf"
+  first    | "label-N-v1.pdf"
+  second   | "label-N-v2.pdf"
+}
+
+type Quirk = ordinary | size | mode | user | group | time | nanos | link | other_link | hard_link
+data Document { folder: Folder, name: Name, quirk: Quirk }
+type Documents = List<Document> where it.size <= 4
+
+// A later document replaces an earlier one at the same path.
+fn kit_with(documents: [Document], number: Int) -> survey.Kit {
+  var entries = Map<Text, Entry>()
+  for folder in Folder.all[1..] {
+    path = folder.prefix.trim_suffix("/").replace("N", "{number}")
+    entries[path] = Entry { ..samples.file(path), kind: :folder }
+  }
+
+  for document in documents {
+    file = samples.file("{document.folder.prefix}{document.name.text}".replace("N", "{number}"))
+    entries[file.path] = match document.quirk {
+      :ordinary => file
+      :size => Entry { ..file, size: 0 }
+      :mode => Entry { ..file, mode: 0o2644 }
+      :user => Entry { ..file, user: 0 }
+      :group => Entry { ..file, group: 0 }
+      :time => Entry { ..file, modified: FileTime.from_seconds(-1) }
+      :nanos => Entry { ..file, modified: FileTime.from_seconds(0, 1) }
+      :link => Entry { ..file, kind: :link, target: "{number}/a" }
+      :other_link => Entry { ..file, kind: :link, target: "{number}/b" }
+      :hard_link => Entry { ..file, hard_links: 2, identity: (1, number) }
+    }
+  }
+
+  samples.kit(entries.values().sorted_by(entry => entry.path[..]), "{number}")
+}
+
+// Makes each group's kits from its own template. The kits' numbers alternate between the groups,
+// so with four or more they tell nothing.
+fn is_told(first: [Document], second: [Document], kit_count: Size) -> Bool {
+  kits = List.filled_by(kit_count, kit => kit_with(if kit % 2 == 0 { first } else { second }, kit))
+  find(features.measure(kits), alternating(kit_count), shuffles.Plan { seed: 1, count: 19 })
+    .any(finding => finding.is_perfect)
+}
+
+// This knows nothing of slots or features. It asks only whether a site could see a difference.
+test "two templates are told apart just if their listings differ" (
+  common: Documents,
+  first: Document?,
+  second: Document?,
+) {
+  (a, b) = (with_one_more(common, first), with_one_more(common, second))
+  expect is_told(a, b, 4) == (kit_with(a, 0) != kit_with(b, 0))
+}
+
+fn with_one_more(documents: [Document], more: Document?) -> List<Document> {
+  if more is some(document) { documents + [document] } else { copy documents }
+}
+
+test "one document's folder, name or quirk is enough to tell" {
+  usual = Document { folder: each(Folder.all), name: each(Name.all), quirk: :ordinary }
+  changed = Folder.all.map(folder => Document { ..usual, folder })
+    + Name.all.map(name => Document { ..usual, name })
+    + Quirk.all.map(quirk => Document { ..usual, quirk })
+
+  for document in changed {
+    expect is_told([usual], [document], 4) == (document != usual)
+  }
 }

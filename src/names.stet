@@ -24,6 +24,15 @@ expect extension("label.v2.pdf") == ".pdf"
 expect extension("README") == ""
 expect extension(".hidden") == ""
 
+// Returns all of a path but its last name.
+pub fn folder(path: Str) -> Text {
+  (before, some(_)) = path.cut_last('/') else return ""
+  before
+}
+
+expect folder("docs/v1/label.pdf") == "docs/v1"
+expect folder("label.pdf") == ""
+
 // Returns each run of digits without its leading zeros. They stay text, since they can be any size.
 pub fn numbers(name: Str) -> List<Text> {
   var found = List<Text>(), digits = ""
