@@ -114,3 +114,26 @@ test "hard links are told apart by the file that they share" {
   expect changes(Entry { ..file("a"), hard_links: 3 })
     .has(`hard_link: number of hard links to "a": 1 3`)
 }
+
+// If the levels were out of order, no range could pick out the kits above a threshold.
+test "times, spans, modes and numbers in names are ordered by size" {
+  steps = [(-2, 5), (-1, 0), (9, 0), (9, 1), (10, 0), (1 << 40, 0)]
+  kits = List.filled_by(steps.size, at => {
+    (seconds, nanos) = steps[at]
+    kit(
+      [Entry { ..file_at("a", seconds, nanos), mode: 3 << at }, file_at("b", -10)],
+      ["0", "2", "009", "10", "99", "100000000000000000000"][at],
+    )
+  })
+
+  title = each(
+    `time of "a"`,
+    `mode of "a"`,
+    "time from the oldest file to the newest",
+    "number 1 in the name of the kit's folder",
+  )
+
+  feature = measure(kits.reversed()).first_where(each => each.title == title) else panic("missing")
+  expect feature.column.readings.map(reading => (reading.kit, reading.level))
+    == [(5, 0), (4, 1), (3, 2), (2, 3), (1, 4), (0, 5)]
+}

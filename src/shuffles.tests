@@ -18,3 +18,39 @@ test "luck grows with the number of different features" {
   expect perfect_count([halves, halves], 1) == perfect_count([halves], 1)
   expect perfect_count([halves], 2) != perfect_count([halves], 1)
 }
+
+type Level = u8 where it <= 3
+
+// One kit's group, and its values of three features.
+data Row { group: Group, levels: [Level?; 3] }
+type Rows = List<Row> where it.size <= 10
+
+fn columns_of(rows: [Row]) -> List<Column> {
+  kits = List.filled_by(rows.size, kit => Size(kit))
+  [0, 1, 2].map(feature => {
+    holders = [0, 1, 2, 3].map(level => kits.filter(kit => rows[kit].levels[feature] == level))
+    Column(holders.filter(holding => not holding.is_empty()), rows.size)
+  })
+}
+
+fn is_matched(column: Column, columns: [Column], real: Allocation, other: Allocation) -> Bool {
+  strength = splits.strongest_split(column, real).strength
+  columns.any(rival => splits.strongest_split(rival, other).strength >= strength)
+}
+
+test "the counts match a plain loop over every shuffle and feature" (rows: Rows, seed: Int) {
+  columns = columns_of(rows)
+  real = Allocation(rows.map(row => row.group))
+  plan = Plan { seed, count: each<Count>(19, 65) }  // Fewer shuffles than parts, and more.
+  all = List.filled_by(plan.count, index => shuffled(real, seed, index))
+  expect count_matches(columns, real, plan)
+    == columns.map(column => all.count(other => is_matched(column, columns, real, other)))
+}
+
+// Each of the 10 should come up 500 times, give or take 21.
+test "every assignment is as likely as any other" {
+  real = Allocation([:first, :second, :first, :second, :second])
+  var counts = Map<List<Group>, Int>()
+  for index in 0..5000 { counts.increment(shuffled(real, 1, index).groups) }
+  expect counts.size == 10 and counts.all((_, count) => 420 <= count <= 580)
+}
