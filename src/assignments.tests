@@ -12,6 +12,13 @@ test "a spreadsheet's export is understood" {
   expect parse(exported) == parse("kit,group\n1,A\n2,B")
 }
 
+test "a kit with an odd name keeps its row and its group" {
+  kit = each("#7", "007", "kit", "a b", "é", "-", "a,b", "a;b", "a\nb")
+  list = parse("kit,group\n\"{kit}\",placebo\n7,active\n")
+  expect list.kits.size == 2
+  expect list.name_of(list.groups[list.kits.find(kit) else panic("it was lost")]) == "placebo"
+}
+
 test "a list that can't be trusted is refused" {
   expect parse("1,a\n2,b\n3,a\n") fails ListError.missing_column
   expect parse("kit,group\n1,a\n2,\n") fails ListError.empty_cell(3)

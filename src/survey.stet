@@ -80,6 +80,9 @@ fn check_names(found: [Text], listed: [Text], ignored: [Text]) {
 
 fn read_kit(folder: io.Folder, name: Str) -> Kit {
   claim if succeeds { result.entries.first()?.name == name }
+  claim if succeeds {
+    every read_entry returned entry { result.entries.has(entry) }
+  }
 
   var entries: List<Entry> = [entry_of("", name, file_details.metadata_of(folder), none)]
   file_trees.walk_in(folder, step => {

@@ -23,6 +23,29 @@ test "a survey has every entry, with its size, mode and time" {
   expect kits[1].entries[1].size == 4
 }
 
+test "a hidden file, a folder and the kit's own folder keep their owners, special bits and times" {
+  io.save("kits/1/.hidden", "")
+  name = each("", "docs", ".hidden")
+  path: Path = if name == "" { "kits/1" } else { "kits/1/{name}" }
+  time = FileTime.from_seconds(-1000, 5)
+  file_details.chown(path, 7, 8)
+  file_details.chmod(path, 0o7755)
+  file_details.set_times(path, time, FileTime.from_seconds(0))
+
+  entries = read_kits("kits", ["1", "2"], [])[0].entries
+  entry = entries.first_where(entry => entry.path == name) else panic("it wasn't surveyed")
+  expect (entry.user, entry.group, entry.mode, entry.modified) == (7, 8, 0o7755, time)
+}
+
+test "the order in which files were made doesn't change the survey" {
+  for name in each(["a", "B", "c"], ["c", "a", "B"], ["B", "c", "a"]) {
+    io.save("kits/2/{name}", "")
+  }
+
+  expect read_kits("kits", ["1", "2"], [])[1].entries.map(entry => entry.path)
+    == ["", "B", "a", "c", "label.pdf"]
+}
+
 test "links are recorded and not followed" {
   file_details.make_symlink("../1/docs", "kits/2/docs")
   file_details.make_hard_link("kits/1/label.pdf", "kits/2/twin.pdf")

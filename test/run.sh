@@ -60,10 +60,20 @@ make_uniform_kits
 expect_exit 0 kits list.csv
 expect_exit 0 kits /dev/stdin < list.csv
 
+# Sizes count to the byte, even above 4 GiB. These files are sparse.
+make_uniform_kits
+truncate -s 5G kits/*/docs/use.txt
+for kit in $placebo; do truncate -s +1 "kits/$kit/docs/use.txt"; done
+level_times
+expect_exit 1 kits list.csv --report report.txt
+grep -qF 'placebo: 5368709121 in 10 kits' report.txt || fail "the report misses a large size"
+
 echo label > shared.pdf
 expect_leak "name lengths" 'length of the name of "*.pdf"' 'mv label-$kit.pdf label-$kit-p.pdf'
 expect_leak "file sizes" 'size of "label-#.pdf"' 'echo >> label-$kit.pdf'
 expect_leak "modes" 'mode of "docs/use.txt"' 'chmod u+x docs/use.txt'
+expect_leak "modes" "mode of the kit's folder" 'chmod +t .'
+expect_leak "which files are there" 'presence of ".hidden"' 'touch .hidden'
 expect_leak "link targets" 'target of "readme"' 'ln -sfn /nowhere/placebo/$kit readme'
 expect_leak "hard links" 'number of hard links to "label-#.pdf"' \
   'ln -f ../../shared.pdf label-$kit.pdf'
