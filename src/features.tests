@@ -30,6 +30,60 @@ test "sizes, modes and owners" {
   expect changes(Entry { ..file("a"), group: 0 }) == [`owner: group of "a": 1000 0`]
 }
 
+test "folders, links and the kit's own folder are measured too" {
+  (at, title) = each((0, "the kit's folder"), (1, `"folder"`), (2, `"link"`))
+  usual = kit([
+    Entry { ..file("folder"), kind: :folder },
+    Entry { ..file("link"), kind: :link, target: "x" },
+  ])
+
+  var other = copy usual
+  other.entries[at] = Entry {
+    ..usual.entries[at],
+    mode: 0o700,
+    user: 1,
+    group: 2,
+    modified: FileTime.from_seconds(3),
+  }
+
+  found = measured([usual, other])
+  expect found.has("owner: user of {title}: 1000 1")
+    and found.has("owner: group of {title}: 1000 2")
+  expect found.has("time: time of {title}: 1970-01-01T00:00:00Z 1970-01-01T00:00:03Z")
+  expect found.any(line => line.starts_with("mode: mode of {title}")) == (title != `"link"`)
+}
+
+test "a kit's totals and extremes" {
+  found = measured([
+    kit([Entry { ..file("a"), size: 1 }, Entry { ..file("d/bb"), size: 20 }]),
+    kit([Entry { ..file("éééé"), size: 300 }, Entry { ..file("e"), size: 4 }]),
+  ])
+
+  expect found.last_items(5) == [
+    "name_length: total length of the names: 3 5",
+    "name_length: length of the longest name: 2 4",
+    "size: total size: 21 304",
+    "size: size of the largest file: 20 300",
+    "size: size of the smallest file: 1 4",
+  ]
+}
+
+type Small = Int where -1 <= it <= 2
+
+test "a feature holds each kit's value, and is left out only if all are alike" (
+  amounts: List<Small?>,
+) {
+  var found = Features { kit_count: amounts.size }
+  subjects = List.filled_by(amounts.size, kit => Subject { kit, item: amounts[kit] })
+  found.add(:size, "size", subjects, amount => :amount(try amount))
+  expect found.list.size == if amounts.all(amount => amount == amounts[0]) { 0 } else { 1 }
+  for feature in found.list {
+    var held = List<Value?>.filled(amounts.size, none)
+    for reading in feature.column.readings { held[reading.kit] = feature.values[reading.level] }
+    expect held == amounts.map(amount => amount.map(number => Value.amount(number)))
+  }
+}
+
 test "a name is measured whole and by its parts" {
   expect measured([kit([], "k-09"), kit([], "k-10é")]) == [
     `name: name of the kit's folder: "k-09" "k-10é"`,

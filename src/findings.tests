@@ -38,6 +38,13 @@ test "a file that only one group has isn't blamed on its size" {
     == ["contents: perfect", "contents: perfect"]
 }
 
+test "nor is it blamed on its mode, owner or time" {
+  expect found_with(20, kit => {
+    if kit % 2 == 1 { return samples.file("b") }
+    Entry { ..samples.file("a"), mode: kit, user: kit, modified: FileTime.from_seconds(kit) }
+  }) == List.filled(4, Text("contents: perfect"))
+}
+
 test "one small batch from a single group is noticed" {
   expect found_with(400, kit => sized(if kit % 2 == 0 and kit < 40 { 4000 } else { kit * 20 }))
     == ["size: partial"]
