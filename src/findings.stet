@@ -23,6 +23,13 @@ fn could_be_chance(matching_shuffles: Size, shuffle_count: Size) -> Bool {
 expect not could_be_chance(0, 19) and could_be_chance(1, 19)
 expect not could_be_chance(499, 10_000) and could_be_chance(500, 10_000)
 
+// Perfect findings rank first, and then the stronger ones. Ties go by aspect, so that the summary's
+// order says nothing about the files' names.
+pub spec fn may_precede(a: Finding, b: Finding) -> Bool {
+  if a.is_perfect != b.is_perfect { return a.is_perfect }
+  a.strength > b.strength or (a.strength == b.strength and Int(a.aspect) <= Int(b.aspect))
+}
+
 // Returns each feature that separates the groups perfectly, and then each that does so better than
 // chance, with the strongest first.
 pub fn find(features: [Feature], real: Allocation, plan: shuffles.Plan) -> List<Finding>
@@ -67,14 +74,7 @@ pub fn find(features: [Feature], real: Allocation, plan: shuffles.Plan) -> List<
       and (finding.aspect == features[finding.feature].aspect or finding.aspect == :contents)
   }
 
-  // Perfect findings rank first, and then the stronger ones.
-  claim every at in 1..result.size {
-    if result[at - 1].is_perfect == result[at].is_perfect {
-      result[at - 1].strength >= result[at].strength
-    } else {
-      result[at - 1].is_perfect
-    }
-  }
+  claim every at in 1..result.size { may_precede(result[at - 1], result[at]) }
 
   matches = shuffles.count_matches(features.map(feature => feature.column), real, plan)
   var found = List<Finding>()
@@ -85,7 +85,6 @@ pub fn find(features: [Feature], real: Allocation, plan: shuffles.Plan) -> List<
 
   prove every finding in found { finding.strength >= 0.0 }
 
-  // Ties go by aspect, so that the summary's order says nothing about the files' names.
   found.sorted_by(finding => (not finding.is_perfect, -finding.strength, Int(finding.aspect)))
 }
 

@@ -35,8 +35,17 @@ pub fn count_matches(columns: [Column], real: Allocation, plan: Plan) -> List<Si
 
 // Many features put the kits in the same order, and shuffling one of them is enough.
 fn without_repeats(columns: [Column]) -> List<Column> {
+  // No feature escapes the allowance for how many were tried.
+  claim every column in columns {
+    any kept in result { kept.readings == column.readings }
+  }
+
   var seen = Set<List<Reading>>(), distinct = List<Column>()
   for column in columns {
+    invariant every readings in seen {
+      any kept in distinct { kept.readings == readings }
+    }
+
     if not seen.has(column.readings) {
       seen.add(column.readings)
       distinct.push(column)
@@ -58,6 +67,8 @@ fn best_strength(columns: [Column], allocation: Allocation) -> F64 {
 // Each shuffle has its own generator, so the results don't depend on the number of cores. Of the
 // real allocation, it uses only the sizes of the groups.
 fn shuffled(real: Allocation, seed: Int, index: Int) -> Allocation {
+  claim result.groups.size == real.groups.size and result.size_of(:first) == real.size_of(:first)
+
   var groups = List.filled(real.size_of(:first), Group.first)
   groups.grow_to(real.groups.size, :second)
   var rng = random.stream(seed, index)
