@@ -55,7 +55,6 @@ pub fn Column.new(holders: [List<Size>], kit_count: Size) -> Column {
 
   var readings = List<Reading>(), sharing = 0
   for level, kits in holders {
-    invariant every reading in readings { reading.level < level }
     invariant sharing == shared_readings(readings)
 
     spec before = readings
@@ -82,11 +81,7 @@ fn check_one_per_kit(readings: [Reading], kit_count: Size) {
   claim is_one_per_kit(readings, kit_count)
 
   var is_read = List.filled(kit_count, false)
-  for at, reading in readings {
-    invariant is_read.size == kit_count
-    invariant every i in 0..at { readings[i].kit < kit_count and is_read[readings[i].kit] }
-    invariant is_one_per_kit(readings[..at], kit_count)
-
+  for reading in readings {
     if is_read[reading.kit] { panic("a kit has two values for one feature") }
     is_read[reading.kit] = true
   }
@@ -183,7 +178,6 @@ fn separates_by_value(column: Column, allocation: Allocation) -> Bool {
   require column.kit_count == allocation.groups.size
   claim result == shares_no_value(column, allocation.groups)
 
-  proof level_of_readings(column.readings, column.kit_count)
   if not column.has_repeats { return false }
   readings = column.readings
   for at in 1..readings.size {

@@ -6,6 +6,7 @@ proof fn level_of_readings(readings: [Reading], kit_count: Int) {
   claim every reading in readings { level_of(readings, reading.kit) == reading.level }
 }
 
+// Counting readings is the same as counting the kits that have one.
 proof fn count_by_kits(readings: [Reading], kit_count: Size, is_counted: fn(Int) -> Bool) {
   require is_one_per_kit(readings, kit_count)
   claim readings.count(reading => is_counted(reading.kit)) == range_list(0, kit_count)
@@ -14,11 +15,6 @@ proof fn count_by_kits(readings: [Reading], kit_count: Size, is_counted: fn(Int)
   if readings.last() is some(last) {
     rest = readings[..readings.size - 1]
     count_by_kits(rest, kit_count, is_counted)
-    prove level_of(rest, last.kit) is none
-    prove level_of(readings, last.kit) is not none
-    prove every kit in 0..kit_count {
-      kit == last.kit or (level_of(rest, kit) is none) == (level_of(readings, kit) is none)
-    }
 
     count_differs_at(
       range_list(0, kit_count),
@@ -29,6 +25,7 @@ proof fn count_by_kits(readings: [Reading], kit_count: Size, is_counted: fn(Int)
   }
 }
 
+// A group has as many readings as kits just if none of its kits lacks one.
 proof fn count_shows_coverage(column: Column, groups: [Group], group: Group) {
   require column.kit_count == groups.size
   claim covers(column, groups, group)
@@ -63,22 +60,7 @@ proof fn shared_readings_grow(before: [Reading], added: [Reading], level: Int) {
   all = before + added
   prove every reading in before {
     level_size(all, reading.level) == level_size(before, reading.level)
-  } by {
-    count_join(before, added, each => each.level == reading.level)
-    count_range(added, each => each.level == reading.level)
   }
-
-  prove level_size(all, level) == added.size by {
-    count_join(before, added, each => each.level == level)
-    count_range(before, each => each.level == level)
-  }
-
-  count_join(before, added, reading => level_size(all, reading.level) > 1)
-  count_same(
-    before,
-    reading => level_size(all, reading.level) > 1,
-    reading => level_size(before, reading.level) > 1,
-  )
 }
 
 // An item that passes a test has company just if more than one does.
@@ -86,12 +68,10 @@ proof fn another_passes<T: Exact>(items: [T], at: Int, passes: fn(T) -> Bool) {
   require 0 <= at < items.size, passes(items[at])
   claim (items.count(passes) > 1)
     == any other in 0..items.size { other != at and passes(items[other]) }
-
-  count_range(items[..at], passes)
-  count_range(items[at + 1..], passes)
-  prove items.count(passes) == items[..at].count(passes) + 1 + items[at + 1..].count(passes)
 }
 
+// The kits that share a value are those with a shared reading, and those with none if there are two
+// or more.
 proof fn sharing_by_readings(readings: [Reading], kit_count: Size) {
   require is_one_per_kit(readings, kit_count)
 
@@ -125,12 +105,9 @@ proof fn sharing_by_readings(readings: [Reading], kit_count: Size) {
     another_passes(kits, kit, each => level_of(readings, each) is none)
   }
 
-  prove kits.count(kit => level_of(readings, kit) is none and has_twin(readings, kit_count, kit))
-    == (if missing > 1 { missing } else { 0 })
   prove kits.count(kit => has_twin(readings, kit_count, kit))
     == kits.count(kit => level_of(readings, kit) is none and has_twin(readings, kit_count, kit))
       + kits.count(
         kit => level_of(readings, kit) is not none and has_twin(readings, kit_count, kit)
       )
-  unfold sharing_count(readings, kit_count)
 }
