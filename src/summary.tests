@@ -15,3 +15,10 @@ test "the summary names just the aspects that were found" (headlines: List<Headl
 
   expect shown.contains(all_clear) == headlines.is_empty()
 }
+
+test "the summary has no other entry or note" (headlines: List<Headline>) {
+  shown = render(headlines, 10, Plan { seed: 1, count: 99 })
+  expect shown.count(": perfect separation") == headlines.count(each => each.is_perfect)
+  expect shown.count(": partial separation") == headlines.count(each => not each.is_perfect)
+  expect shown.count("chance could explain") == headlines.count(each => each.could_be_chance)
+}

@@ -44,6 +44,14 @@ pub fn read_kits(top: Path, names: [Text], ignored: [Text]) -> List<Kit> {
       and every at, name in names { result[at].entries.first()?.name == name }
   }
 
+  claim before read_kit(_, name) {
+    last io.Folder.subfolder(_, opened) returned _ and opened == name
+  }
+
+  claim if succeeds {
+    every read_kit returned kit { result.has(kit) }
+  }
+
   // Whatever else the folder holds was ignored by name.
   claim before io.Folder.open_to_read(opened) { opened == top }
   claim if succeeds {
