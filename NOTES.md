@@ -15,6 +15,11 @@
 - **Will the sites get copies, or see the original disk?** We assume copies. Access times, change
   times, inode numbers, the sizes of folders and their order on disk don't survive a copy, and
   aren't surveyed.
+- **Is a folder that a kit links to "among the kits"?** If `kits/01/common` is a link to a folder
+  outside `KITS`, the report can be saved in that folder, even as `kits/01/common/report.txt`. A
+  copy that follows links, as `zip` makes, would then carry it to the sites. We assume that copies
+  keep links as links. To refuse such a place, the program would have to be allowed to read wherever
+  a link leads.
 
 ## Rules that must always hold
 

@@ -2,8 +2,8 @@
 
 In a blinded trial, the study sites mustn't be able to tell which kits are the placebo.
 `folder-tell` checks whether the kits' document folders give that away. It surveys names and their
-lengths, sizes, modes, owners, time order, link targets and hard links, tests simple splits of each
-against shuffled assignments, and says what to make uniform. It runs on Linux.
+lengths, folders, sizes, modes, owners, time order, link targets and hard links, tests simple splits
+of each against shuffled assignments, and says what to make uniform. It runs on Linux.
 
 ## Running it
 
@@ -58,21 +58,58 @@ Mend the findings from the top and check again, since one cause often shows in s
 
 ## What's proved, and what's tested
 
-Proved:
+The proofs are about runs that finish. They start from the list's rows, the entries that the system
+reports, and the features as they were measured.
 
-- Of the features that were measured, every one that separates the groups perfectly is among the
-  findings, and no other is called perfect. Matching the files across kits, measuring them, judging
-  whether values repeat and wording the findings are only tested.
-- A finding is marked as possible chance just when its count of shuffles is over the 5% limit.
-  The shuffling, the strengths, that count and the ranking are only tested.
-- The check prints nothing on standard output but the summary. That depends only on the number of
-  kits, the seed, the number of shuffles and, for each finding in order, its kind, whether it's
-  perfect and whether it could be chance.
-- There's no all-clear unless the survey succeeded and nothing was found. That the survey fails
-  if any part of a kit is unlisted or unreadable is tested.
-- The report is the only file that it writes, and only after the system has said that its path is
-  outside `KITS`. Refusing a link as that path is only tested.
+**A perfect separation is reported.**
+- Proved: if a measured feature separates the groups perfectly, a finished check exits with 1, and
+  the printed summary names a perfect separation of that kind, or of "which files are there". No
+  other feature is called perfect. "Perfect" is defined kit by kit as in NOTES.md, including when
+  values repeat.
+- Proved: every surveyed kit is handed on to be measured, every measured feature to be judged, and
+  every finding to both texts. If you ask for the report, a finished check has saved it, and it has
+  an entry for each finding, with its feature's title and whether it's perfect.
+- Checked on every run: no kit has two values for one feature. Otherwise the program panics.
+- Only tested: matching files across kits, measuring them, putting the values in order, when a
+  missing file gets the blame, and the values and splits that the report shows. A difference that no
+  feature measures isn't found.
 
-The compiler checks that measuring and shuffling use no clock, disk or outside randomness. Tests
-show that a copy of a tree gives the same report on one core, compare the splits with brute force,
-count false alarms on noise, and plant each kind of leak on a real disk.
+**You're told when chance could explain a finding.**
+- Proved: a finding is marked as possible chance just when its feature's count of shuffles is over
+  the 5% limit, and a partial separation is reported just when it isn't. Perfect findings rank
+  first, and then the stronger ones. A shuffle keeps the sizes of the groups.
+- Proved: an entry in the report ends with the note and the advice if its finding is marked, and
+  otherwise with just the advice. The summary shows the first finding of each kind in the same way.
+  It leaves out a later one only if it shows one of that kind that's at least as bad.
+- Only tested: the strengths, that shuffles are fair, the count itself, and that the summary has no
+  other entries.
+
+**The summary shows no assignment or value.**
+- Proved: the check prints the summary once, and nothing else. That depends only on the number of
+  listed kits, the seed, the number of shuffles and, for each finding in order, its kind, whether
+  it's perfect and whether it could be chance. Ties are ordered by kind, and not by a file's name.
+- The message when a check stops isn't covered, and can name a kit or a file.
+
+**The same seed and tree give the same findings.**
+- Proved: the shuffles are given the seed and the number that you asked for. The compiler checks
+  that measuring and shuffling use no clock, disk or outside randomness.
+- Only tested: that the order of the rows, the order in which files were made, a copy of the tree
+  and the number of cores make no difference.
+
+**There's no all-clear if a kit was left out or couldn't be read.**
+- Proved: a check exits with 0 only if it finished and found nothing. Each row's kit keeps its group
+  and is surveyed, and every other name in `KITS` was given to `--ignore`. Each entry that the walk
+  finds is kept, and any failure that it reports stops the check.
+- Only tested: reading the CSV into rows, that the walk reaches everything, and copying each entry's
+  size, mode, owner, time and target.
+
+**The kits are left alone.**
+- Proved: the report is the only file that it writes, and only after the system has said that its
+  path is outside `KITS`, isn't a link and isn't the list.
+- Not checked: whether a link in a kit leads to the report's folder, or whether folders are moved
+  while the check runs.
+- Only tested: that only you can read the report, and that it's saved whole or not at all.
+
+The tests compare the splits with brute force and the count of shuffles with a plain loop, count
+false alarms on noise, and check that two templates for a kit are told apart just if their listings
+differ. They plant every kind of leak on a simulated disk, and most kinds on a real one.
