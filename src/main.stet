@@ -186,6 +186,7 @@ fn main() -> u8 {
   claim never uses Stdout except [check, cli.read, cli.report]
 
   // Once the command line is accepted, the exit code says how the check ended.
+  claim cli.read<Options> called
   claim if cli.read<Options> returned _ {
     result == if check returned :all_clear { 0 } else if check returned :tells { 1 } else { 2 }
   }

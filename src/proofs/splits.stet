@@ -105,6 +105,7 @@ proof fn sharing_by_readings(readings: [Reading], kit_count: Size) {
     another_passes(kits, kit, each => level_of(readings, each) is none)
   }
 
+  // Each kit is one or the other.
   prove kits.count(kit => has_twin(readings, kit_count, kit))
     == kits.count(kit => level_of(readings, kit) is none and has_twin(readings, kit_count, kit))
       + kits.count(
