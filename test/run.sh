@@ -96,6 +96,10 @@ expect_exit 2 kits list.csv --report linked-folder/new.txt
 expect_exit 2 kits list.csv --report linked-file
 list_tree | diff before -
 
+# The report never takes the place of the summary, which expect_exit sends to the file out.
+expect_exit 2 kits list.csv --report out
+[ ! -s out ] || fail "the summary's file isn't empty"
+
 # A copy of the tree gives the same report, even on one core.
 cp -a kits copy
 first_core=$(taskset -cp $$ | sed 's/.*: //; s/[-,].*//')
