@@ -51,6 +51,9 @@ fn among_kits(file: cli.File) -> Refusal {
   Refusal { message: "{file.text()} is private, so it can't be among the kits" }
 }
 
+// Leads to the file that the summary is printed to, if there is one.
+fn summary_path() -> Path { "/dev/stdout" }
+
 fn check_report_place(file: cli.File, options: Options) {
   // A link to a file that doesn't exist yet could lead among the kits, and is_within wouldn't know.
   if file_details.metadata(file.path(), follow: false)?.kind == :link {
@@ -161,6 +164,9 @@ fn check(options: Options) -> Outcome {
         asked == path and not follow and metadata?.kind != :link
       }
   }
+
+  // Whatever it saves is private, so it never goes where the summary does, by any name.
+  claim before io.save_private(path, _) { io.is_same_file(path, summary_path()) returned false }
 
   if options.report is some(file) { check_report_place(file, options) }
   list = read_list(options)
