@@ -49,5 +49,6 @@
   least 19, or chance could never be ruled out.
 - The list may use commas, semicolons or tabs. The order of its rows, other columns, the case of
   the headings and spaces around a cell are ignored. The case of a kit or a group matters.
-- The list and the report can't be inside `KITS`, and the report can't be the list or a link.
+- The list and the report can't be inside `KITS`, and the report can't be the list, a link or the
+  file that the summary is redirected to.
 - If a check stops before it has any findings, an earlier report is left as it was.

@@ -105,7 +105,7 @@ reports, and the features as they were measured.
 
 **The kits are left alone.**
 - Proved: the report is the only file that it writes, and only after the system has said that its
-  path is outside `KITS`, isn't a link and isn't the list.
+  path is outside `KITS`, and isn't a link, the list or the file that the summary is printed to.
 - Not checked: whether a link in a kit leads to the report's folder, or whether folders are moved
   while the check runs.
 - Only tested: that only you can read the report, and that it's saved whole or not at all.

@@ -64,6 +64,10 @@ fn check_report_place(file: cli.File, options: Options) {
   if io.is_same_file(file.path(), options.list.path()) {
     fail Refusal { message: "the report would replace the list of assignments" }
   }
+
+  if io.is_same_file(file.path(), summary_path()) {
+    fail Refusal { message: "the report is private, so it can't go where the summary does" }
+  }
 }
 
 spec fn is_asked_for(plan: shuffles.Plan, options: Options) -> Bool {
