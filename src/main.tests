@@ -225,6 +225,19 @@ test "private files can't be among the kits, and the list isn't replaced" with s
   })
 }
 
+test "private files can't be in a folder that a kit links to" with scenarios {
+  with_tool(() => {
+    write_trial(2, label_by_group)
+    write_file("common/list.csv", "kit,group\n1,a\n2,b\n")
+    file_details.make_symlink("../../common", "kits/2/common")
+    expect run_command("kits list.csv --report kits/2/common/report.txt")
+      == refusal("kits/2/common/report.txt is private, but the link 2/common leads to it")
+    expect read_file("common/report.txt") is none
+    expect run_command("kits common/list.csv")
+      == refusal("common/list.csv is private, but the link 2/common leads to it")
+  })
+}
+
 test "whatever fails, the report is the old one or the new one" with scenarios {
   with_tool(() => {
     write_trial(4, _ => ("label.pdf", "same"))
