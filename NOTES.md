@@ -15,11 +15,11 @@
 - **Will the sites get copies, or see the original disk?** We assume copies. Access times, change
   times, inode numbers, the sizes of folders and their order on disk don't survive a copy, and
   aren't surveyed.
-- **Is a folder that a kit links to "among the kits"?** If `kits/01/common` is a link to a folder
-  outside `KITS`, the report can be saved in that folder, even as `kits/01/common/report.txt`. A
-  copy that follows links, as `zip` makes, would then carry it to the sites. We assume that copies
-  keep links as links. To refuse such a place, the program would have to be allowed to read wherever
-  a link leads.
+- **Should the check follow links outside `KITS`?** It refuses a list or a report that a kit's link
+  leads to, but it goes by the link's text. If the way passes through a second link outside the
+  kits, or the linked folder holds one, it doesn't notice, and a copy that follows links, as `zip`
+  makes, would carry the file to the sites. To notice, the program would have to be allowed to read
+  anywhere.
 
 ## Rules that must always hold
 
@@ -49,6 +49,7 @@
   least 19, or chance could never be ruled out.
 - The list may use commas, semicolons or tabs. The order of its rows, other columns, the case of
   the headings and spaces around a cell are ignored. The case of a kit or a group matters.
-- The list and the report can't be inside `KITS`, and the report can't be the list, a link or the
-  file that the summary is redirected to.
+- The list and the report can't be inside `KITS`, or where a kit's link leads. A copy of either, or
+  a hard link to one, isn't recognized.
+- The report can't be the list, a link or the file that the summary is redirected to.
 - If a check stops before it has any findings, an earlier report is left as it was.

@@ -106,9 +106,10 @@ reports, and the features as they were measured.
 **The kits are left alone.**
 - Proved: the report is the only file that it writes, and only after the system has said that its
   path is outside `KITS`, and isn't a link, the list or the file that the summary is printed to.
-- Not checked: whether a link in a kit leads to the report's folder, or whether folders are moved
-  while the check runs.
-- Only tested: that only you can read the report, and that it's saved whole or not at all.
+- Only tested: that only you can read the report, that it's saved whole or not at all, and that the
+  check stops if a kit's link leads to the report or the list, or to a folder above them.
+- Not checked: a way from a kit to those files through a second link outside the kits, or whether
+  folders are moved while the check runs.
 
 The tests compare the splits with brute force and the count of shuffles with a plain loop, count
 false alarms on noise, and check that two templates for a kit are told apart just if their listings

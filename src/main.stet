@@ -3,10 +3,12 @@ import cli
 import file_details
 import io
 import system
+import unix { FileInfo }
 import ./aspects { Aspect }
 import ./assignments
 import ./features
 import ./findings
+import ./links
 import ./report
 import ./shuffles
 import ./splits { Allocation }
@@ -67,6 +69,42 @@ fn check_report_place(file: cli.File, options: Options) {
 
   if io.is_same_file(file.path(), summary_path()) {
     fail Refusal { message: "the report is private, so it can't go where the summary does" }
+  }
+}
+
+// A private file is also among the kits if one of their links leads to it.
+fn check_links(kits: [survey.Kit], options: Options) {
+  top = io.real_path(options.kits.path())
+  if real_list_path(options.list) is some(path) and links.first_to(path, top, kits) is some(link) {
+    fail linked_from(link, options.list)
+  }
+
+  file = options.report else return
+  if links.first_to(real_report_path(file), top, kits) is some(link) {
+    fail linked_from(link, file)
+  }
+}
+
+fn linked_from(link: Str, file: cli.File) -> Refusal {
+  Refusal { message: "{file.text()} is private, but the link {link} leads to it" }
+}
+
+// A list that comes through a pipe has no path.
+fn real_list_path(file: cli.File) -> Text? {
+  io.real_path(file.path()) catch io.Error { reason: :missing, .. } { return none }
+}
+
+// The report may not exist yet, so this asks about the folder that it will be saved in.
+fn real_report_path(file: cli.File) -> Text {
+  parent = match FileInfo.open_parent(file.path(), :read) {
+    :ok(parent) => parent
+    :failed(reason) => fail io.error(file.path(), reason)
+  }
+
+  (whole, last) = file.text().cut_last('/')
+  match FileInfo.real_path_of(parent) {
+    :ok(folder) => "{folder}/{last else whole}"
+    :failed(reason) => fail io.error(file.path(), reason)
   }
 }
 
@@ -172,9 +210,17 @@ fn check(options: Options) -> Outcome {
   // Whatever it saves is private, so it never goes where the summary does, by any name.
   claim before io.save_private(path, _) { io.is_same_file(path, summary_path()) returned false }
 
+  // Nothing is saved or printed until the kits' links have been checked.
+  claim before io.save_private(_, _) { check_links returned _ }
+  claim before io.write_stdout(_) { check_links returned _ }
+  claim before check_links(checked, asked) {
+    identical(asked, options) and any survey.read_kits returned kits { checked == kits }
+  }
+
   if options.report is some(file) { check_report_place(file, options) }
   list = read_list(options)
   kits = survey.read_kits(options.kits.path(), list.kits, options.ignore)
+  check_links(kits, options)
   measured = features.measure(kits)
   plan = shuffles.Plan { seed: options.seed, count: options.shuffles }
   found = findings.find(measured, Allocation(list.groups), plan)
