@@ -58,6 +58,21 @@ test "perfect findings come first, and then the stronger ones" {
   }) == ["owner: perfect", "mode: partial", "size: partial"]
 }
 
+// The codes are in alphabetical order, so they alternate between the groups.
+test "a mark that follows a code of letters is noticed, in a name or in a link's target" {
+  is_link = each(false, true)
+  kits = List.filled_by(20, kit => {
+    code = Text("{Char(u8(65 + kit))}").repeat(3)
+    mark = if kit % 2 == 0 { "P" } else { "A" }
+    link = Entry { ..samples.file("label.pdf"), kind: :link, target: "/store/{code}/{mark}.pdf" }
+    samples.kit([if is_link { link } else { samples.file("label-{code}-{mark}.pdf") }], code)
+  })
+
+  found = find(features.measure(kits), alternating(20), shuffles.Plan { seed: 1, count: 199 })
+  expect found.first() is some(finding) and finding.is_perfect and not finding.could_be_chance
+  expect found[0].aspect == if is_link { :link_target } else { :name }
+}
+
 // About 10 of these 200 trials should raise an alarm. Without the allowance for trying many
 // features, most of them would.
 test "noise seldom passes for a leak" {
