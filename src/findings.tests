@@ -172,3 +172,54 @@ test "one document's folder, name or quirk is enough to tell" {
     expect is_told([usual], [document], 4) == (document != usual)
   }
 }
+
+// The words that surround a mark. A ragged code has more words in some kits than in others.
+type Word = fixed | number | code | uneven_code
+type Words = List<Word> where it.size <= 3
+type Ragged = neither | start | end
+type Mark = own_word | starts_code | ends_code
+type Marked = file_name | folder_name | link_target
+data Template { before: Words, mark: Mark, after: Words, ragged: Ragged, marked: Marked }
+
+fn Template.entry(self, serial: Size, letter: Str) -> Entry {
+  code = ["Qx7", "4mB", "kk2", "Z0a", "b9T", "é3w"][serial]
+  marked = match @mark {
+    :own_word => Text(letter)
+    :starts_code => letter + code
+    :ends_code => code + letter
+  }
+
+  words = @before.map(word => word.spell(serial, code))
+    + [marked]
+    + @after.map(word => word.spell(serial, code))
+
+  ragged = "{code}_".repeat(serial % 3)
+  start = if @ragged is :start { ragged } else { "" }
+  end = if @ragged is :end { ragged } else { "" }
+  text = "{start}{words.join("-")} {end}"
+  match @marked {
+    :file_name => samples.file("{text}.pdf")
+    :folder_name => samples.file("{text}/label.pdf")
+    :link_target => Entry { ..samples.file("label.pdf"), kind: :link, target: "../{text}" }
+  }
+}
+
+fn Word.spell(self, serial: Size, code: Str) -> Text {
+  match self {
+    :fixed => "label"
+    :number => "{serial * 7}"
+    :code => code
+    :uneven_code => code.repeat(1 + serial % 2)
+  }
+}
+
+// Each serial is used once in each group, so nothing but the mark can tell.
+test "a mark is noticed whatever codes surround it" (template: Template) {
+  (first, second) = each(("P", "A"), ("1", "2"), ("P", "P"))
+  kits = List.filled_by(12, kit => {
+    samples.kit([template.entry(kit / 2, if kit % 2 == 0 { first } else { second })])
+  })
+
+  found = find(features.measure(kits), alternating(12), shuffles.Plan { seed: 1, count: 19 })
+  expect found.any(finding => finding.is_perfect) == (first != second)
+}
