@@ -36,6 +36,9 @@
 - Files are matched across kits by path, then by path with any numbers masked (`label-#.pdf`), then
   by extension (`*.pdf`). Several that match in one kit are paired off in name order, so documents
   with wholly random names may be paired wrongly. Each kit's totals and extremes are tested too.
+- A name or a link's target is measured whole, by its length, with its numbers masked, and by each
+  number. If the kits' differ in more than their numbers, it's also measured by each word and each
+  word's last character. A mark in the middle of a random word isn't found.
 - The folder that a file is in, such as `v1` or `v2`, is measured as its name is.
 - The name of a kit's own folder is a feature, so kit numbers that were given out by group tell.
 - A kit has to be a real folder. One that's a link or an archive stops the check.

@@ -148,12 +148,46 @@ fn Features.add_texts(
   texts = entries.map(entry => Subject { kit: entry.kit, item: text_of(entry.item) })
   @add(aspect, title, texts, text => :text(try text))
   @add(length_aspect, "length of the {title}", texts, text => :amount((try text).char_count()))
-  @add(aspect, "pattern of the {title}", texts, text => :text(names.pattern(try text)))
+  patterns =
+    texts.map(text => Subject { kit: text.kit, item: text.item.map(whole => names.pattern(whole)) })
+
+  @add(aspect, "pattern of the {title}", patterns, pattern => :text(try pattern))
 
   numbers = texts.map(text => Subject { kit: text.kit, item: names.numbers(text.item else "") })
   for at in 0..(numbers.map(each => each.item.size).max() else 0) {
     @add(aspect, "number {at + 1} in the {title}", numbers, all => :digits(try all.get(at)))
   }
+
+  if patterns.any(pattern => pattern.item != patterns[0].item) { @add_words(aspect, title, texts) }
+}
+
+// A code with letters in it, such as a hash, makes every pattern different. That would hide a mark
+// that comes after it, as in label-QXK-P.pdf.
+fn Features.add_words(edit self, aspect: Aspect, title: Str, texts: [Subject<Text?>]) {
+  words = texts.map(text => Subject { kit: text.kit, item: names.words(text.item else "") })
+  is_ragged = words.any(each => each.item.size != words[0].item.size)
+  for at in 0..(words.map(each => each.item.size).max() else 0) {
+    @add_word(aspect, "word {at + 1} in the {title}", words, all => all.get(at))
+    if is_ragged {
+      @add_word(aspect, "word {at + 1} from the end of the {title}", words, all => {
+        all.get(all.size - 1 - at)
+      })
+    }
+  }
+}
+
+// A mark at the start of a word shows in its order, but one at its end has to be measured.
+fn Features.add_word(
+  edit self,
+  aspect: Aspect,
+  title: Str,
+  words: [Subject<List<Text>>],
+  pick: fn([Text]) -> Text?,
+) {
+  @add(aspect, title, words, all => :text(try pick(all)))
+  @add(aspect, "last character of {title}", words, all => {
+    :text("{try (try pick(all)).char_list().last()}")
+  })
 }
 
 // If all the subjects have the same value, it tells no more than their presence does.

@@ -90,6 +90,8 @@ test "a name is measured whole and by its parts" {
     "name_length: length of the name of the kit's folder: 4 5",
     `name: pattern of the name of the kit's folder: "k-#" "k-#é"`,
     "name: number 1 in the name of the kit's folder: 9 10",
+    `name: word 2 in the name of the kit's folder: "09" "10é"`,
+    `name: last character of word 2 in the name of the kit's folder: "9" "é"`,
   ]
 
   expect changes(file("abc")).has(`name_length: length of the name of "*": 1 3`)
@@ -154,6 +156,10 @@ test "a link's target is measured whole and by its parts" {
     `link_target: length of the target of "a": 6 7`,
     `link_target: pattern of the target of "a": "../#/x" "../#/yy"`,
     `link_target: number 1 in the target of "a": 1 2`,
+    `link_target: word 1 in the target of "a": "1" "2"`,
+    `link_target: last character of word 1 in the target of "a": "1" "2"`,
+    `link_target: word 2 in the target of "a": "x" "yy"`,
+    `link_target: last character of word 2 in the target of "a": "x" "y"`,
   ]
 
   expect changes(link("x")).has(`contents: kind of "a": file link`)

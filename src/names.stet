@@ -50,3 +50,12 @@ pub fn numbers(name: Str) -> List<Text> {
 
 expect numbers("label-0040-v00.2") == ["40", "0", "2"]
 expect numbers("label").is_empty()
+
+const separators = ascii_set_where(byte => not byte.is_letter() and not byte.is_digit())
+
+// Returns what lies between the spaces and the punctuation.
+pub fn words(name: Str) -> List<Text> {
+  name.split_in(separators).filter(word => not word.is_empty()).map(word => Text(word))
+}
+
+expect words("../a7f/é_v2 (1).pdf") == ["a7f", "é", "v2", "1", "pdf"]
