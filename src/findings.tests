@@ -73,6 +73,22 @@ test "a mark that follows a code of letters is noticed, in a name or in a link's
   expect found[0].aspect == if is_link { :link_target } else { :name }
 }
 
+// Replacing a file after a kit was put together makes the folder newer than all that's in it.
+test "a folder's place in the order of times is noticed" {
+  kits = List.filled_by(20, kit => {
+    var built = samples.kit([made_at("a", 100 * kit), made_at("b", 100 * kit + 2)])
+    built.entries[0].modified = FileTime.from_seconds(100 * kit + if kit % 2 == 0 { 5 } else { 1 })
+    built
+  })
+
+  found = find(features.measure(kits), alternating(20), shuffles.Plan { seed: 1, count: 199 })
+  expect found.first() is some(finding) and finding.is_perfect and finding.aspect == :time
+}
+
+fn made_at(path: Str, seconds: Int) -> Entry {
+  Entry { ..samples.file(path), modified: FileTime.from_seconds(seconds) }
+}
+
 // About 10 of these 200 trials should raise an alarm. Without the allowance for trying many
 // features, most of them would.
 test "noise seldom passes for a leak" {
