@@ -239,3 +239,37 @@ test "a mark is noticed whatever codes surround it" (template: Template) {
   found = find(features.measure(kits), alternating(12), shuffles.Plan { seed: 1, count: 19 })
   expect found.any(finding => finding.is_perfect) == (first != second)
 }
+
+type Second = u8 where it <= 2
+
+// The kit's own folder, two other folders, a file and a link get these times after `start`.
+fn kit_timed(seconds: [Second; 5], start: Int) -> survey.Kit {
+  var kit = samples.kit([
+    Entry { ..samples.file("docs"), kind: :folder },
+    Entry { ..samples.file("images"), kind: :folder },
+    samples.file("label"),
+    Entry { ..samples.file("readme"), kind: :link, target: "label" },
+  ])
+
+  for at, second in seconds {
+    kit.entries[at].modified = FileTime.from_seconds(start + Int(second))
+  }
+
+  kit
+}
+
+// For each pair of entries, whether the first is the older.
+fn order_of(seconds: [Second; 5]) -> List<Bool> { seconds.flat_map(a => seconds.map(b => a < b)) }
+
+// The kits are made in turn, so no time tells by itself.
+test "any change in the order of a kit's times tells" (usual: [Second; 5]) {
+  var changed = usual
+  changed[each(0..5)] = each<Second>(0, 1, 2)
+  kits = List.filled_by(4, kit => kit_timed(if kit % 2 == 0 { usual } else { changed }, 10 * kit))
+  found = find(features.measure(kits), alternating(4), shuffles.Plan { seed: 1, count: 19 })
+  if order_of(changed) != order_of(usual) {
+    expect found.any(finding => finding.is_perfect and finding.aspect == :time)
+  }
+
+  if changed == usual { expect found.is_empty() }
+}
