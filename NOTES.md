@@ -40,6 +40,8 @@
   number. If the kits' differ in more than their numbers, it's also measured by each word and each
   word's last character. A mark in the middle of a random word isn't found.
 - The folder that a file is in, such as `v1` or `v2`, is measured as its name is.
+- An entry's place in the order of times is how many of its kit's files are older, and how many of
+  its folders, counting the kit's own.
 - The name of a kit's own folder is a feature, so kit numbers that were given out by group tell.
 - A kit has to be a real folder. One that's a link or an archive stops the check.
 - A name's length is counted in characters. Extended attributes and ACLs aren't surveyed.

@@ -14,7 +14,9 @@ pub data Feature { aspect: Aspect, title: Text, values: List<Value>, column: Col
 // Returns the features that vary, since the others can't tell anything.
 pub fn measure(kits: [Kit]) -> List<Feature> uses nothing {
   var found = Features { kit_count: kits.size }
-  timelines = kits.map(kit => timeline(kit.entries))
+  timelines =
+    kits.map(kit => Timeline { files: file_times(kit.entries), folders: folder_times(kit.entries) })
+
   for slot in lineup.slots(kits) {
     entries = slot.members.map(member => Subject {
       kit: member.kit,
@@ -62,12 +64,11 @@ fn Features.measure_basics(edit self, title: Str, entries: [Subject<Entry>]) {
   @add(:owner, "group of {title}", entries, entry => :amount(entry.group))
 }
 
-fn Features.measure_times(
-  edit self,
-  title: Str,
-  entries: [Subject<Entry>],
-  timelines: [List<FileTime>],
-) {
+// One kit's times, from the oldest. The folders' are kept apart, so that they can't blur the order
+// of the files.
+data Timeline { files: List<FileTime>, folders: List<FileTime> }
+
+fn Features.measure_times(edit self, title: Str, entries: [Subject<Entry>], timelines: [Timeline]) {
   @add(:time, "time of {title}", entries, entry => :time(entry.modified))
 
   // A file that came out of an archive has often lost the fraction of its second.
@@ -75,17 +76,26 @@ fn Features.measure_times(
     :word(if entry.modified.subsecond_nanos == 0 { "whole seconds" } else { "finer" })
   })
 
-  older_counts = entries.filter(entry => entry.item.kind is not :folder).map(entry => Subject {
-    kit: entry.kit,
-    item: timelines[entry.kit].partition_point(time => time < entry.item.modified),
+  older = entries.map(entry => {
+    timeline = timelines[entry.kit]
+    files = timeline.files.partition_point(time => time < entry.item.modified)
+    folders = timeline.folders.partition_point(time => time < entry.item.modified)
+    Subject { kit: entry.kit, item: (files, folders) }
   })
 
-  @add(:time, "number of the kit's files older than {title}", older_counts, count => :amount(count))
+  @add(:time, "number of the kit's files older than {title}", older, ((files, _)) => :amount(files))
+  @add(:time, "number of the kit's folders older than {title}", older, ((_, folders)) => {
+    :amount(folders)
+  })
 }
 
 // Returns the times of all but the folders, from the oldest.
-fn timeline(entries: [Entry]) -> List<FileTime> {
+fn file_times(entries: [Entry]) -> List<FileTime> {
   entries.filter(entry => entry.kind is not :folder).map(entry => entry.modified).sorted()
+}
+
+fn folder_times(entries: [Entry]) -> List<FileTime> {
+  entries.filter(entry => entry.kind is :folder).map(entry => entry.modified).sorted()
 }
 
 fn Features.measure_links(edit self, title: Str, entries: [Subject<Entry>], kits: [Kit]) {
@@ -123,10 +133,15 @@ fn Features.measure_whole_kits(edit self, kits: [Kit]) {
   @add(:size, "total size", contents, entries => :amount(sizes(entries).sum()))
   @add(:size, "size of the largest file", contents, entries => :amount(try sizes(entries).max()))
   @add(:size, "size of the smallest file", contents, entries => :amount(try sizes(entries).min()))
-  @add(:time, "time of the oldest file", contents, entries => :time(try timeline(entries).first()))
-  @add(:time, "time of the newest file", contents, entries => :time(try timeline(entries).last()))
+  @add(
+    :time,
+    "time of the oldest file",
+    contents,
+    entries => :time(try file_times(entries).first()),
+  )
+  @add(:time, "time of the newest file", contents, entries => :time(try file_times(entries).last()))
   @add(:time, "time from the oldest file to the newest", contents, entries => {
-    times = timeline(entries)
+    times = file_times(entries)
     :span(values.nanos_of(try times.last()) - values.nanos_of(try times.first()))
   })
 }

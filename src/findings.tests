@@ -42,7 +42,7 @@ test "nor is it blamed on its mode, owner or time" {
   expect found_with(20, kit => {
     if kit % 2 == 1 { return samples.file("b") }
     Entry { ..samples.file("a"), mode: kit, user: kit, modified: FileTime.from_seconds(kit) }
-  }) == List.filled(4, Text("contents: perfect"))
+  }) == List.filled(5, Text("contents: perfect"))
 }
 
 test "one small batch from a single group is noticed" {
