@@ -148,6 +148,12 @@ test "the most distant times can be measured" {
     .has("time: time from the oldest file to the newest: 18446744073709551615.999999999 s 0 s")
 }
 
+test "sparse files of the largest size can be measured" {
+  huge = kit(["a", "b"].map(path => Entry { ..file(path), size: Int.max_value() }))
+  expect measured([huge, kit([file("a"), file("b")])])
+    .has("size: total size: 18446744073709551614 200")
+}
+
 fn link(target: Str) -> Entry { Entry { ..file("a"), kind: :link, target: Text(target) } }
 
 test "a link's target is measured whole and by its parts" {
