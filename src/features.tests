@@ -154,6 +154,22 @@ test "sparse files of the largest size can be measured" {
     .has("size: total size: 18446744073709551614 200")
 }
 
+type FileSize = Int where it >= 0
+data Extreme { size: FileSize, seconds: Int, user: u32, hard_links: u32 }
+
+test "any numbers that a disk reports can be measured, and sizes add up exactly" (
+  extremes: List<Extreme>,
+) {
+  var entries: List<Entry> = [file("first")], total = i128(100)
+  for at, extreme in extremes {
+    Extreme { size, seconds, user, hard_links } = extreme
+    entries.push(Entry { ..file_at("f{at}", seconds), size, user, hard_links })
+    total += size
+  }
+
+  expect measured([kit(entries), kit([])]).has("size: total size: {total} 0")
+}
+
 fn link(target: Str) -> Entry { Entry { ..file("a"), kind: :link, target: Text(target) } }
 
 test "a link's target is measured whole and by its parts" {
