@@ -146,8 +146,8 @@ fn Features.measure_whole_kits(edit self, kits: [Kit]) {
   })
 }
 
-fn sizes(entries: [Entry]) -> List<Int> {
-  entries.filter(entry => entry.kind is :file).map(entry => entry.size)
+fn sizes(entries: [Entry]) -> List<i128> {
+  entries.filter(entry => entry.kind is :file).map(entry => i128(entry.size))
 }
 
 // Measures a text as a whole, and by its parts, because one that includes the kit's number is

@@ -6,7 +6,7 @@ const nanos_per_second = 1_000_000_000
 
 // The values of one feature are all of the same case.
 pub type Value =
-  | amount(Int)
+  | amount(i128)  // The sizes of sparse files can add up to more than an Int holds.
   | digits(Text)  // a number from a name, with no leading zeros
   | mode(Int)
   | time(FileTime)
@@ -17,9 +17,9 @@ pub type Value =
 // Numbers sort by size, and text sorts as it does in a listing.
 pub fn Value.sort_key(self) -> (i128, Text) {
   match self {
-    :amount(number) | :mode(number) => (number, "")
+    :amount(number) | :span(number) => (number, "")
+    :mode(mode) => (mode, "")
     :time(at) => (nanos_of(at), "")
-    :span(nanos) => (nanos, "")
     :digits(digits) => (digits.size, digits)
     :text(text) | :word(text) => (0, text)
   }
