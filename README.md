@@ -97,15 +97,16 @@ reports, and the features as they were measured.
   and the number of cores make no difference.
 
 **There's no all-clear if a kit was left out or couldn't be read.**
-- Proved: a check exits with 0 only if it finished and found nothing. Each row's kit keeps its group
-  and is surveyed, and every other name in `KITS` was given to `--ignore`. Each entry that the walk
-  finds is kept, and any failure that it reports stops the check.
+- Proved: a check exits with 0 only if it finished and found nothing. Each row's kit keeps its group,
+  the folder of that name is walked, and every other name in `KITS` was given to `--ignore`. Each
+  entry that the walk finds is kept, and any failure that it reports stops the check.
 - Only tested: reading the CSV into rows, that the walk reaches everything, and copying each entry's
   size, mode, owner, time and target.
 
 **The kits are left alone.**
 - Proved: the report is the only file that it writes, and only after the system has said that its
   path is outside `KITS`, and isn't a link, the list or the file that the summary is printed to.
+  The list is read only after the system has said that it's outside `KITS`.
 - Only tested: that only you can read the report, that it's saved whole or not at all, and that the
   check stops if a kit's link leads to the report or the list, or to a folder above them.
 - Not checked: a way from a kit to those files through a second link outside the kits, or whether

@@ -210,6 +210,9 @@ fn check(options: Options) -> Outcome {
   // Whatever it saves is private, so it never goes where the summary does, by any name.
   claim before io.save_private(path, _) { io.is_same_file(path, summary_path()) returned false }
 
+  // The list is read only once it was found to be outside the kits.
+  claim before io.read_text(path, _) { io.is_within(path, options.kits.path()) returned false }
+
   // Nothing is saved or printed until the kits' links have been checked.
   claim before io.save_private(_, _) { check_links returned _ }
   claim before io.write_stdout(_) { check_links returned _ }

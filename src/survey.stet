@@ -44,8 +44,10 @@ pub fn read_kits(top: Path, names: [Text], ignored: [Text]) -> List<Kit> {
       and every at, name in names { result[at].entries.first()?.name == name }
   }
 
-  claim before read_kit(_, name) {
-    last io.Folder.subfolder(_, opened) returned _ and opened == name
+  claim before read_kit(walked, name) {
+    any io.Folder.subfolder(_, opened) returned subfolder {
+      opened == name and identical(walked, subfolder)
+    }
   }
 
   claim if succeeds {
@@ -91,6 +93,10 @@ fn read_kit(folder: io.Folder, name: Str) -> Kit {
   claim if succeeds {
     every read_entry returned entry { result.entries.has(entry) }
   }
+
+  // The folder that it was given is walked to the end.
+  claim if succeeds { file_trees.walk_in returned _ }
+  claim before file_trees.walk_in(walked, _) { identical(walked, folder) }
 
   var entries: List<Entry> = [entry_of("", name, file_details.metadata_of(folder), none)]
   file_trees.walk_in(folder, step => {
