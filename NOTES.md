@@ -6,6 +6,16 @@
   between the groups" is true of any assignment, and means nothing. So a feature counts as perfect
   if one range of its values picks out exactly one group, or if no value occurs in both groups and
   at least half of the kits share their value with another kit.
+- **Which other patterns should count?** These give an all-clear today, though a site that looked
+  for them could sort the kits. Each new feature makes the others a little harder to tell from
+  chance.
+  - Odd kit numbers in one group and even ones in the other, or any other rule about last digits.
+  - Times rounded to milliseconds in one group only. Whole seconds are noticed.
+  - Which of a kit's files are hard links to each other, if their counts of links are the same.
+  - Links that lead nowhere in one group only.
+- **Should the times of every two files be compared?** If one file is older than another just in the
+  placebo kits, but other files fall at random around them, that's at most a partial separation.
+  Comparing all pairs would take time that grows with the square of a kit's files.
 - **May the summary go to the study sites?** It shows no assignment or value, but it does say which
   kind of feature tells. Someone who also holds the uncorrected folders would know where to look.
   It's meant for a sponsor or a monitor, and the folders should be corrected before they go out.
@@ -42,7 +52,8 @@
 - The folder that a file is in, such as `v1` or `v2`, is measured as its name is.
 - An entry's place in the order of times is how many of its kit's files are older, and how many of
   its folders, counting the kit's own.
-- The name of a kit's own folder is a feature, so kit numbers that were given out by group tell.
+- The name of a kit's own folder is a feature, so a range of kit numbers that went to one group
+  tells.
 - A kit has to be a real folder. One that's a link or an archive stops the check.
 - A name's length is counted in characters. Extended attributes and ACLs aren't surveyed.
 - A perfect separation gives exit code 1 even if chance could explain it.
@@ -53,7 +64,8 @@
 - Shuffles keep the sizes of the groups, and know nothing of blocks or strata. There must be at
   least 19, or chance could never be ruled out.
 - The list may use commas, semicolons or tabs. The order of its rows, other columns, the case of
-  the headings and spaces around a cell are ignored. The case of a kit or a group matters.
+  the headings and spaces around a cell are ignored. The case of a kit or a group matters. No two
+  columns may have the same heading, and no space may come before a cell's opening quote.
 - The list and the report can't be inside `KITS`, or where a kit's link leads. A copy of either, or
   a hard link to one, isn't recognized.
 - The report can't be the list, a link or the file that the summary is redirected to.

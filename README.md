@@ -17,7 +17,8 @@ Build it with `stet release -o out/folder-tell`.
 - The **shareable summary** is printed. It names only kinds of feature, such as "file sizes".
 - The **private report** is saved by `--report`, and only you can read it. It ranks the features,
   names the files and shows each group's values. Treat error messages as private too, since they
-  can name a file.
+  can name a file. Don't pipe the summary into the report's file, as with `| tee`. The program can't
+  see that, and the file may end up holding the report.
 - The seed is 1 and there are 10,000 shuffles, unless you choose others.
 - The exit code is 0 if nothing tells, 1 if something does, and 2 if the check couldn't be finished.
 
@@ -91,10 +92,10 @@ reports, and the features as they were measured.
 - The message when a check stops isn't covered, and can name a kit or a file.
 
 **The same seed and tree give the same findings.**
-- Proved: the shuffles are given the seed and the number that you asked for. The compiler checks
-  that measuring and shuffling use no clock, disk or outside randomness.
-- Only tested: that the order of the rows, the order in which files were made, a copy of the tree
-  and the number of cores make no difference.
+- Proved: the code that counts the shuffles is given the seed and the number that you asked for. The
+  compiler checks that measuring and shuffling use no clock, disk or outside randomness.
+- Only tested: that it makes that many shuffles from that seed, and that the order of the rows, the
+  order in which files were made, a copy of the tree and the number of cores make no difference.
 
 **There's no all-clear if a kit was left out or couldn't be read.**
 - Proved: a check exits with 0 only if it finished and found nothing. Each row's kit keeps its group,
@@ -114,4 +115,5 @@ reports, and the features as they were measured.
 
 The tests compare the splits with brute force and the count of shuffles with a plain loop, count
 false alarms on noise, and check that two templates for a kit are told apart just if their listings
-differ. They plant every kind of leak on a simulated disk, and most kinds on a real one.
+differ. They hide marks among codes in names, and change the order of a kit's times. They plant
+every kind of leak on a simulated disk, and most kinds on a real one.
