@@ -47,8 +47,8 @@
   by extension (`*.pdf`). Several that match in one kit are paired off in name order, so documents
   with wholly random names may be paired wrongly. Each kit's totals and extremes are tested too.
 - A name or a link's target is measured whole, by its length, with its numbers masked, and by each
-  number. If the kits' differ in more than their numbers, it's also measured by each word and each
-  word's last character. A mark in the middle of a random word isn't found.
+  number. If it differs between kits in more than its numbers, it's also measured by each word and
+  each word's last character. A mark in the middle of a random word isn't found.
 - The folder that a file is in, such as `v1` or `v2`, is measured as its name is.
 - An entry's place in the order of times is how many of its kit's files are older, and how many of
   its folders, counting the kit's own.

@@ -13,7 +13,7 @@ Build it with `stet release -o out/folder-tell`.
 
 - `KITS` holds one folder for each kit. Anything else in it has to be named with `--ignore`.
 - `LIST` is the private list: CSV with the columns `kit`, which is the folder's name, and `group`.
-  There must be two groups, with any names. To pipe it in, write `/dev/stdin`.
+  There must be two groups, with any names. To pipe it in, write `/dev/stdin`, and not `<(…)`.
 - The **shareable summary** is printed. It names only kinds of feature, such as "file sizes".
 - The **private report** is saved by `--report`, and only you can read it. It ranks the features,
   names the files and shows each group's values. Treat error messages as private too, since they
@@ -98,9 +98,9 @@ reports, and the features as they were measured.
   order in which files were made, a copy of the tree and the number of cores make no difference.
 
 **There's no all-clear if a kit was left out or couldn't be read.**
-- Proved: a check exits with 0 only if it finished and found nothing. Each row's kit keeps its group,
-  the folder of that name is walked, and every other name in `KITS` was given to `--ignore`. Each
-  entry that the walk finds is kept, and any failure that it reports stops the check.
+- Proved: a check exits with 0 only if it finished and found nothing. Each row's kit keeps its
+  group, the folder of that name is walked, and every other name in `KITS` was given to `--ignore`.
+  Each entry that the walk finds is kept, and any failure that it reports stops the check.
 - Only tested: reading the CSV into rows, that the walk reaches everything, and copying each entry's
   size, mode, owner, time and target.
 
@@ -108,8 +108,9 @@ reports, and the features as they were measured.
 - Proved: the report is the only file that it writes, and only after the system has said that its
   path is outside `KITS`, and isn't a link, the list or the file that the summary is printed to.
   The list is read only after the system has said that it's outside `KITS`.
-- Only tested: that only you can read the report, that it's saved whole or not at all, and that the
-  check stops if a kit's link leads to the report or the list, or to a folder above them.
+- Only tested: that only you can read the report, that it's saved whole or not at all, finding
+  the summary's file, and that the check stops if a kit's link leads to the report or the list, or
+  to a folder above them.
 - Not checked: a way from a kit to those files through a second link outside the kits, or whether
   folders are moved while the check runs.
 
