@@ -238,6 +238,26 @@ test "private files can't be in a folder that a kit links to" with scenarios {
   })
 }
 
+test "private files can't be named by a path into the kits, even if it leads on elsewhere"
+    with scenarios {
+  with_tool(() => {
+    write_trial(2, label_by_group)
+    write_file("mnt/store/common/list.csv", "kit,group\n1,a\n2,b\n")
+    file_details.make_symlink("mnt/store", "store")
+    file_details.make_symlink("../../store/common", "kits/2/common")
+    for (folder, problem) in [
+      ("kits/2/common", "so it can't be among the kits"),
+      ("store/common", "but the link 2/common leads to it"),
+    ] {
+      expect run_command("kits list.csv --report {folder}/report.txt")
+        == refusal("{folder}/report.txt is private, {problem}")
+      expect read_file("mnt/store/common/report.txt") is none
+      expect run_command("kits {folder}/list.csv")
+        == refusal("{folder}/list.csv is private, {problem}")
+    }
+  })
+}
+
 test "whatever fails, the report is the old one or the new one" with scenarios {
   with_tool(() => {
     write_trial(4, _ => ("label.pdf", "same"))
