@@ -25,11 +25,6 @@
 - **Will the sites get copies, or see the original disk?** We assume copies. Access times, change
   times, inode numbers, the sizes of folders and their order on disk don't survive a copy, and
   aren't surveyed.
-- **Should the check follow links outside `KITS`?** It refuses a list or a report that a kit's link
-  leads to, but it goes by the link's text. If the way passes through a second link outside the
-  kits, or the linked folder holds one, it doesn't notice, and a copy that follows links, as `zip`
-  makes, would carry the file to the sites. To notice, the program would have to be allowed to read
-  anywhere.
 
 ## Rules that must always hold
 
@@ -40,6 +35,7 @@
 4. The same seed and tree give me the same findings.
 5. I never get an all-clear if a kit was left out or couldn't be read.
 6. The check never changes the kits' folders, and never puts the private report among them.
+7. The private report is never saved by a path that, as I wrote it, runs into the kits.
 
 ## Other rules that a user would notice
 
@@ -66,7 +62,9 @@
 - The list may use commas, semicolons or tabs. The order of its rows, other columns, the case of
   the headings and spaces around a cell are ignored. The case of a kit or a group matters. No two
   columns may have the same heading, and no space may come before a cell's opening quote.
-- The list and the report can't be inside `KITS`, or where a kit's link leads. A copy of either, or
-  a hard link to one, isn't recognized.
+- A relative path is judged from the current folder's real path, and also from the shell's `PWD` if
+  that's another path to the same folder.
+- A kit's relative link is worked out both from `KITS` as it was written and from where it really
+  is. A private file at either place is refused.
 - The report can't be the list, a link or the file that the summary is redirected to.
 - If a check stops before it has any findings, an earlier report is left as it was.

@@ -57,6 +57,21 @@ harmless trial in 20 gets a finding with no such note, and very small trials oft
 Mend the findings from the top and check again, since one cause often shows in several features.
 10,000 kits with 10 files each take about 10 seconds on four cores.
 
+## Keeping the private files out of the kits
+
+The check stops if the list or the report is inside `KITS`, or at or below where a kit's link
+points. Each path is judged where it really leads, and also as you wrote it, with `.` and `..`
+worked out from the text. So `kits/01/common/report.txt` is refused wherever `common` leads, and
+`kits/../report.txt` is allowed.
+
+The program reads the text of the kits' links, and follows none of them. So these can go unnoticed:
+- A way through a second link, if your path doesn't spell that way. If `data` is a link to
+  `mnt/data`, and a kit links to `../../data/common`, then `data/common/report.txt` is refused, but
+  `mnt/data/common/report.txt` isn't. Nor is a path that gets there through some other link.
+- A link inside a folder that a kit links to, or a `..` that comes after a link in a link's target.
+- A copy of the list or the report, a hard link to one, or a folder that's mounted in two places.
+- Folders or links that are moved while the check runs.
+
 ## What's proved, and what's tested
 
 The proofs are about runs that finish. They start from the list's rows, the entries that the system
@@ -108,11 +123,13 @@ reports, and the features as they were measured.
 - Proved: the report is the only file that it writes, and only after the system has said that its
   path is outside `KITS`, and isn't a link, the list or the file that the summary is printed to.
   The list is read only after the system has said that it's outside `KITS`.
-- Only tested: that only you can read the report, that it's saved whole or not at all, finding
-  the summary's file, and that the check stops if a kit's link leads to the report or the list, or
-  to a folder above them.
-- Not checked: a way from a kit to those files through a second link outside the kits, or whether
-  folders are moved while the check runs.
+- Proved: the report is saved only after its path as written was compared with `KITS` as written,
+  and found to be outside.
+- Only tested: that comparison itself, with its `.` and `..`, making it for the list too, and
+  finding the current folder. So is that the check stops if a kit's link points to the report or the
+  list, or to a folder above them.
+- Only tested: that only you can read the report, that it's saved whole or not at all, and finding
+  the summary's file.
 
 The tests compare the splits with brute force and the count of shuffles with a plain loop, count
 false alarms on noise, and check that two templates for a kit are told apart just if their listings
