@@ -85,6 +85,22 @@ test "a folder's place in the order of times is noticed" {
   expect found.first() is some(finding) and finding.is_perfect and finding.aspect == :time
 }
 
+// The other eight files fall at random around these two, so neither has a telling place.
+test "the order of two documents' times is noticed among others" {
+  var rng = random.new(each(0..20))
+  kits = List.filled_by(24, kit => {
+    var seconds = List.filled_by(10, at => 100 * kit + at)
+    rng.shuffle(edit seconds)
+    if (seconds[0] < seconds[1]) != (kit % 2 == 0) { seconds.swap(0, 1) }
+    paths = ["label", "carton", "a", "b", "c", "d", "e", "f", "g", "h"]
+    samples.kit(List.filled_by(10, at => made_at(paths[at], seconds[at])))
+  })
+
+  found = find(features.measure(kits), alternating(24), shuffles.Plan { seed: 1, count: 99 })
+  expect found.first() is some(finding) and finding.is_perfect and not finding.could_be_chance
+  expect found[0].aspect == :time
+}
+
 fn made_at(path: Str, seconds: Int) -> Entry {
   Entry { ..samples.file(path), modified: FileTime.from_seconds(seconds) }
 }
