@@ -289,3 +289,48 @@ test "any change in the order of a kit's times tells" (usual: [Second; 5]) {
 
   if changed == usual { expect found.is_empty() }
 }
+
+type Shape = plain | numbered | nested | link | pipe
+type Shapes = List<Shape> where it.size <= 18
+
+fn Shape.entry(self, letter: Char, serial: Size) -> Entry {
+  match self {
+    :plain => samples.file("{letter}.txt")
+    :numbered => samples.file("{letter}-{serial}.pdf")
+    :nested => samples.file("docs/{letter}.txt")
+    :link => Entry { ..samples.file("{letter}"), kind: :link, target: "x" }
+    :pipe => Entry { ..samples.file("{letter}"), kind: :pipe }
+  }
+}
+
+// Two documents are among up to 18 others. Each serial is used once in each group, with the same
+// random times, so nothing but the order of those two can tell.
+test "the order of any two documents tells, whatever is written around them" (
+  pair: [Shape; 2],
+  others: Shapes,
+  seed: Int,
+) {
+  (first_gap, second_gap) = each((-1, 1), (0, 1), (0, -1), (1, 1))
+  shapes = others + pair
+  kits = List.filled_by(16, kit => {
+    serial = kit / 2
+    var rng = random.stream(seed, serial)
+    var entries = List.filled_by(shapes.size, at => Entry {
+      ..shapes[at].entry(Char(u8(97 + at)), serial),
+      modified: FileTime.from_seconds(rng.below(1000), 5),
+    })
+
+    nanos = 5 + if kit % 2 == 0 { first_gap } else { second_gap }
+    entries[others.size + 1].modified =
+      FileTime.from_seconds(entries[others.size].modified.seconds, nanos)
+
+    entries.push(Entry { ..samples.file("docs"), kind: :folder })
+    if serial == 0 { entries.push(samples.file("extra.doc")) }
+    rng.shuffle(edit entries)
+    samples.kit(entries)
+  })
+
+  found = find(features.measure(kits), alternating(16), shuffles.Plan { seed: 1, count: 19 })
+  expect found.any(finding => finding.is_perfect and finding.aspect == :time)
+    == (first_gap != second_gap)
+}
