@@ -13,9 +13,6 @@
   - Times rounded to milliseconds in one group only. Whole seconds are noticed.
   - Which of a kit's files are hard links to each other, if their counts of links are the same.
   - Links that lead nowhere in one group only.
-- **Should the times of every two files be compared?** If one file is older than another just in the
-  placebo kits, but other files fall at random around them, that's at most a partial separation.
-  Comparing all pairs would take time that grows with the square of a kit's files.
 - **May the summary go to the study sites?** It shows no assignment or value, but it does say which
   kind of feature tells. Someone who also holds the uncorrected folders would know where to look.
   It's meant for a sponsor or a monitor, and the folders should be corrected before they go out.
@@ -48,6 +45,9 @@
 - The folder that a file is in, such as `v1` or `v2`, is measured as its name is.
 - An entry's place in the order of times is how many of its kit's files are older, and how many of
   its folders, counting the kit's own.
+- For every two documents that all the kits have, whether the one is older than, as old as or newer
+  than the other is a feature, to the nanosecond. A document is anything but a folder, so an entry
+  that's a folder in any kit isn't one.
 - The name of a kit's own folder is a feature, so a range of kit numbers that went to one group
   tells.
 - A kit has to be a real folder. One that's a link or an archive stops the check.

@@ -54,8 +54,13 @@ A split's **strength** is its squared correlation with the groups, from 0 to 1. 
 explain this" means that in more than 5% of the shuffles, some feature was as strong. So about one
 harmless trial in 20 gets a finding with no such note, and very small trials often get one with it.
 
+The times of every two documents that all the kits have are compared, where a document is anything
+but a folder. **If the kits have more than 20 documents in common, no pairs are compared,** and only
+the private report says so.
+
 Mend the findings from the top and check again, since one cause often shows in several features.
-10,000 kits with 10 files each take about 10 seconds on four cores.
+On four cores, 10,000 kits with random sizes and times take about 20 seconds with 10 files each, and
+about a minute with 20.
 
 ## Keeping the private files out of the kits
 
@@ -84,11 +89,12 @@ reports, and the features as they were measured.
   values repeat.
 - Proved: every surveyed kit is handed on to be measured, every measured feature to be judged, and
   every finding to both texts. If you ask for the report, a finished check has saved it, and it has
-  an entry for each finding, with its feature's title and whether it's perfect.
+  an entry for each finding, with its feature's title and whether it's perfect. If measuring says
+  that it skipped the pairs of documents, so does the report.
 - Checked on every run: no kit has two values for one feature. Otherwise the program panics.
-- Only tested: matching files across kits, measuring them, putting the values in order, when a
-  missing file gets the blame, and the values and splits that the report shows. A difference that no
-  feature measures isn't found.
+- Only tested: matching files across kits, measuring them, the limit of 20 documents, putting the
+  values in order, when a missing file gets the blame, and the values and splits that the report
+  shows. A difference that no feature measures isn't found.
 
 **You're told when chance could explain a finding.**
 - Proved: a finding is marked as possible chance just when its feature's count of shuffles is over

@@ -6,17 +6,25 @@ import ./lineup
 import ./names
 import ./splits { Column }
 import ./survey { Entry, Kit }
-import ./values { Value }
+import ./values { Order, Value }
 
 // `values` has the value of each of the column's levels.
 pub data Feature { aspect: Aspect, title: Text, values: List<Value>, column: Column }
 
-// Returns the features that vary, since the others can't tell anything.
-pub fn measure(kits: [Kit]) -> List<Feature> uses nothing {
+// The times of every two documents are compared only if the kits have at most this many in common.
+pub const max_paired_documents = 20
+
+pub data Measured {
+  features: List<Feature>,  // those that vary, since the others can't tell anything
+  are_pairs_skipped: Bool,
+}
+
+pub fn measure(kits: [Kit]) -> Measured uses nothing {
   var found = Features { kit_count: kits.size }
   timelines =
     kits.map(kit => Timeline { files: file_times(kit.entries), folders: folder_times(kit.entries) })
 
+  var common = List<Document>()
   for slot in lineup.slots(kits) {
     entries = slot.members.map(member => Subject {
       kit: member.kit,
@@ -26,10 +34,15 @@ pub fn measure(kits: [Kit]) -> List<Feature> uses nothing {
     found.measure_basics(slot.title, entries)
     found.measure_times(slot.title, entries, timelines)
     found.measure_links(slot.title, entries, kits)
+    if entries.size == kits.size and entries.all(entry => entry.item.kind is not :folder) {
+      common.push(Document { title: slot.title, times: entries.map(entry => entry.item.modified) })
+    }
   }
 
+  are_pairs_skipped = common.size > max_paired_documents
+  if not are_pairs_skipped { found.measure_pairs(common) }
   found.measure_whole_kits(kits)
-  found.list
+  Measured { features: found.list, are_pairs_skipped }
 }
 
 data Features { kit_count: Size, list: List<Feature> = [] }
@@ -87,6 +100,21 @@ fn Features.measure_times(edit self, title: Str, entries: [Subject<Entry>], time
   @add(:time, "number of the kit's folders older than {title}", older, ((_, folders)) => {
     :amount(folders)
   })
+}
+
+// A document that all the kits have, with its time in each of them.
+data Document { title: Text, times: List<FileTime> }
+
+// A document's place in the order of times can't show this if others fall at random around the two.
+fn Features.measure_pairs(edit self, documents: [Document]) {
+  kits = List.filled_by(@kit_count, kit => Subject { kit, item: kit })
+  for at, one in documents {
+    for other in documents[at + 1..] {
+      @add(:time, "time of {one.title} compared with {other.title}", kits, kit => {
+        :order(Order.of(one.times[kit], other.times[kit]))
+      })
+    }
+  }
 }
 
 // Returns the times of all but the folders, from the oldest.

@@ -2,7 +2,7 @@ import ./samples { file, kit }
 
 // Lists each feature with every kit's value, or a dash if it has none.
 fn measured(kits: [Kit]) -> List<Text> {
-  measure(kits).map(feature => {
+  measure(kits).features.map(feature => {
     var shown = List.filled(kits.size, Text("-"))
     for reading in feature.column.readings {
       shown[reading.kit] = feature.values[reading.level].describe()
@@ -114,7 +114,7 @@ test "a file that only some kits have" {
 
 test "levels follow the order of the values" {
   kits = [30, 4, 30, 200].map(size => kit([Entry { ..file("a"), size }]))
-  feature = measure(kits)[0]
+  feature = measure(kits).features[0]
   expect feature.values == [:amount(4), :amount(30), :amount(200)]
   expect feature.column.readings.map(reading => (reading.kit, reading.level))
     == [(1, 0), (0, 1), (2, 1), (3, 2)]
@@ -136,10 +136,50 @@ test "times are compared between kits, and within each" {
     `time: number of the kit's files older than "a": 0 1`,
     `time: time of "b": 1970-01-01T00:00:20Z 1970-01-01T00:00:30Z`,
     `time: number of the kit's files older than "b": 1 0`,
+    `time: time of "a" compared with "b": older newer`,
     "time: time of the oldest file: 1970-01-01T00:00:10Z 1970-01-01T00:00:30Z",
     "time: time of the newest file: 1970-01-01T00:00:20Z 1970-01-01T00:00:31.000000007Z",
     "time: time from the oldest file to the newest: 10 s 1.000000007 s",
   ]
+}
+
+fn compared_pairs(kits: [Kit]) -> List<Text> {
+  measured(kits).filter(line => line.contains(" compared with "))
+}
+
+test "every two documents that all the kits have are compared, however they were matched" {
+  expect compared_pairs([
+    kit([file_at("a", 1), file_at("b-1", 2), file_at("x.pdf", 3)]),
+    kit([file_at("a", 2), file_at("b-2", 2), file_at("y.pdf", 1)]),
+  ])
+    == [
+      `time: time of "a" compared with "b-#": older as old`,
+      `time: time of "a" compared with "*.pdf": older newer`,
+      `time: time of "b-#" compared with "*.pdf": older newer`,
+    ]
+}
+
+test "a folder, or a document that some kit lacks, isn't compared or counted toward the limit" {
+  count = each<Size>(20, 21)
+  kits = [1, -1, 1].map(seconds => {
+    folder = Entry { ..file_at("folder", seconds), kind: :folder }
+    either = Entry { ..file_at("either", seconds), kind: if seconds > 0 { :file } else { :folder } }
+    var entries = List.filled_by(count - 1, at => file("f{at}")) + [folder, either]
+    entries.push(Entry { ..link("x"), modified: FileTime.from_seconds(seconds) })
+    if seconds > 0 { entries.push(file("extra.txt")) }
+    kit(entries)
+  })
+
+  expect measure(kits).are_pairs_skipped == (count == 21)
+  expect compared_pairs(kits)
+    == if count == 21 {
+      []
+    } else {
+      List.filled_by(
+        19,
+        at => `time: time of "f` + "{at}" + `" compared with "a": older newer older`,
+      )
+    }
 }
 
 test "the most distant times can be measured" {
@@ -215,7 +255,8 @@ test "times, spans, modes and numbers in names are ordered by size" {
     "number 1 in the name of the kit's folder",
   )
 
-  feature = measure(kits.reversed()).first_where(each => each.title == title) else panic("missing")
+  feature =
+    measure(kits.reversed()).features.first_where(each => each.title == title) else panic("missing")
   expect feature.column.readings.map(reading => (reading.kit, reading.level))
     == [(5, 0), (4, 1), (3, 2), (2, 3), (1, 4), (0, 5)]
 }

@@ -9,9 +9,13 @@ fn alternating(count: Size) -> Allocation {
   Allocation(List.filled_by(count, kit => if kit % 2 == 0 { Group.first } else { Group.second }))
 }
 
+fn found_in(kits: [survey.Kit], count: shuffles.Count, seed: Int = 1) -> List<Finding> {
+  find(features.measure(kits).features, alternating(kits.size), shuffles.Plan { seed, count })
+}
+
 // Gives each kit one file, and lists what's found about that file.
 fn found_with(count: Size, file_of: fn(Int) -> Entry) -> List<Text> {
-  measured = features.measure(List.filled_by(count, kit => samples.kit([file_of(kit)])))
+  measured = features.measure(List.filled_by(count, kit => samples.kit([file_of(kit)]))).features
   find(measured, alternating(count), shuffles.Plan { seed: 1, count: 199 })
     .filter(finding => measured[finding.feature].title.contains("\"a\""))
     .map(finding => {
@@ -68,7 +72,7 @@ test "a mark that follows a code of letters is noticed, in a name or in a link's
     samples.kit([if is_link { link } else { samples.file("label-{code}-{mark}.pdf") }], code)
   })
 
-  found = find(features.measure(kits), alternating(20), shuffles.Plan { seed: 1, count: 199 })
+  found = found_in(kits, 199)
   expect found.first() is some(finding) and finding.is_perfect and not finding.could_be_chance
   expect found[0].aspect == if is_link { :link_target } else { :name }
 }
@@ -81,7 +85,7 @@ test "a folder's place in the order of times is noticed" {
     built
   })
 
-  found = find(features.measure(kits), alternating(20), shuffles.Plan { seed: 1, count: 199 })
+  found = found_in(kits, 199)
   expect found.first() is some(finding) and finding.is_perfect and finding.aspect == :time
 }
 
@@ -96,7 +100,7 @@ test "the order of two documents' times is noticed among others" {
     samples.kit(List.filled_by(10, at => made_at(paths[at], seconds[at])))
   })
 
-  found = find(features.measure(kits), alternating(24), shuffles.Plan { seed: 1, count: 99 })
+  found = found_in(kits, 99)
   expect found.first() is some(finding) and finding.is_perfect and not finding.could_be_chance
   expect found[0].aspect == :time
 }
@@ -115,11 +119,27 @@ test "noise seldom passes for a leak" {
       Entry { ..samples.file(path), size: rng.below(1000), mode: rng.below(3), user: rng.below(8) }
     })))
 
-    found = find(features.measure(kits), alternating(16), shuffles.Plan { seed: trial, count: 39 })
+    found = found_in(kits, 39, seed: trial)
     if found.any(finding => not finding.could_be_chance) { alarms += 1 }
   }
 
   expect 1 <= alarms <= 18
+}
+
+// At most about 5 of these 100 trials should raise an alarm, though each has 190 pairs. With far
+// fewer kits none could, since some pair would often be perfect by luck.
+test "random orders of many documents seldom pass for a leak" {
+  set_time_limit(120s)
+  var rng = random.new(7), alarms = 0
+  for trial in 0..100 {
+    kits = List.filled_by(24, _ => {
+      samples.kit(List.filled_by(20, at => made_at("f{at}", rng.below(1000))))
+    })
+
+    if found_in(kits, 39, seed: trial).any(finding => not finding.could_be_chance) { alarms += 1 }
+  }
+
+  expect 1 <= alarms <= 11
 }
 
 // In a name, N stands for the kit's number. Every kit has all of these folders.
@@ -176,8 +196,7 @@ fn kit_with(documents: [Document], number: Int) -> survey.Kit {
 // so with four or more they tell nothing.
 fn is_told(first: [Document], second: [Document], kit_count: Size) -> Bool {
   kits = List.filled_by(kit_count, kit => kit_with(if kit % 2 == 0 { first } else { second }, kit))
-  find(features.measure(kits), alternating(kit_count), shuffles.Plan { seed: 1, count: 19 })
-    .any(finding => finding.is_perfect)
+  found_in(kits, 19).any(finding => finding.is_perfect)
 }
 
 // This knows nothing of slots or features. It asks only whether a site could see a difference.
@@ -252,7 +271,7 @@ test "a mark is noticed whatever codes surround it" (template: Template) {
     samples.kit([template.entry(kit / 2, if kit % 2 == 0 { first } else { second })])
   })
 
-  found = find(features.measure(kits), alternating(12), shuffles.Plan { seed: 1, count: 19 })
+  found = found_in(kits, 19)
   expect found.any(finding => finding.is_perfect) == (first != second)
 }
 
@@ -282,7 +301,7 @@ test "any change in the order of a kit's times tells" (usual: [Second; 5]) {
   var changed = usual
   changed[each(0..5)] = each<Second>(0, 1, 2)
   kits = List.filled_by(4, kit => kit_timed(if kit % 2 == 0 { usual } else { changed }, 10 * kit))
-  found = find(features.measure(kits), alternating(4), shuffles.Plan { seed: 1, count: 19 })
+  found = found_in(kits, 19)
   if order_of(changed) != order_of(usual) {
     expect found.any(finding => finding.is_perfect and finding.aspect == :time)
   }
@@ -330,7 +349,7 @@ test "the order of any two documents tells, whatever is written around them" (
     samples.kit(entries)
   })
 
-  found = find(features.measure(kits), alternating(16), shuffles.Plan { seed: 1, count: 19 })
+  found = found_in(kits, 19)
   expect found.any(finding => finding.is_perfect and finding.aspect == :time)
     == (first_gap != second_gap)
 }

@@ -5,7 +5,8 @@ import ./survey { Entry, Kit }
 
 pub data Member { kit: Size, entry: Size }
 
-// Entries that play the same part, such as the label, with at most one from each kit.
+// Entries that play the same part, such as the label, with at most one from each kit. They're in
+// the order of the kits.
 pub data Slot { title: Text, members: List<Member> }
 
 // The ways to match entries, from the strictest to the loosest.

@@ -188,7 +188,7 @@ fn check(options: Options) -> Outcome {
     any features.measure returned measured {
       any assignments.parse returned list {
         any io.write_stdout(printed) returned _ {
-          every feature in measured {
+          every feature in measured.features {
             if any split: splits.Split { splits.is_exact(split, feature.column, list.groups) } {
               result == :tells
                 and (calls_perfect(printed, feature.aspect) or calls_perfect(printed, :contents))
@@ -217,7 +217,7 @@ fn check(options: Options) -> Outcome {
 
   claim before findings.find(judged, real, plan) {
     is_asked_for(plan, options)
-      and (any features.measure returned measured { identical(judged, measured) })
+      and (any features.measure returned measured { identical(judged, measured.features) })
       and any assignments.parse returned list { real.groups == list.groups }
   }
 
@@ -290,7 +290,7 @@ fn check(options: Options) -> Outcome {
   check_paths(kits, options)
   measured = features.measure(kits)
   plan = shuffles.Plan { seed: options.seed, count: options.shuffles }
-  found = findings.find(measured, Allocation(list.groups), plan)
+  found = findings.find(measured.features, Allocation(list.groups), plan)
   if options.report is some(file) {
     io.save_private(file.path(), report.text(found, measured, list, plan))
   }

@@ -1,7 +1,7 @@
 // The coordinator's private report, which names the files and shows each group's values.
 import printf
 import ./assignments { Assignments, Group }
-import ./features { Feature }
+import ./features { Feature, Measured, max_paired_documents }
 import ./findings { Finding }
 import ./shuffles { Plan }
 import ./splits { Reading }
@@ -10,13 +10,19 @@ import ./summary
 // If a group has more values than this, only its lowest and highest are shown.
 const max_values_shown = 4
 
-pub fn text(found: [Finding], features: [Feature], list: Assignments, plan: Plan) -> Text {
+const pairs_note: Text = "The kits have more than {max_paired_documents} documents in common, "
+  + "so the times of no pairs were compared.\n"
+
+pub fn text(found: [Finding], measured: Measured, list: Assignments, plan: Plan) -> Text {
   // Every finding has an entry, under its own feature's title.
   claim every index, finding in found {
-    finding.feature < features.size
-      and result.contains(entry(index + 1, finding, features[finding.feature], list, plan))
+    finding.feature < measured.features.size
+      and result.contains(entry(index + 1, finding, measured.features[finding.feature], list, plan))
   }
 
+  claim if measured.are_pairs_skipped { result.contains(pairs_note) }
+
+  features = measured.features
   var out = """
     Does the Folder Tell: PRIVATE report
     This can unblind the trial. Keep it with the list of assignments.
@@ -36,6 +42,7 @@ pub fn text(found: [Finding], features: [Feature], list: Assignments, plan: Plan
     out.add(entry(index + 1, finding, features[finding.feature], list, plan))
   }
 
+  if measured.are_pairs_skipped { out.add(pairs_note) }
   out + "{summary.scope_note}\n"
 }
 

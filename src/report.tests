@@ -1,14 +1,17 @@
+import system { FileTime }
 import ./samples
 import ./splits { Allocation }
 import ./survey { Entry }
 
-// Reports on twelve kits with one file each. The even ones are the placebo.
-fn report_on(file_of: fn(Int) -> Entry) -> Text {
+fn report_on(file_of: fn(Int) -> Entry) -> Text { report_on_kits(kit => [file_of(kit)]) }
+
+// Reports on twelve kits. The even ones are the placebo.
+fn report_on_kits(files_of: fn(Int) -> List<Entry>) -> Text {
   rows = List.filled_by(12, kit => "{10 + kit},{if kit % 2 == 0 { "placebo" } else { "active" }}")
   list = assignments.parse("kit,group\n{rows.join("\n")}")
-  measured = features.measure(List.filled_by(12, kit => samples.kit([file_of(kit)])))
+  measured = features.measure(List.filled_by(12, kit => samples.kit(files_of(kit))))
   plan = Plan { seed: 1, count: 99 }
-  text(findings.find(measured, Allocation(list.groups), plan), measured, list, plan)
+  text(findings.find(measured.features, Allocation(list.groups), plan), measured, list, plan)
 }
 
 test "a finding shows the values, the split and the advice" {
@@ -58,4 +61,34 @@ test "a value can't control the terminal either" {
 
 test "an all-clear says so" {
   expect report_on(_ => samples.file("a")).contains(summary.all_clear)
+}
+
+// The label is older than the carton in the placebo kits, and no older in the others.
+fn timed_files(kit: Int, count: Size) -> List<Entry> {
+  var files = List.filled_by(count - 2, at => samples.file("other-{at}"))
+  for (path, seconds) in [("label", [0, 1, 0, 2][kit % 4]), ("carton", 1)] {
+    files.push(Entry { ..samples.file(path), modified: FileTime.from_seconds(seconds) })
+  }
+
+  files
+}
+
+test "the order of two documents is shown in words, among as many as 20" {
+  count = each<Size>(2, 20)
+  shown = report_on_kits(kit => timed_files(kit, count))
+  expect not shown.contains("in common") and shown.contains("""
+    . time of "label" compared with "carton": perfect separation
+       placebo: older in 6 kits
+       active: as old in 3 kits, newer in 3 kits
+       Split: older picks out 6 of 6 placebo and 0 of 6 active.
+    """)
+}
+
+test "with more than 20 documents in common, it says that no pairs were compared" {
+  is_uniform = each(false, true)
+  shown = report_on_kits(kit => timed_files(if is_uniform { 0 } else { kit }, 21))
+  expect not shown.contains("compared with") and shown.contains(summary.all_clear) == is_uniform
+  expect shown.contains(
+    "The kits have more than 20 documents in common, so the times of no pairs were compared.\n"
+  )
 }

@@ -4,6 +4,17 @@ import time
 
 const nanos_per_second = 1_000_000_000
 
+// How one file's time compares with another's.
+pub table Order | words: Str {
+  older         | "older"
+  as_old        | "as old"
+  newer         | "newer"
+}
+
+pub fn Order.of(time: FileTime, other: FileTime) -> Order {
+  if time < other { :older } else if time == other { :as_old } else { :newer }
+}
+
 // The values of one feature are all of the same case.
 pub type Value =
   | amount(i128)  // The sizes of sparse files can add up to more than an Int holds.
@@ -11,6 +22,7 @@ pub type Value =
   | mode(Int)
   | time(FileTime)
   | span(nanos: i128)
+  | order(Order)
   | text(Text)
   | word(Text)
 
@@ -20,6 +32,7 @@ pub fn Value.sort_key(self) -> (i128, Text) {
     :amount(number) | :span(number) => (number, "")
     :mode(mode) => (mode, "")
     :time(at) => (nanos_of(at), "")
+    :order(order) => (Int(order), "")
     :digits(digits) => (digits.size, digits)
     :text(text) | :word(text) => (0, text)
   }
@@ -33,6 +46,7 @@ pub fn Value.describe(self) -> Text {
     :mode(mode) => mode.to_radix(8, 4)
     :time(at) => describe_time(at)
     :span(nanos) => "{nanos / nanos_per_second}{fraction(Int(nanos % nanos_per_second))} s"
+    :order(order) => order.words
     :text(text) => "\"{text}\""
     :digits(word) | :word(word) => word
   }

@@ -82,6 +82,21 @@ expect_leak "which files are there" 'number of entries' 'touch "$(printf "bad\37
 expect_leak "modification times" 'time of "docs/use.txt"' \
   'touch -d 2027-01-01T00:00:00.000000001Z docs/use.txt'
 
+# The label is older than the instructions just in the placebo kits, and the link falls anywhere.
+make_uniform_kits
+for kit in $kits; do
+  at=$((${kit#0} * 10))
+  case " $placebo " in *" $kit "*) gap=-1 ;; *) gap=1 ;; esac
+  touch -d "@$at" "kits/$kit/docs/use.txt"
+  touch -d "@$((at + gap))" "kits/$kit/label-$kit.pdf"
+  touch -h -d "@$((at - 5 + at % 20))" "kits/$kit/readme"
+done
+expect_exit 1 kits list.csv --report report.txt
+grep -qF '1. modification times: perfect separation' out || fail "the summary misses an order"
+if grep -qwE 'older|newer|label|use\.txt' out; then fail "the summary says too much"; fi
+grep -A 2 -F '1. time of "docs/use.txt" compared with "label-#.pdf": perfect' report.txt |
+  grep -qF 'placebo: newer in 10 kits' || fail "the report misses an order"
+
 # Only its owner can read the report, even if an older one was open to all.
 chmod 666 report.txt
 list_tree() { find kits -printf '%p %s %m %T@ %C@ %l\n'; }
