@@ -70,6 +70,68 @@ test "a small trial's leak is reported with a note" with scenarios {
   })
 }
 
+// Gives these kits identical documents, and checks them with the default options.
+fn run_on_kits(names: [Text], is_placebo: fn(Int) -> Bool, options: Str = "") -> CommandResult {
+  var list = "kit,group\n"
+  for at, name in names {
+    write_file("kits/{name}/label.txt", "Take one tablet daily.\n")
+    list.add("{name},{if is_placebo(at + 1) { "placebo" } else { "active" }}\n")
+  }
+
+  write_file("list.csv", list)
+  run_command("kits list.csv {options}")
+}
+
+fn numbered(count: Size) -> List<Text> { List.filled_by(count, at => (at + 1).zero_pad(2)) }
+
+fn names_tell(kit_count: Size, degree: Str) -> CommandResult {
+  CommandResult {
+    exit_code: 1,
+    stdout: """
+      Does the Folder Tell: shareable summary
+      Checked {kit_count} kits against 10,000 shuffled assignments (seed 1).
+
+      What separates the groups, strongest first:
+
+      1. names: {degree} separation
+         Use one naming template, with no number but a randomized kit number.
+
+      Not examined: what the documents say, and the files that links lead to.
+
+      """,
+  }
+}
+
+test "odd kit numbers in one group are noticed, and only the report says which" with scenarios {
+  (remainder, placebo, active) = each((1, "odd", "even"), (0, "even", "odd"))
+  with_tool(() => {
+    expect run_on_kits(numbered(24), kit => kit % 2 == remainder, "--report private.txt")
+      == names_tell(24, "perfect")
+
+    private = read_file("private.txt") else panic("there's no report")
+    expect private.contains("placebo: {placebo} in 12 kits\n")
+      and private.contains("active: {active} in 12 kits\n")
+  })
+}
+
+test "so is an odd second number, or a very long one" with scenarios {
+  names = each(
+    List.filled_by(24, at => "S{at / 8 + 1}-0{101 + 3 * at}"),
+    numbered(24).map(number => "10000000000000000000000{number}"),
+  )
+
+  with_tool(() => {
+    expect run_on_kits(names, kit => kit % 2 == 0) == names_tell(24, "perfect")
+  })
+}
+
+test "mostly odd kit numbers in one group are a partial separation" with scenarios {
+  with_tool(() => {
+    expect run_on_kits(numbered(40), kit => (kit % 2 == 1 and kit != 11) or kit == 30)
+      == names_tell(40, "partial")
+  })
+}
+
 // Makes one kit differ from the usual in this aspect, and returns the feature that should show it.
 fn plant_leak(aspect: Aspect, kit: Int) -> Text {
   label: Path = "kits/{kit}/label.pdf"
