@@ -275,6 +275,33 @@ test "a mark is noticed whatever codes surround it" (template: Template) {
   expect found.any(finding => finding.is_perfect) == (first != second)
 }
 
+data KitName { before: Words, zeros: u8, width: u8, after: Words, ragged: Ragged }
+
+// The number has `width` more digits, which don't change whether it's odd.
+fn KitName.spell(self, serial: Size, number: Int) -> Text {
+  words = @before.map(word => word.spell(serial, "Qx{serial}b"))
+    + ["0".repeat(@zeros) + "7".repeat(@width) + number.zero_pad(2)]
+    + @after.map(word => word.spell(serial, "Qx{serial}b"))
+
+  ragged = "2b".repeat(serial % 3)
+  match @ragged {
+    :neither => words.join("-")
+    :start => ragged + words.join("-")
+    :end => "{words.join("-")}x{ragged}"
+  }
+}
+
+// The numbers take turns between the groups, and the rest of each name is used once in each.
+test "odd and even tell, wherever the number is in a kit's name and however long" (name: KitName) {
+  (first, second) = each((0, 1), (1, 0), (0, 2), (1, 1))
+  kits = List.filled_by(12, kit => {
+    samples.kit([], name.spell(kit / 2, kit / 2 * 6 + if kit % 2 == 0 { first } else { second }))
+  })
+
+  expect found_in(kits, 19).any(finding => finding.is_perfect and finding.aspect == :name)
+    == (first % 2 != second % 2)
+}
+
 type Second = u8 where it <= 2
 
 // The kit's own folder, two other folders, a file and a link get these times after `start`.
