@@ -9,7 +9,7 @@
 - **Which other patterns should count?** These give an all-clear today, though a site that looked
   for them could sort the kits. Each new feature makes the others a little harder to tell from
   chance.
-  - Odd kit numbers in one group and even ones in the other, or any other rule about last digits.
+  - Rules about last digits, other than odd and even.
   - Times rounded to milliseconds in one group only. Whole seconds are noticed.
   - Which of a kit's files are hard links to each other, if their counts of links are the same.
   - Links that lead nowhere in one group only.
@@ -49,7 +49,8 @@
   than the other is a feature, to the nanosecond. A document is anything but a folder, so an entry
   that's a folder in any kit isn't one.
 - The name of a kit's own folder is a feature, so a range of kit numbers that went to one group
-  tells.
+  tells. So does whether each number in that name is odd or even. The numbers are matched by their
+  place from the start, and also from the end if some names have more of them than others.
 - A kit has to be a real folder. One that's a link or an archive stops the check.
 - A name's length is counted in characters. Extended attributes and ACLs aren't surveyed.
 - A perfect separation gives exit code 1 even if chance could explain it.

@@ -41,6 +41,7 @@ pub fn measure(kits: [Kit]) -> Measured uses nothing {
 
   are_pairs_skipped = common.size > max_paired_documents
   if not are_pairs_skipped { found.measure_pairs(common) }
+  found.measure_kit_numbers(kits)
   found.measure_whole_kits(kits)
   Measured { features: found.list, are_pairs_skipped }
 }
@@ -144,6 +145,29 @@ fn Features.measure_links(edit self, title: Str, entries: [Subject<Entry>], kits
   @add(:hard_link, "first kit that shares {title}", files, file => {
     :text(kits[try first_holders.get(file.identity)].entries[0].name)
   })
+}
+
+// No range of kit numbers picks out a group that was given every second one.
+fn Features.measure_kit_numbers(edit self, kits: [Kit]) {
+  title = "the name of the kit's folder"
+  numbers = List.filled_by(kits.size, kit => Subject {
+    kit,
+    item: names.numbers(kits[kit].entries[0].name),
+  })
+
+  is_ragged = numbers.any(each => each.item.size != numbers[0].item.size)
+  for at in 0..(numbers.map(each => each.item.size).max() else 0) {
+    @add(:name, "parity of number {at + 1} in {title}", numbers, all => parity(try all.get(at)))
+    if is_ragged {
+      @add(:name, "parity of number {at + 1} from the end of {title}", numbers, all => {
+        parity(try all.get(all.size - 1 - at))
+      })
+    }
+  }
+}
+
+fn parity(digits: Str) -> Value {
+  :word(if digits.bytes.last() is some('1' | '3' | '5' | '7' | '9') { "odd" } else { "even" })
 }
 
 // These catch a difference among files that the lineup matched badly.

@@ -92,6 +92,7 @@ test "a name is measured whole and by its parts" {
     "name: number 1 in the name of the kit's folder: 9 10",
     `name: word 2 in the name of the kit's folder: "09" "10é"`,
     `name: last character of word 2 in the name of the kit's folder: "9" "é"`,
+    "name: parity of number 1 in the name of the kit's folder: odd even",
   ]
 
   expect changes(file("abc")).has(`name_length: length of the name of "*": 1 3`)

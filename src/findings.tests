@@ -192,10 +192,11 @@ fn kit_with(documents: [Document], number: Int) -> survey.Kit {
   samples.kit(entries.values().sorted_by(entry => entry.path[..]), "{number}")
 }
 
-// Makes each group's kits from its own template. The kits' numbers alternate between the groups,
-// so with four or more they tell nothing.
+// Makes each group's kits from its own template. The kits' numbers are all even, and alternate
+// between the groups, so with four or more they tell nothing.
 fn is_told(first: [Document], second: [Document], kit_count: Size) -> Bool {
-  kits = List.filled_by(kit_count, kit => kit_with(if kit % 2 == 0 { first } else { second }, kit))
+  kits =
+    List.filled_by(kit_count, kit => kit_with(if kit % 2 == 0 { first } else { second }, 2 * kit))
   found_in(kits, 19).any(finding => finding.is_perfect)
 }
 
@@ -277,11 +278,13 @@ test "a mark is noticed whatever codes surround it" (template: Template) {
 
 data KitName { before: Words, zeros: u8, width: u8, after: Words, ragged: Ragged }
 
-// The number has `width` more digits, which don't change whether it's odd.
+// The number has `width` more digits, which don't change whether it's odd. Only the ragged end has
+// more numbers in some kits than in others, so this one keeps its place from the other end.
 fn KitName.spell(self, serial: Size, number: Int) -> Text {
-  words = @before.map(word => word.spell(serial, "Qx{serial}b"))
+  code = "Q{Char(u8(97 + serial))}"
+  words = @before.map(word => word.spell(serial, code))
     + ["0".repeat(@zeros) + "7".repeat(@width) + number.zero_pad(2)]
-    + @after.map(word => word.spell(serial, "Qx{serial}b"))
+    + @after.map(word => word.spell(serial, code))
 
   ragged = "2b".repeat(serial % 3)
   match @ragged {

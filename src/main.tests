@@ -17,19 +17,24 @@ test "a bad list is refused without quoting it" with scenarios {
   })
 }
 
-// Writes a list in which the odd kits are the placebo, and gives each kit one file.
+// With five kits or more, no range or parity of their numbers gives this away.
+fn is_placebo(kit: Int) -> Bool { kit % 3 == 1 }
+
+// Writes the list, and gives each kit one file.
 fn write_trial(count: Size, file_of: fn(Int) -> (Text, Text)) {
   var list = "kit,group\n"
   for kit in 1..=count {
     (name, contents) = file_of(kit)
     write_file("kits/{kit}/{name}", contents)
-    list.add("{kit},{if kit % 2 == 1 { "placebo" } else { "active" }}\n")
+    list.add("{kit},{if is_placebo(kit) { "placebo" } else { "active" }}\n")
   }
 
   write_file("list.csv", list)
 }
 
-fn label_by_group(kit: Int) -> (Text, Text) { ("label.pdf", "x".repeat(700 + kit % 2 * 77)) }
+fn label_by_group(kit: Int) -> (Text, Text) {
+  ("label.pdf", "x".repeat(if is_placebo(kit) { 777 } else { 700 }))
+}
 
 test "uniform kits get an all-clear" with scenarios {
   with_tool(() => {
@@ -70,12 +75,12 @@ test "a small trial's leak is reported with a note" with scenarios {
   })
 }
 
-// Gives these kits identical documents, and checks them with the default options.
-fn run_on_kits(names: [Text], is_placebo: fn(Int) -> Bool, options: Str = "") -> CommandResult {
+// Gives these kits identical documents, and checks them. `is_in_placebo` counts them from 1.
+fn run_on_kits(names: [Text], is_in_placebo: fn(Int) -> Bool, options: Str = "") -> CommandResult {
   var list = "kit,group\n"
   for at, name in names {
     write_file("kits/{name}/label.txt", "Take one tablet daily.\n")
-    list.add("{name},{if is_placebo(at + 1) { "placebo" } else { "active" }}\n")
+    list.add("{name},{if is_in_placebo(at + 1) { "placebo" } else { "active" }}\n")
   }
 
   write_file("list.csv", list)
@@ -122,6 +127,13 @@ test "so is an odd second number, or a very long one" with scenarios {
 
   with_tool(() => {
     expect run_on_kits(names, kit => kit % 2 == 0) == names_tell(24, "perfect")
+  })
+}
+
+test "in a small trial, odd kit numbers in one group get the note" with scenarios {
+  with_tool(() => {
+    expect run_on_kits(numbered(6), kit => kit % 2 == 1).stdout
+      .contains("1. names: perfect separation\n   Note: chance could explain this.\n")
   })
 }
 
@@ -191,7 +203,7 @@ test "each kind of leak is in the summary and the report, with a note if kits ar
     var feature = ""
     for kit in 1..=kit_count {
       file_details.make_symlink("label.pdf", "kits/{kit}/link")
-      if kit % 2 == 1 { feature = plant_leak(aspect, kit) }
+      if is_placebo(kit) { feature = plant_leak(aspect, kit) }
     }
 
     run = run_command("kits list.csv --shuffles 199 --report private.txt")
@@ -207,7 +219,7 @@ test "each kind of leak is in the summary and the report, with a note if kits ar
 
 test "the summary is the same whichever kits are the placebo, and whatever tells" with scenarios {
   with_tool(() => {
-    write_trial(16, kit => (if kit % 2 == 1 { "dummy.pdf" } else { "drug.pdf" }, "x"))
+    write_trial(16, kit => (if is_placebo(kit) { "dummy.pdf" } else { "drug.pdf" }, "x"))
     first = run_command("kits list.csv --shuffles 99")
     expect first.exit_code == 1 and first.stdout.contains("name lengths: perfect separation")
 
