@@ -332,6 +332,28 @@ test "private files can't be named by a path into the kits, even if it leads on 
   })
 }
 
+test "a report's path may start in KITS if it ends outside" with scenarios {
+  placebo = [2, 3, 5, 8, 11, 12, 14, 15, 17, 18, 21, 24]
+  with_tool(() => {
+    allowed = run_on_kits(numbered(24), kit => placebo.has(kit), "--report kits/../report.txt")
+    expect read_file("report.txt") is not none
+    expect allowed == CommandResult {
+      stdout: """
+        Does the Folder Tell: shareable summary
+        Checked 24 kits against 10,000 shuffled assignments (seed 1).
+
+        No feature separates the groups perfectly, or better than chance.
+
+        Not examined: what the documents say, and the files that links lead to.
+
+        """,
+    }
+
+    expect run_command("kits list.csv --report ./kits/01/../02/report.txt")
+      == refusal("./kits/01/../02/report.txt is private, so it can't be among the kits")
+  })
+}
+
 test "whatever fails, the report is the old one or the new one" with scenarios {
   with_tool(() => {
     write_trial(4, _ => ("label.pdf", "same"))
