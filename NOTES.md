@@ -2,33 +2,14 @@
 
 ## Open questions about the spec
 
-- **What is a perfect separation?** If every kit has a different time, then "the times differ
-  between the groups" is true of any assignment, and means nothing. So a feature counts as perfect
-  if one range of its values picks out exactly one group, or if no value occurs in both groups and
-  at least half of the kits share their value with another kit.
-- **Which other patterns should count?** These give an all-clear today, though a site that looked
-  for them could sort the kits. Each new feature makes the others a little harder to tell from
-  chance.
-  - Rules about last digits, other than odd and even.
-  - Times rounded to milliseconds in one group only. Whole seconds are noticed.
-  - Which of a kit's files are hard links to each other, if their counts of links are the same.
-  - Links that lead nowhere in one group only.
-- **May the summary go to the study sites?** It shows no assignment or value, but it does say which
-  kind of feature tells. Someone who also holds the uncorrected folders would know where to look.
-  It's meant for a sponsor or a monitor, and the folders should be corrected before they go out.
-- **Can a trial have more than two arms?** The spec speaks of the placebo and the real treatment,
-  so the list must have exactly two groups. That also catches a misspelled group. For several
-  doses, call them all `active`.
-- **Will the sites get copies, or see the original disk?** We assume copies. Access times, change
-  times, inode numbers, the sizes of folders and their order on disk don't survive a copy, and
-  aren't surveyed.
+None.
 
 ## Rules that must always hold
 
 1. If a feature perfectly separates the groups, I'm told, however few kits there are.
 2. I'm told when chance could explain a finding, allowing for how many features were tried.
 3. The shareable summary never shows a kit's assignment or a revealing value, and a file's name
-   counts as a value.
+   counts as a value. It never says which order of times or which kit numbers go with a group.
 4. The same seed and tree give me the same findings.
 5. I never get an all-clear if a kit was left out or couldn't be read.
 6. The check never changes the kits' folders, and never puts the private report among them.
@@ -36,12 +17,15 @@
 
 ## Other rules that a user would notice
 
+- A feature separates the groups perfectly if one range of its values picks out exactly one group,
+  or if no value occurs in both groups and at least half of the kits share their value with another
+  kit. Without that last condition, any feature whose values all differ would count.
 - Files are matched across kits by path, then by path with any numbers masked (`label-#.pdf`), then
   by extension (`*.pdf`). Several that match in one kit are paired off in name order, so documents
   with wholly random names may be paired wrongly. Each kit's totals and extremes are tested too.
 - A name or a link's target is measured whole, by its length, with its numbers masked, and by each
   number. If it differs between kits in more than its numbers, it's also measured by each word and
-  each word's last character. A mark in the middle of a random word isn't found.
+  each word's last character.
 - The folder that a file is in, such as `v1` or `v2`, is measured as its name is.
 - An entry's place in the order of times is how many of its kit's files are older, and how many of
   its folders, counting the kit's own.
@@ -52,7 +36,7 @@
   tells. So does whether each number in that name is odd or even. The numbers are matched by their
   place from the start, and also from the end if some names have more of them than others.
 - A kit has to be a real folder. One that's a link or an archive stops the check.
-- A name's length is counted in characters. Extended attributes and ACLs aren't surveyed.
+- A name's length is counted in characters.
 - A perfect separation gives exit code 1 even if chance could explain it.
 - Perfect findings rank first, and then the stronger ones. A split by value is marked down for how
   many values there are, so it can be perfect with a strength below 1.

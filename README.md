@@ -14,8 +14,11 @@ Build it with `stet release -o out/folder-tell`.
 
 - `KITS` holds one folder for each kit. Anything else in it has to be named with `--ignore`.
 - `LIST` is the private list: CSV with the columns `kit`, which is the folder's name, and `group`.
-  There must be two groups, with any names. To pipe it in, write `/dev/stdin`, and not `<(…)`.
-- The **shareable summary** is printed. It names only kinds of feature, such as "file sizes".
+  There must be exactly two groups, with any names, so call several doses all `active`. To pipe it
+  in, write `/dev/stdin`, and not `<(…)`.
+- The **shareable summary** is printed. It names only kinds of feature, such as "file sizes". It's
+  for a sponsor or a monitor. **Don't give it to a site that holds uncorrected folders,** since it
+  says where to look.
 - The **private report** is saved by `--report`, and only you can read it. It ranks the features,
   names the files and shows each group's values. Treat error messages as private too, since they
   can name a file. Don't pipe the summary into the report's file, as with `| tee`. The program can't
@@ -55,13 +58,25 @@ A split's **strength** is its squared correlation with the groups, from 0 to 1. 
 explain this" means that in more than 5% of the shuffles, some feature was as strong. So about one
 harmless trial in 20 gets a finding with no such note, and very small trials often get one with it.
 
-The times of every two documents that all the kits have are compared, where a document is anything
-but a folder. **If the kits have more than 20 documents in common, no pairs are compared,** and only
-the private report says so.
-
 Mend the findings from the top and check again, since one cause often shows in several features.
 On four cores, 10,000 kits with random sizes and times take about 20 seconds with 10 files each, and
 about a minute with 20.
+
+## What an all-clear leaves out
+
+These aren't looked for:
+- What the documents say, and the files that links lead to.
+- The order of two documents' times, **if the kits have more than 20 documents in common.** Then no
+  pairs are compared, and only the private report says so. Up to 20, every two that all the kits
+  have are compared. A document is anything but a folder.
+- Rules about last digits, other than odd and even in the name of a kit's own folder.
+- Times rounded to milliseconds. Whole seconds are noticed.
+- Which of one kit's files are hard links to each other.
+- Links that lead nowhere.
+- A mark in the middle of a random word.
+- Extended attributes and ACLs.
+- What doesn't survive a copy, since the sites get copies: access times, change times, inode
+  numbers, the sizes of folders and their order on disk.
 
 ## Keeping the private files out of the kits
 
@@ -140,5 +155,6 @@ reports, and the features as they were measured.
 
 The tests compare the splits with brute force and the count of shuffles with a plain loop, count
 false alarms on noise, and check that two templates for a kit are told apart just if their listings
-differ. They hide marks among codes in names, and change the order of a kit's times. They plant
-every kind of leak on a simulated disk, and most kinds on a real one.
+differ. They hide marks among codes in names and odd numbers in kits' names, change the order of a
+kit's times or of two documents among others, and spell the private files' paths in many ways. They
+plant every kind of leak on a simulated disk, and most kinds on a real one.

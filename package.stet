@@ -1,7 +1,7 @@
 stet 55 sha384:26ddffcae810c9e652173bd82c143449b901fbec22662ef3d37be99e9c436ea6b13803723d2f2c6d0cbd96cded67af8a
 
 // All that this program may access. If its code needs more, stet check says what to add.
-// The made-up name is for finding the current folder's path, without the right to read what's in it.
+// The made-up name gives the current folder's path, without the right to read what's in it.
 limits src/main.stet
   may read args, /dev/stdout, .folder-tell-unused, $PWD/.folder-tell-unused
   may edit $--report
