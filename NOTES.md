@@ -6,14 +6,18 @@ None.
 
 ## Rules that must always hold
 
-1. If a feature perfectly separates the groups, I'm told, however few kits there are.
-2. I'm told when chance could explain a finding, allowing for how many features were tried.
+1. If a feature perfectly separates the groups, I'm told, however few kits there are. With `--site`,
+   I'm also told if it gets every kit right at each site where it varies, however small the sites.
+2. I'm told when chance could explain a finding, allowing for how many features and sites were
+   tried, and for judging both the whole trial and within sites.
 3. The shareable summary never shows a kit's assignment or a revealing value, and a file's name
-   counts as a value. It never says which order of times or which kit numbers go with a group.
+   counts as a value. It never says which order of times or which kit numbers go with a group. It
+   never names a site, or says how many sites tell or have only one group.
 4. The same seed and tree give me the same findings.
 5. I never get an all-clear if a kit was left out or couldn't be read.
 6. The check never changes the kits' folders, and never puts the private report among them.
 7. The private report is never saved by a path that, as I wrote it, runs into the kits.
+8. Without `--site`, no answer depends on the sites.
 
 ## Other rules that a user would notice
 
@@ -42,14 +46,31 @@ None.
   many values there are, so it can be perfect with a strength below 1.
 - If a size, mode, owner or time tells only because some kits lack the file, the advice is to give
   every kit the same files.
-- Shuffles keep the sizes of the groups, and know nothing of blocks or strata. There must be at
-  least 19, or chance could never be ruled out.
+- Shuffles keep the sizes of the groups, at each site if there's a `--site`. They know nothing of
+  blocks or other strata. There must be at least 19, or chance could never be ruled out.
 - The list may use commas, semicolons or tabs. The order of its rows, other columns, the case of
-  the headings and spaces around a cell are ignored. The case of a kit or a group matters. No two
-  columns may have the same heading, and no space may come before a cell's opening quote.
+  the headings and spaces around a cell are ignored. The case of a kit, a group or a site matters.
+  No two columns may have the same heading, and no space may come before a cell's opening quote.
 - A relative path is judged from the current folder's real path, and also from the shell's `PWD` if
   that's another path to the same folder.
 - A kit's relative link is worked out both from `KITS` as it was written and from where it really
   is. A private file at either place is refused.
 - The report can't be the list, a link or the file that the summary is redirected to.
 - If a check stops before it has any findings, an earlier report is left as it was.
+
+With `--site`:
+- The check stops if that column is missing, a cell in it is empty, or no site has both groups.
+- A feature varies at a site if its kits' values differ, or only some have one. Sites with only one
+  group aren't judged, so they aren't among the sites where the report says that a feature varies.
+- A feature is perfect within sites if it varies at one site or more, and is perfect at each of
+  those, taking that site's kits as the whole trial. So whether values repeat is decided there too.
+- Nothing is reported within sites if there's only one site, or if the feature is perfect in the
+  whole trial. One that's partial in the whole trial can have a second finding within sites, and the
+  report counts it as one feature.
+- Among the perfect findings, and among the partial, the whole trial's come first. In the summary,
+  being within sites makes a finding neither better nor worse than an earlier one of its kind.
+- Within sites, a missing file gets the blame if the finding wouldn't stand without the sites where
+  the split is just who has the file. A perfect one stands if any site is left, and a partial one if
+  those that are left beat chance.
+- For a finding within sites, the report names every site where it's perfect, and shows the three
+  where it's strongest. Ties go in the order of the names' bytes, so `10` comes before `9`.
