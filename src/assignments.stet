@@ -5,8 +5,20 @@ import csv
 // what the groups are called, or on which of them is the placebo.
 pub type Group = first | second
 
-// The kits are sorted by name, and other modules refer to a kit by its position here.
-pub data Assignments { kits: List<Text>, groups: List<Group>, first_name: Text, second_name: Text }
+// The kits and the sites are sorted by name, and other modules refer to one by its position here.
+pub data Assignments {
+  kits: List<Text>,
+  groups: List<Group>,
+  first_name: Text,
+  second_name: Text,
+  sites: List<Site> = [],  // There are none unless a column was named for them.
+}
+
+pub data Site { name: Text, kits: List<Size> }
+
+pub fn Site.has_both(self, groups: [Group]) -> Bool {
+  @kits.any(kit => groups[kit] == :first) and @kits.any(kit => groups[kit] == :second)
+}
 
 pub fn Assignments.name_of(self, group: Group) -> Str {
   match group {
@@ -21,6 +33,9 @@ pub type ListError =
   | repeated_kit(line: Int)
   | third_group(line: Int)
   | too_few_groups
+  | missing_site_column
+  | empty_site(line: Int)
+  | no_site_with_both
 
 // These messages never quote the list, since they may end up in a log.
 ListError is Shown {
@@ -31,14 +46,18 @@ ListError is Shown {
       :repeated_kit(line) => "line {line}: this kit is already listed"
       :third_group(line) => "line {line}: this is a third group, and there must be exactly two"
       :too_few_groups => "the kits must be in exactly two groups"
+      :missing_site_column => "the first line must name the column that was given to --site"
+      :empty_site(line) => "line {line}: the site is empty"
+      :no_site_with_both => "no site has kits of both groups"
     }
   }
 }
 
-data Row { kit: Text, group: Text }
+data Row { kit: Text, group: Text, site: Text? }
 
-// Reads CSV that has the columns kit and group, and ignores any others.
-pub fn parse(text: Str) -> Assignments {
+// Reads CSV that has the columns kit and group, and the sites' if one is named. It ignores any
+// others.
+pub fn parse(text: Str, site_column: Text? = none) -> Assignments {
   // No row is lost or added, and each kit is in the group that its row names.
   claim if succeeds {
     any read_rows returned rows {
@@ -57,18 +76,36 @@ pub fn parse(text: Str) -> Assignments {
       and result.groups.has(:second)
   }
 
-  rows = read_rows(text).sorted_by(row => row.kit[..])
+  rows = read_rows(text, site_column).sorted_by(row => row.kit[..])
   first = rows.first() else fail ListError.too_few_groups
   second = rows.first_where(row => row.group != first.group) else fail ListError.too_few_groups
+  groups = rows.map(row => if row.group == first.group { Group.first } else { Group.second })
+  sites = sites_of(rows)
+  if site_column is not none and not sites.any(site => site.has_both(groups)) {
+    fail ListError.no_site_with_both
+  }
+
   Assignments {
     kits: rows.map(row => row.kit),
-    groups: rows.map(row => if row.group == first.group { Group.first } else { Group.second }),
+    groups,
     first_name: first.group,
     second_name: second.group,
+    sites,
   }
 }
 
-fn read_rows(text: Str) -> List<Row> {
+fn sites_of(rows: [Row]) -> List<Site> {
+  var kits_at = Map<Text, List<Size>>()
+  for kit, row in rows {
+    if row.site is some(name) { kits_at.get_or_insert(name, []).push(kit) }
+  }
+
+  kits_at.map((name, kits) => Site { name, kits }).sorted_by(site => site.name[..])
+}
+
+fn heading(name: Str) -> Text { name.trim().lower_ascii() }
+
+fn read_rows(text: Str, site_column: Text?) -> List<Row> {
   // There's no third group.
   claim if succeeds {
     every a in result {
@@ -81,7 +118,7 @@ fn read_rows(text: Str) -> List<Row> {
   }
 
   var reader = csv.named_reader(text, csv.guess_separator(text))
-  reader.rename_columns(name => name.trim().lower_ascii())
+  reader.rename_columns(name => heading(name))
 
   var rows = List<Row>(), kits = Set<Text>(), groups = Set<Text>()
   while reader.next() {
@@ -94,8 +131,14 @@ fn read_rows(text: Str) -> List<Row> {
     kits.add(kit)
     groups.add(group)
     if groups.size > 2 { fail ListError.third_group(reader.line) }
-    rows.push(Row { kit, group })
+    rows.push(Row { kit, group, site: site_column.map(column => read_site(reader, column)) })
   }
 
   rows
+}
+
+fn read_site(reader: csv.Reader, column: Str) -> Text {
+  site = (reader.get(heading(column)) else fail ListError.missing_site_column).trim()
+  if site.is_empty() { fail ListError.empty_site(reader.line) }
+  site
 }

@@ -37,3 +37,23 @@ test "a damaged list is refused, or still has two groups" (position: u8, new_byt
   expect list.groups.has(:first) and list.groups.has(:second)
   expect list.kits.size == list.groups.size
 }
+
+test "the sites' heading is matched like the others, and sites are compared like groups" {
+  text = "kit,group, Centre\n4,a,oslo\n3,b, Oslo \n2,a,Bern\n1,a,Oslo\n"
+  expect parse(text, Text(each("centre", "CENTRE", " Centre "))).sites == [
+    Site { name: "Bern", kits: [1] },
+    Site { name: "Oslo", kits: [0, 2] },
+    Site { name: "oslo", kits: [3] },
+  ]
+}
+
+test "a list whose sites can't be used is refused, but only if they're asked for" {
+  (text, problem) = each(
+    ("kit,group,town\n1,a,Oslo\n2,b,Oslo\n", ListError.missing_site_column),
+    ("kit,group,site\n1,a,Oslo\n\n2,b, \n", ListError.empty_site(4)),
+    ("kit,group,site\n1,a,Oslo\n2,b,Bern\n", ListError.no_site_with_both),
+  )
+
+  expect parse(text, "site") fails ListError(e) and e == problem
+  expect parse(text) == parse("kit,group\n1,a\n2,b\n")
+}

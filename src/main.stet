@@ -23,12 +23,15 @@ data Options {
   kits: cli.File,  // the folder that holds one folder for each kit
   list: cli.File,  // the private list of assignments: CSV with the columns kit and group
   report: cli.File?,  // where to save the private report, which can unblind the trial
+  site: Text?,  // the list's column of sites, to check each site's kits against each other too
   ignore: List<Text>,  // a name in KITS that isn't a kit
   seed: Int = 1,  // chooses the shuffles
   shuffles: shuffles.Count = 10_000,  // how many shuffled assignments to compare with
 }
 
-Options is cli.Cli { kits as "KITS", list as "LIST", ignore as "--ignore NAME" }
+Options is cli.Cli {
+  kits as "KITS", list as "LIST", site as "--site COLUMN", ignore as "--ignore NAME"
+}
 
 table Outcome | exit_code: u8 {
   all_clear   | 0
@@ -46,7 +49,9 @@ fn read_list(options: Options) -> assignments.Assignments {
   path = options.list.path()
   if io.is_within(path, options.kits.path()) { fail among_kits(options.list) }
   text = io.read_text(path)
-  assignments.parse(text) catch e { fail Refusal { message: "{options.list.text()}: {e}" } }
+  assignments.parse(text, options.site) catch e {
+    fail Refusal { message: "{options.list.text()}: {e}" }
+  }
 }
 
 // Whatever is among the kits will be sent out with them.
@@ -201,8 +206,8 @@ fn check(options: Options) -> Outcome {
 
   // Each step is given all that the one before it returned, so nothing is lost between them.
   claim before io.read_text(path, _) { path == options.list.path() }
-  claim before assignments.parse(parsed) {
-    any io.read_text returned text { parsed == text }
+  claim before assignments.parse(parsed, site_column) {
+    site_column == options.site and any io.read_text returned text { parsed == text }
   }
 
   claim before survey.read_kits(top, names, ignored) {
@@ -222,10 +227,12 @@ fn check(options: Options) -> Outcome {
   }
 
   // The summary is of all the findings, and its other inputs say nothing about the groups.
-  claim before summary.text(summarized, kit_count, plan) {
+  claim before summary.text(summarized, kit_count, site_count, plan) {
     is_asked_for(plan, options)
       and (any findings.find returned found { identical(summarized, found) })
-      and any assignments.parse returned list { kit_count == list.kits.size }
+      and any assignments.parse returned list {
+        kit_count == list.kits.size and site_count == list.sites.size
+      }
   }
 
   // The report is of all the findings too.
@@ -295,7 +302,7 @@ fn check(options: Options) -> Outcome {
     io.save_private(file.path(), report.text(found, measured, list, plan))
   }
 
-  io.write_stdout(summary.text(found, kits.size, plan))
+  io.write_stdout(summary.text(found, kits.size, list.sites.size, plan))
   if found.is_empty() { :all_clear } else { :tells }
 }
 

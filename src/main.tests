@@ -361,3 +361,44 @@ test "whatever fails, the report is the old one or the new one" with scenarios {
     check_all_or_nothing("kits list.csv --shuffles 19 --report private.txt")
   })
 }
+
+// Each site has a name, a letter for each kit's group, and a digit for how much larger than
+// `base` each kit's label is. The kits are numbered from 101.
+data Sample { name: Str, groups: Str, base: Size, extra: Str }
+
+fn write_sites(sites: [Sample], heading: Str = "site") {
+  var list = "kit,group,{heading}\n", kit = 101
+  for site in sites {
+    for at, group in site.groups.bytes {
+      write_file("kits/{kit}/label.txt", "x".repeat(site.base + Int(site.extra[at] - '0')))
+      list.add("{kit},{if group == 'p' { "placebo" } else { "active" }},{site.name}\n")
+      kit += 1
+    }
+  }
+
+  write_file("list.csv", list)
+}
+
+fn site(name: Str, groups: Str, base: Size, extra: Str) -> Sample {
+  Sample { name, groups, base, extra }
+}
+
+test "the check stops if the sites can't be used" with scenarios {
+  with_tool(() => {
+    write_sites([site("Lyon", "aaaa", 10, "0000"), site("Oslo", "pppp", 10, "0000")])
+    expect run_command("kits list.csv --site site")
+      == refusal("list.csv: no site has kits of both groups")
+    expect run_command("kits list.csv --site centre")
+      == refusal("list.csv: the first line must name the column that was given to --site")
+
+    write_sites([
+      site("Lyon", "ap", 10, "00"),
+      site("", "p", 10, "0"),
+      site("Lyon", "a", 10, "0"),
+      site("Oslo", "paap", 10, "0000"),
+    ])
+
+    expect run_command("kits list.csv --site site")
+      == refusal("list.csv: line 4: the site is empty")
+  })
+}

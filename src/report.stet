@@ -26,7 +26,7 @@ pub fn text(found: [Finding], measured: Measured, list: Assignments, plan: Plan)
   var out = """
     Does the Folder Tell: PRIVATE report
     This can unblind the trial. Keep it with the list of assignments.
-    {summary.describe_run(list.kits.size, plan)}
+    {summary.describe_run(list.kits.size, list.sites.size, plan)}
     Features that vary: {features.size}. Features that separate the groups: {found.size}.
 
 

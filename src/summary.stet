@@ -16,7 +16,7 @@ pub spec fn entry(aspect: Aspect, is_perfect: Bool, could_be_chance: Bool) -> [u
     + "   {aspect.advice}\n".bytes
 }
 
-pub fn text(found: [Finding], kit_count: Size, plan: Plan) -> Text {
+pub fn text(found: [Finding], kit_count: Size, site_count: Size, plan: Plan) -> Text {
   // The first finding of each aspect is shown, with the note if chance could explain it.
   claim every at, finding in found {
     if found[..at].all(earlier => earlier.aspect != finding.aspect) {
@@ -40,12 +40,18 @@ pub fn text(found: [Finding], kit_count: Size, plan: Plan) -> Text {
     could_be_chance: finding.could_be_chance,
   })
 
-  render(without_repeats(headlines), kit_count, plan)
+  render(without_repeats(headlines), kit_count, site_count, plan)
 }
 
 // Two trials get the same summary if their findings agree in these three ways, whichever kits are
 // the placebo, and whichever files and values tell.
-pub proof fn hides_the_details(a: [Finding], b: [Finding], kit_count: Size, plan: Plan) {
+pub proof fn hides_the_details(
+  a: [Finding],
+  b: [Finding],
+  kit_count: Size,
+  site_count: Size,
+  plan: Plan,
+) {
   require a.size == b.size
   require every at in 0..a.size {
     a[at].aspect == b[at].aspect
@@ -53,15 +59,16 @@ pub proof fn hides_the_details(a: [Finding], b: [Finding], kit_count: Size, plan
       and a[at].could_be_chance == b[at].could_be_chance
   }
 
-  claim text(a, kit_count, plan) == text(b, kit_count, plan)
+  claim text(a, kit_count, site_count, plan) == text(b, kit_count, site_count, plan)
 }
 
-fn render(headlines: [Headline], kit_count: Size, plan: Plan) -> Text {
+fn render(headlines: [Headline], kit_count: Size, site_count: Size, plan: Plan) -> Text {
   claim every headline in headlines {
     result.bytes.contains(entry(headline.aspect, headline.is_perfect, headline.could_be_chance))
   }
 
-  var out = "Does the Folder Tell: shareable summary\n{describe_run(kit_count, plan)}\n\n"
+  run = describe_run(kit_count, site_count, plan)
+  var out = "Does the Folder Tell: shareable summary\n{run}\n\n"
   if headlines.is_empty() {
     out.add("{all_clear}\n")
   } else {
@@ -122,9 +129,10 @@ pub const all_clear = "No feature separates the groups perfectly, or better than
 pub const chance_note = "Note: chance could explain this."
 pub const scope_note = "Not examined: what the documents say, and the files that links lead to."
 
-pub fn describe_run(kit_count: Size, plan: Plan) -> Text {
+pub fn describe_run(kit_count: Size, site_count: Size, plan: Plan) -> Text {
   shuffles = Int(plan.count).with_commas()
-  "Checked {kit_count.with_commas()} kits against {shuffles} shuffled assignments (seed {plan.seed})."
+  sites = if site_count == 0 { "" } else { " at {site_count.with_noun("site", "sites")}" }
+  "Checked {kit_count.with_commas()} kits{sites} against {shuffles} shuffled assignments (seed {plan.seed})."
 }
 
 pub fn degree(is_perfect: Bool) -> Str {

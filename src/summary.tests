@@ -7,7 +7,7 @@ test "an aspect is named once, unless a later finding rules out chance" {
 }
 
 test "the summary names just the aspects that were found" (headlines: List<Headline>) {
-  shown = render(without_repeats(headlines), 10, Plan { seed: 1, count: 99 })
+  shown = render(without_repeats(headlines), 10, 0, Plan { seed: 1, count: 99 })
   for aspect in Aspect.all {
     own = headlines.filter(headline => headline.aspect == aspect)
     expect shown.contains(". {aspect.title}: ") == not own.is_empty()
@@ -17,8 +17,14 @@ test "the summary names just the aspects that were found" (headlines: List<Headl
 }
 
 test "the summary has no other entry or note" (headlines: List<Headline>) {
-  shown = render(headlines, 10, Plan { seed: 1, count: 99 })
+  shown = render(headlines, 10, 0, Plan { seed: 1, count: 99 })
   expect shown.count(": perfect separation") == headlines.count(each => each.is_perfect)
   expect shown.count(": partial separation") == headlines.count(each => not each.is_perfect)
   expect shown.count("chance could explain") == headlines.count(each => each.could_be_chance)
+}
+
+test "the sites are counted, if there are any" {
+  (count, words) = each((0, ""), (1, " at 1 site"), (10, " at 10 sites"), (1200, " at 1,200 sites"))
+  expect describe_run(2400, count, Plan { seed: 1, count: 99 })
+    == "Checked 2,400 kits{words} against 99 shuffled assignments (seed 1)."
 }
