@@ -1,5 +1,6 @@
 // Decides which features are reported, and in what order.
 import ./aspects { Aspect }
+import ./assignments { Site }
 import ./features { Feature }
 import ./shuffles
 import ./splits { Allocation, Split }
@@ -32,8 +33,12 @@ pub spec fn may_precede(a: Finding, b: Finding) -> Bool {
 
 // Returns each feature that separates the groups perfectly, and then each that does so better than
 // chance, with the strongest first.
-pub fn find(features: [Feature], real: Allocation, plan: shuffles.Plan) -> List<Finding>
-    uses nothing {
+pub fn find(
+  features: [Feature],
+  real: Allocation,
+  sites: [Site],
+  plan: shuffles.Plan,
+) -> List<Finding> uses nothing {
   // Every perfect separation is reported, and nothing else is called perfect.
   claim every at in 0..features.size {
     every split: Split {
@@ -55,8 +60,11 @@ pub fn find(features: [Feature], real: Allocation, plan: shuffles.Plan) -> List<
   }
 
   // Each finding has its own feature's count, and every feature that beats chance is reported.
-  claim before shuffles.count_matches(columns, compared, planned) {
-    columns == features.map(feature => feature.column) and compared == real and planned == plan
+  claim before shuffles.count_matches(columns, compared, kept, planned) {
+    columns == features.map(feature => feature.column)
+      and compared == real
+      and kept == sites
+      and planned == plan
   }
 
   claim any shuffles.count_matches returned counts {
@@ -76,7 +84,7 @@ pub fn find(features: [Feature], real: Allocation, plan: shuffles.Plan) -> List<
 
   claim every at in 1..result.size { may_precede(result[at - 1], result[at]) }
 
-  matches = shuffles.count_matches(features.map(feature => feature.column), real, plan)
+  matches = shuffles.count_matches(features.map(feature => feature.column), real, sites, plan)
   var found = List<Finding>()
   for at, feature in features {
     finding = judge(at, feature, real, matches[at], plan)

@@ -10,13 +10,13 @@ fn alternating(count: Size) -> Allocation {
 }
 
 fn found_in(kits: [survey.Kit], count: shuffles.Count, seed: Int = 1) -> List<Finding> {
-  find(features.measure(kits).features, alternating(kits.size), shuffles.Plan { seed, count })
+  find(features.measure(kits).features, alternating(kits.size), [], shuffles.Plan { seed, count })
 }
 
 // Gives each kit one file, and lists what's found about that file.
 fn found_with(count: Size, file_of: fn(Int) -> Entry) -> List<Text> {
   measured = features.measure(List.filled_by(count, kit => samples.kit([file_of(kit)]))).features
-  find(measured, alternating(count), shuffles.Plan { seed: 1, count: 199 })
+  find(measured, alternating(count), [], shuffles.Plan { seed: 1, count: 199 })
     .filter(finding => measured[finding.feature].title.contains("\"a\""))
     .map(finding => {
       degree = if finding.is_perfect { "perfect" } else { "partial" }

@@ -220,10 +220,10 @@ fn check(options: Options) -> Outcome {
     any survey.read_kits returned kits { measuring == kits }
   }
 
-  claim before findings.find(judged, real, plan) {
+  claim before findings.find(judged, real, sites, plan) {
     is_asked_for(plan, options)
       and (any features.measure returned measured { identical(judged, measured.features) })
-      and any assignments.parse returned list { real.groups == list.groups }
+      and any assignments.parse returned list { real.groups == list.groups and sites == list.sites }
   }
 
   // The summary is of all the findings, and its other inputs say nothing about the groups.
@@ -297,7 +297,7 @@ fn check(options: Options) -> Outcome {
   check_paths(kits, options)
   measured = features.measure(kits)
   plan = shuffles.Plan { seed: options.seed, count: options.shuffles }
-  found = findings.find(measured.features, Allocation(list.groups), plan)
+  found = findings.find(measured.features, Allocation(list.groups), list.sites, plan)
   if options.report is some(file) {
     io.save_private(file.path(), report.text(found, measured, list, plan))
   }

@@ -362,7 +362,7 @@ test "whatever fails, the report is the old one or the new one" with scenarios {
   })
 }
 
-// Each site has a name, a letter for each kit's group, and a digit for how much larger than
+// Each site has a name, a letter for each kit's group, and a hex digit for how much larger than
 // `base` each kit's label is. The kits are numbered from 101.
 data Sample { name: Str, groups: Str, base: Size, extra: Str }
 
@@ -370,7 +370,8 @@ fn write_sites(sites: [Sample], heading: Str = "site") {
   var list = "kit,group,{heading}\n", kit = 101
   for site in sites {
     for at, group in site.groups.bytes {
-      write_file("kits/{kit}/label.txt", "x".repeat(site.base + Int(site.extra[at] - '0')))
+      extra = site.extra[at].to_digit(16) else panic("that isn't a digit")
+      write_file("kits/{kit}/label.txt", "x".repeat(site.base + extra))
       list.add("{kit},{if group == 'p' { "placebo" } else { "active" }},{site.name}\n")
       kit += 1
     }
@@ -400,5 +401,40 @@ test "the check stops if the sites can't be used" with scenarios {
 
     expect run_command("kits list.csv --site site")
       == refusal("list.csv: line 4: the site is empty")
+  })
+}
+
+// What a check of this many kits and sites prints, with the usual seed and shuffles.
+fn told_at_sites(kit_count: Size, site_count: Size, entry: Text?) -> CommandResult {
+  body = if entry is some(text) {
+    "What separates the groups, strongest first:\n\n1. file sizes: {text}\n"
+      + "   Pad each document to one size in every kit."
+  } else {
+    Text("No feature separates the groups perfectly, or better than chance.")
+  }
+
+  CommandResult {
+    exit_code: if entry is none { 0 } else { 1 },
+    stdout: """
+      Does the Folder Tell: shareable summary
+      Checked {kit_count} kits at {site_count} sites against 10,000 shuffled assignments (seed 1).
+
+      {body}
+
+      Not examined: what the documents say, and the files that links lead to.
+
+      """,
+  }
+}
+
+test "a language doesn't tell just because its site got more placebo" with scenarios {
+  with_tool(() => {
+    write_sites([
+      site("Lyon", "pappappppppapappppapppap", 10, "0".repeat(24)),
+      site("Oslo", "apaaaaapaaapapaaaapaaapa", 15, "0".repeat(24)),
+    ])
+
+    expect run_command("kits list.csv --site site") == told_at_sites(48, 2, none)
+    expect run_command("kits list.csv").stdout.contains("file sizes: partial separation\n")
   })
 }

@@ -11,7 +11,8 @@ fn report_on_kits(files_of: fn(Int) -> List<Entry>) -> Text {
   list = assignments.parse("kit,group\n{rows.join("\n")}")
   measured = features.measure(List.filled_by(12, kit => samples.kit(files_of(kit))))
   plan = Plan { seed: 1, count: 99 }
-  text(findings.find(measured.features, Allocation(list.groups), plan), measured, list, plan)
+  found = findings.find(measured.features, Allocation(list.groups), list.sites, plan)
+  text(found, measured, list, plan)
 }
 
 test "a finding shows the values, the split and the advice" {

@@ -1,7 +1,7 @@
 // Finds out how strong a split can be by luck alone.
 import parallel
 import random
-import ./assignments { Group }
+import ./assignments { Group, Site }
 import ./splits { Allocation, Column, Reading }
 
 // With fewer shuffles, chance could explain anything.
@@ -14,15 +14,17 @@ const part_count = 64
 
 // Returns, for each column, the number of shuffles in which some column was as strong as that one
 // really is. Comparing with the best of all allows for how many features were tried.
-pub fn count_matches(columns: [Column], real: Allocation, plan: Plan) -> List<Size> uses nothing {
+pub fn count_matches(columns: [Column], real: Allocation, sites: [Site], plan: Plan) -> List<Size>
+    uses nothing {
   strengths = columns.map(column => splits.strongest_split(column, real).strength)
   distinct = without_repeats(columns)
+  layout = Layout(real, sites)
   parallel.fold(
     plan.count,
     part_count,
     List.filled(columns.size, Size(0)),
     (edit counts, index) => {
-      best = best_strength(distinct, shuffled(real, plan.seed, index))
+      best = best_strength(distinct, layout.shuffled(sites, plan.seed, index).whole)
       for at, strength in strengths {
         if best >= strength { counts[at] += 1 }
       }
@@ -64,14 +66,46 @@ fn best_strength(columns: [Column], allocation: Allocation) -> F64 {
   best
 }
 
-// Each shuffle has its own generator, so the results don't depend on the number of cores. Of the
-// real allocation, it uses only the sizes of the groups.
-fn shuffled(real: Allocation, seed: Int, index: Int) -> Allocation {
-  claim result.groups.size == real.groups.size and result.size_of(:first) == real.size_of(:first)
+// One assignment, as the whole trial has it and as each site does.
+data Layout { whole: Allocation, at_sites: List<Allocation> }
+
+fn Layout.new(whole: Allocation, sites: [Site]) -> Layout {
+  Layout { whole, at_sites: sites.map(site => whole.among(site.kits)) }
+}
+
+// Each shuffle has its own generator, so the results don't depend on the number of cores.
+fn Layout.shuffled(self, sites: [Site], seed: Int, index: Int) -> Layout {
+  claim if sites.is_empty() { has_same_sizes(result.whole, @whole) }
+  claim if not sites.is_empty() {
+    result.at_sites.size == @at_sites.size
+      and every at, real in @at_sites { has_same_sizes(result.at_sites[at], real) }
+  }
+
+  var rng = random.stream(seed, index)
+  if sites.is_empty() {
+    return Layout { whole: shuffled(@whole, edit rng), at_sites: [] }
+  }
+
+  at_sites = @at_sites.map(real => shuffled(real, edit rng))
+  var groups = List.filled(@whole.groups.size, Group.first)
+  for at, site in sites {
+    for place, kit in site.kits { groups[kit] = at_sites[at].groups[place] }
+  }
+
+  Layout { whole: Allocation(groups), at_sites }
+}
+
+spec fn has_same_sizes(a: Allocation, b: Allocation) -> Bool {
+  a.groups.size == b.groups.size
+    and a.groups.count(group => group == :first) == b.groups.count(group => group == :first)
+}
+
+// Of the real allocation, this uses only the sizes of the groups.
+fn shuffled(real: Allocation, edit rng: random.Rng) -> Allocation {
+  claim has_same_sizes(result, real)
 
   var groups = List.filled(real.size_of(:first), Group.first)
   groups.grow_to(real.groups.size, :second)
-  var rng = random.stream(seed, index)
   rng.shuffle(edit groups)
   Allocation(groups)
 }

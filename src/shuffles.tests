@@ -1,12 +1,16 @@
+fn shuffle_of(real: Allocation, sites: [Site], seed: Int, index: Int) -> Allocation {
+  Layout(real, sites).shuffled(sites, seed, index).whole
+}
+
 test "a shuffle keeps the sizes of the groups" (groups: List<Group>, seed: Int, index: u16) {
-  allocation = shuffled(Allocation(groups), seed, index)
+  allocation = shuffle_of(Allocation(groups), [], seed, index)
   expect allocation.groups.size == groups.size
   expect allocation.groups.count(group => group == :first) == groups.count(group => group == :first)
 }
 
 fn perfect_count(columns: [Column], seed: Int) -> Int {
   real = Allocation([:first, :first, :first, :second, :second, :second])
-  count_matches(columns, real, Plan { seed, count: 2000 })[0]
+  count_matches(columns, real, [], Plan { seed, count: 2000 })[0]
 }
 
 // There are 20 ways to choose three kits of six, and each of these columns separates two of them.
@@ -21,8 +25,8 @@ test "luck grows with the number of different features" {
 
 type Level = u8 where it <= 3
 
-// One kit's group, and its values of three features.
-data Row { group: Group, levels: [Level?; 3] }
+// One kit's group, its site, and its values of three features.
+data Row { group: Group, site: Level, levels: [Level?; 3] }
 type Rows = List<Row> where it.size <= 10
 
 fn columns_of(rows: [Row]) -> List<Column> {
@@ -42,8 +46,8 @@ test "the counts match a plain loop over every shuffle and feature" (rows: Rows,
   columns = columns_of(rows)
   real = Allocation(rows.map(row => row.group))
   plan = Plan { seed, count: each<Count>(19, 65) }  // Fewer shuffles than parts, and more.
-  all = List.filled_by(plan.count, index => shuffled(real, seed, index))
-  expect count_matches(columns, real, plan)
+  all = List.filled_by(plan.count, index => shuffle_of(real, [], seed, index))
+  expect count_matches(columns, real, [], plan)
     == columns.map(column => all.count(other => is_matched(column, columns, real, other)))
 }
 
@@ -51,6 +55,38 @@ test "the counts match a plain loop over every shuffle and feature" (rows: Rows,
 test "every assignment is as likely as any other" {
   real = Allocation([:first, :second, :first, :second, :second])
   var counts = Map<List<Group>, Int>()
-  for index in 0..5000 { counts.increment(shuffled(real, 1, index).groups) }
+  for index in 0..5000 { counts.increment(shuffle_of(real, [], 1, index).groups) }
   expect counts.size == 10 and counts.all((_, count) => 420 <= count <= 580)
+}
+
+fn sites_of(rows: [Row]) -> List<Site> {
+  List
+    .filled_by(rows.size, kit => Size(kit))
+    .group_by(kit => rows[kit].site)
+    .map((site, kits) => Site { name: "{site}", kits })
+}
+
+test "a shuffle keeps each site's group sizes" (rows: Rows, seed: Int, index: u16) {
+  sites = sites_of(rows)
+  layout = Layout(Allocation(rows.map(row => row.group)), sites).shuffled(sites, seed, index)
+  expect layout == Layout(layout.whole, sites)
+  for site in sites {
+    expect site.kits.count(kit => layout.whole.groups[kit] == :first)
+      == site.kits.count(kit => rows[kit].group == :first)
+  }
+}
+
+// Each of the 3 times 3 should come up 500 times, give or take 21.
+test "each site is shuffled fairly, and apart from the others" {
+  real = Allocation([:first, :first, :second, :second, :second, :second])
+  sites = [Site { name: "a", kits: [0, 2, 4] }, Site { name: "b", kits: [1, 3, 5] }]
+  var counts = Map<List<Group>, Int>()
+  for index in 0..4500 { counts.increment(shuffle_of(real, sites, 1, index).groups) }
+  expect counts.size == 9 and counts.all((_, count) => 420 <= count <= 580)
+}
+
+test "one site is shuffled just as the whole trial is" (groups: List<Group>, seed: Int) {
+  only = Site { name: "a", kits: List.filled_by(groups.size, kit => Size(kit)) }
+  real = Allocation(groups)
+  expect shuffle_of(real, [only], seed, 3) == shuffle_of(real, [], seed, 3)
 }

@@ -105,6 +105,11 @@ pub fn Allocation.size_of(self, group: Group) -> Int {
   }
 }
 
+// Takes these kits as the whole trial.
+pub fn Allocation.among(self, kits: [Size]) -> Allocation {
+  Allocation(kits.map(kit => @groups[kit]))
+}
+
 // A rule that a site could use to sort the kits into two piles.
 pub type Split =
   | range(low: Size, high: Size)  // the kits with these levels, and the rest
