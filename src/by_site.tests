@@ -1,0 +1,63 @@
+type Level = u8 where it <= 3
+data Row { group: Group, site: Level, level: Level? }
+type Rows = List<Row> where it.size <= 14
+
+fn places(count: Size) -> List<Size> { List.filled_by(count, place => Size(place)) }
+
+fn levels_of(rows: [Row]) -> List<Level> {
+  Set.of(rows.filter_map(row => row.level)).keys().sorted()
+}
+
+fn column_of(rows: [Row]) -> Column {
+  holders = levels_of(rows).map(level => places(rows.size).filter(kit => rows[kit].level == level))
+  Column(holders, rows.size)
+}
+
+test "a view is the column that its site's kits would have alone" (rows: Rows) {
+  sites = [0, 1, 2, 3].map(site => Site {
+    name: "{site}",
+    kits: places(rows.size).filter(kit => rows[kit].site == site),
+  })
+
+  found = views(column_of(rows), sites, rows.map(row => row.group))
+  for site in 0..4 {
+    own = rows.filter(row => row.site == site)
+    is_judged =
+      Set.of(own.map(row => row.group)).size == 2 and Set.of(own.map(row => row.level)).size > 1
+
+    expect found.count(view => view.site == site) == if is_judged { 1 } else { 0 }
+    if found.first_where(view => view.site == site) is some(view) {
+      expect view.column == column_of(own)
+      expect view.levels.map(level => levels_of(rows)[level]) == levels_of(own)
+    }
+  }
+}
+
+fn is_close(a: F64, b: F64) -> Bool { (a - b).abs() < 1e-9 }
+
+// The score of a site whose first kits are in the first group, and have these levels.
+fn score_alone(first_size: Size, seen: [Size?]) -> F64 {
+  groups = places(seen.size).map(kit => if kit < first_size { Group.first } else { Group.second })
+  score([view_of(0, seen, first_size)], [Allocation(groups)])
+}
+
+fn all_different(count: Size) -> List<Size?> { List.filled_by(count, kit => some(Size(kit))) }
+
+// There are 924 ways to choose six kits of twelve.
+test "one perfect site scores by how rare that is" {
+  expect is_close(score_alone(6, all_different(12)), (924.0 / 12.0).ln())
+  expect is_close(score_alone(6, places(12).map(kit => some(Size(kit / 6)))), (924.0 / 2.0).ln())
+}
+
+test "a site that would be perfect in any shuffle scores nothing" {
+  expect is_close(score_alone(each<Size>(1, 39), all_different(40)), 0.0)
+  expect score_alone(1, all_different(2)) == 0.0
+}
+
+// There are 252 ways to choose five sites of ten.
+test "sites are combined by the number of them that's most surprising" {
+  expect combine([]) == 0.0
+  expect is_close(combine([0.1, 20.0, -1.0]), 20.0 - 3.0.ln())
+  expect is_close(combine([4.0, 0.5, 4.0, 0.0, 5.0, -1.0, 4.0, 0.1, 4.0, 0.2]), 20.0 - 252.0.ln())
+  expect is_close(combine([2.0, 3.0, 2.0]), 6.0)
+}
