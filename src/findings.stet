@@ -67,10 +67,12 @@ pub fn find(
       and planned == plan
   }
 
-  claim any shuffles.count_matches returned counts {
-    (every finding in result { counts.get(finding.feature) == finding.matching_shuffles })
+  claim any shuffles.count_matches returned luck {
+    (every finding in result {
+      luck.counts.get(finding.feature) == finding.matching_shuffles
+    })
       and every at in 0..features.size {
-        if counts.get(at) is some(count) and 100 * (count + 1) <= 5 * (plan.count + 1) {
+        if luck.counts.get(at) is some(count) and 100 * (count + 1) <= 5 * (plan.count + 1) {
           any finding in result { finding.feature == at }
         }
       }
@@ -84,10 +86,10 @@ pub fn find(
 
   claim every at in 1..result.size { may_precede(result[at - 1], result[at]) }
 
-  matches = shuffles.count_matches(features.map(feature => feature.column), real, sites, plan)
+  luck = shuffles.count_matches(features.map(feature => feature.column), real, sites, plan)
   var found = List<Finding>()
   for at, feature in features {
-    finding = judge(at, feature, real, matches[at], plan)
+    finding = judge(at, feature, real, luck.counts[at], plan)
     if finding.is_perfect or not finding.could_be_chance { found.push(finding) }
   }
 

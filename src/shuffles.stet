@@ -2,6 +2,8 @@
 import parallel
 import random
 import ./assignments { Group, Site }
+import ./by_site { View }
+import ./ranking { Bests, Ranking }
 import ./splits { Allocation, Column, Reading }
 
 // With fewer shuffles, chance could explain anything.
@@ -12,14 +14,28 @@ pub data Plan { seed: Int, count: Count }
 // The shuffles are shared among the cores in this many parts.
 const part_count = 64
 
-// Returns, for each column, the number of shuffles in which some column was as strong as that one
-// really is. Comparing with the best of all allows for how many features were tried.
-pub fn count_matches(columns: [Column], real: Allocation, sites: [Site], plan: Plan) -> List<Size>
+pub data Luck {
+  // for each column, the shuffles in which some column did as well as it really does
+  counts: List<Size>,
+  ranking: Ranking?,  // gives such a count for a score within sites, if there are several
+}
+
+// Comparing with the best of all the columns allows for how many features were tried.
+pub fn count_matches(columns: [Column], real: Allocation, sites: [Site], plan: Plan) -> Luck
     uses nothing {
+  claim (result.ranking is not none) == (sites.size > 1)
+
   strengths = columns.map(column => splits.strongest_split(column, real).strength)
   distinct = without_repeats(columns)
   layout = Layout(real, sites)
-  parallel.fold(
+  if sites.size > 1 {
+    ranked = rank_both_ways(distinct, layout, sites, plan)
+    counts = strengths.map(strength => ranked.matches(:whole_trial, strength))
+    return Luck { counts, ranking: ranked }
+  }
+
+  // With one way of judging, no shuffle's result has to be kept.
+  totals = parallel.fold(
     plan.count,
     part_count,
     List.filled(columns.size, Size(0)),
@@ -33,6 +49,27 @@ pub fn count_matches(columns: [Column], real: Allocation, sites: [Site], plan: P
       for at, count in more { counts[at] += count }
     },
   )
+
+  Luck { counts: totals, ranking: none }
+}
+
+fn rank_both_ways(columns: [Column], real: Layout, sites: [Site], plan: Plan) -> Ranking {
+  views = columns.map(column => by_site.views(column, sites, real.whole.groups))
+  all_bests = parallel.filled_by(plan.count, index => {
+    real.shuffled(sites, plan.seed, index).bests(columns, views)
+  })
+
+  weight = by_site.log_choices(real.whole.groups.size, real.whole.size_of(:first))
+  Ranking(real.bests(columns, views), all_bests, weight)
+}
+
+fn Layout.bests(self, columns: [Column], views: [List<View>]) -> Bests {
+  var within_sites = 0.0
+  for seen in views {
+    within_sites = max(within_sites, by_site.score(seen, @at_sites))
+  }
+
+  Bests { whole_trial: best_strength(columns, @whole), within_sites }
 }
 
 // Many features put the kits in the same order, and shuffling one of them is enough.

@@ -10,7 +10,7 @@ test "a shuffle keeps the sizes of the groups" (groups: List<Group>, seed: Int, 
 
 fn perfect_count(columns: [Column], seed: Int) -> Int {
   real = Allocation([:first, :first, :first, :second, :second, :second])
-  count_matches(columns, real, [], Plan { seed, count: 2000 })[0]
+  count_matches(columns, real, [], Plan { seed, count: 2000 }).counts[0]
 }
 
 // There are 20 ways to choose three kits of six, and each of these columns separates two of them.
@@ -47,7 +47,7 @@ test "the counts match a plain loop over every shuffle and feature" (rows: Rows,
   real = Allocation(rows.map(row => row.group))
   plan = Plan { seed, count: each<Count>(19, 65) }  // Fewer shuffles than parts, and more.
   all = List.filled_by(plan.count, index => shuffle_of(real, [], seed, index))
-  expect count_matches(columns, real, [], plan)
+  expect count_matches(columns, real, [], plan).counts
     == columns.map(column => all.count(other => is_matched(column, columns, real, other)))
 }
 
@@ -89,4 +89,42 @@ test "one site is shuffled just as the whole trial is" (groups: List<Group>, see
   only = Site { name: "a", kits: List.filled_by(groups.size, kit => Size(kit)) }
   real = Allocation(groups)
   expect shuffle_of(real, [only], seed, 3) == shuffle_of(real, [], seed, 3)
+}
+
+// Columns aren't merged here, and each site's allocation is read from the whole trial's.
+fn plain_bests(columns: [Column], sites: [Site], allocation: Allocation) -> Bests {
+  var bests = Bests { whole_trial: 0.0, within_sites: 0.0 }
+  for column in columns {
+    views = by_site.views(column, sites, allocation.groups)
+    score = by_site.score(views, sites.map(site => allocation.among(site.kits)))
+    bests.within_sites = max(bests.within_sites, score)
+    bests.whole_trial = max(bests.whole_trial, splits.strongest_split(column, allocation).strength)
+  }
+
+  bests
+}
+
+test "with several sites, every shuffle and feature is ranked in both ways" (
+  rows: Rows,
+  seed: Int,
+) {
+  (columns, sites) = (columns_of(rows), sites_of(rows))
+  real = Allocation(rows.map(row => row.group))
+  plan = Plan { seed, count: 19 }
+  luck = count_matches(columns, real, sites, plan)
+  if sites.size <= 1 {
+    expect luck == count_matches(columns, real, [], plan)
+    return
+  }
+
+  expected = Ranking(
+    plain_bests(columns, sites, real),
+    List.filled_by(19, index => plain_bests(columns, sites, shuffle_of(real, sites, seed, index))),
+    by_site.log_choices(rows.size, real.size_of(:first)),
+  )
+
+  expect luck.ranking == expected
+  expect luck.counts == columns.map(column => {
+    expected.matches(:whole_trial, splits.strongest_split(column, real).strength)
+  })
 }
