@@ -1,20 +1,31 @@
 // Decides which features are reported, and in what order.
 import ./aspects { Aspect }
 import ./assignments { Site }
+import ./by_site { View }
 import ./features { Feature }
+import ./ranking { Ranking }
 import ./shuffles
-import ./splits { Allocation, Split }
+import ./splits { Allocation, Column, Split }
 
 // A feature that separates the groups.
 pub data Finding {
   feature: Size,   // its position among the features
   aspect: Aspect,  // what has to be made uniform
-  split: Split,
-  strength: F64,
+  evidence: Evidence,
+  strength: F64,  // within sites, the sites' strengths combined
   is_perfect: Bool,
   matching_shuffles: Size,  // the shuffles in which some feature was at least as strong
   could_be_chance: Bool,
 }
+
+pub type Evidence =
+  | whole_trial(Split)
+  | within_sites(List<AtSite>)  // the sites where the feature varies, in name order
+
+pub data AtSite { view: View, verdict: Verdict }
+pub data Verdict { split: Split, strength: F64, is_perfect: Bool }
+
+pub fn Finding.is_within_sites(self) -> Bool { @evidence is :within_sites(_) }
 
 // The real assignment counts as one more shuffle, and chance is ruled out at 1 in 20.
 fn could_be_chance(matching_shuffles: Size, shuffle_count: Size) -> Bool {
@@ -24,15 +35,16 @@ fn could_be_chance(matching_shuffles: Size, shuffle_count: Size) -> Bool {
 expect not could_be_chance(0, 19) and could_be_chance(1, 19)
 expect not could_be_chance(499, 10_000) and could_be_chance(500, 10_000)
 
-// Perfect findings rank first, and then the stronger ones. Ties go by aspect, so that the summary's
-// order says nothing about the files' names.
+// Perfect findings rank first, then the whole trial's, and then the stronger ones. Ties go by
+// aspect, so that the summary's order says nothing about the files' names.
 pub spec fn may_precede(a: Finding, b: Finding) -> Bool {
   if a.is_perfect != b.is_perfect { return a.is_perfect }
+  if a.is_within_sites() != b.is_within_sites() { return b.is_within_sites() }
   a.strength > b.strength or (a.strength == b.strength and Int(a.aspect) <= Int(b.aspect))
 }
 
 // Returns each feature that separates the groups perfectly, and then each that does so better than
-// chance, with the strongest first.
+// chance, in the whole trial or within sites.
 pub fn find(
   features: [Feature],
   real: Allocation,
@@ -43,15 +55,18 @@ pub fn find(
   claim every at in 0..features.size {
     every split: Split {
       if splits.is_exact(split, features[at].column, real.groups) {
-        any finding in result { finding.feature == at and finding.is_perfect }
+        any finding in result {
+          finding.feature == at and finding.is_perfect and not finding.is_within_sites()
+        }
       }
     }
   }
 
   claim every finding in result {
     finding.feature < features.size
-      and finding.is_perfect
-        == splits.is_exact(finding.split, features[finding.feature].column, real.groups)
+      and if finding.evidence is :whole_trial(split) {
+        finding.is_perfect == splits.is_exact(split, features[finding.feature].column, real.groups)
+      }
   }
 
   // A finding has the note just if more than 5% of the assignments, with the real one, did as well.
@@ -69,11 +84,11 @@ pub fn find(
 
   claim any shuffles.count_matches returned luck {
     (every finding in result {
-      luck.counts.get(finding.feature) == finding.matching_shuffles
+      finding.is_within_sites() or luck.counts.get(finding.feature) == finding.matching_shuffles
     })
       and every at in 0..features.size {
         if luck.counts.get(at) is some(count) and 100 * (count + 1) <= 5 * (plan.count + 1) {
-          any finding in result { finding.feature == at }
+          any finding in result { finding.feature == at and not finding.is_within_sites() }
         }
       }
   }
@@ -90,12 +105,30 @@ pub fn find(
   var found = List<Finding>()
   for at, feature in features {
     finding = judge(at, feature, real, luck.counts[at], plan)
-    if finding.is_perfect or not finding.could_be_chance { found.push(finding) }
+    if finding.is_reported() { found.push(finding) }
+    if not finding.is_perfect and luck.ranking is some(ranking) {
+      at_sites = judge_within_sites(at, feature, real, sites, ranking, plan)
+      if at_sites.is_reported() { found.push(at_sites) }
+    }
   }
 
   prove every finding in found { finding.strength >= 0.0 }
 
-  found.sorted_by(finding => (not finding.is_perfect, -finding.strength, Int(finding.aspect)))
+  found.sorted_by(finding => {
+    (not finding.is_perfect, finding.is_within_sites(), -finding.strength, Int(finding.aspect))
+  })
+}
+
+fn Finding.is_reported(self) -> Bool { @is_perfect or not @could_be_chance }
+
+fn verdict_on(column: Column, allocation: Allocation) -> Verdict {
+  perfect = splits.perfect_split(column, allocation)
+  strongest = splits.strongest_split(column, allocation)
+  Verdict {
+    split: perfect else strongest.split,
+    strength: strongest.strength,
+    is_perfect: perfect is not none,
+  }
 }
 
 fn judge(
@@ -105,25 +138,63 @@ fn judge(
   matching_shuffles: Size,
   plan: shuffles.Plan,
 ) -> Finding {
-  perfect = splits.perfect_split(feature.column, real)
-  strongest = splits.strongest_split(feature.column, real)
-  split = perfect else strongest.split
+  verdict = verdict_on(feature.column, real)
   Finding {
     feature: at,
-    aspect: aspect_to_mend(feature, split),
-    split,
-    strength: strongest.strength,
-    is_perfect: perfect is not none,
+    aspect: aspect_to_mend(feature.aspect, takes_every_value(verdict.split, feature.values.size)),
+    evidence: :whole_trial(verdict.split),
+    strength: verdict.strength,
+    is_perfect: verdict.is_perfect,
     matching_shuffles,
     could_be_chance: could_be_chance(matching_shuffles, plan.count),
   }
 }
 
+fn judge_within_sites(
+  at: Size,
+  feature: Feature,
+  real: Allocation,
+  sites: [Site],
+  ranking: Ranking,
+  plan: shuffles.Plan,
+) -> Finding {
+  allocations = sites.map(site => real.among(site.kits))
+  views = by_site.views(feature.column, sites, real.groups)
+  judged =
+    views.map(view => AtSite { view, verdict: verdict_on(view.column, allocations[view.site]) })
+  is_perfect = not judged.is_empty() and judged.all(each => each.verdict.is_perfect)
+  strength = by_site.score(views, allocations)
+  matching_shuffles = ranking.matches(:within_sites, strength)
+
+  // Would the finding stand without the sites where the split is just who has the file?
+  others = judged
+    .filter(each => not takes_every_value(each.verdict.split, each.view.levels.size))
+    .map(each => each.view)
+
+  others_matches = ranking.matches(:within_sites, by_site.score(others, allocations))
+  would_stand = if is_perfect {
+    not others.is_empty()
+  } else {
+    not could_be_chance(others_matches, plan.count)
+  }
+
+  Finding {
+    feature: at,
+    aspect: aspect_to_mend(feature.aspect, not would_stand),
+    evidence: :within_sites(judged),
+    strength,
+    is_perfect,
+    matching_shuffles,
+    could_be_chance: could_be_chance(matching_shuffles, plan.count),
+  }
+}
+
+fn takes_every_value(split: Split, level_count: Size) -> Bool {
+  split is :range(0, high) and high == level_count - 1
+}
+
 // If only one group has a file, then its size and time separate the groups too. But making those
 // uniform wouldn't help.
-fn aspect_to_mend(feature: Feature, split: Split) -> Aspect {
-  takes_every_value = split is :range(0, high) and high == feature.values.size - 1
-  if takes_every_value and feature.aspect is :size | :mode | :owner | :time { return :contents }
-
-  feature.aspect
+fn aspect_to_mend(aspect: Aspect, is_only_presence: Bool) -> Aspect {
+  if is_only_presence and aspect is :size | :mode | :owner | :time { :contents } else { aspect }
 }

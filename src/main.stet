@@ -183,8 +183,8 @@ spec fn is_asked_for(plan: shuffles.Plan, options: Options) -> Bool {
 
 // The summary names this aspect as a perfect separation, with the note or without it.
 spec fn calls_perfect(text: [u8], aspect: Aspect) -> Bool {
-  text.contains(summary.entry(aspect, true, true))
-    or text.contains(summary.entry(aspect, true, false))
+  text.contains(summary.entry(aspect, true, false, true))
+    or text.contains(summary.entry(aspect, true, false, false))
 }
 
 fn check(options: Options) -> Outcome {

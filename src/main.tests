@@ -438,3 +438,92 @@ test "a language doesn't tell just because its site got more placebo" with scena
     expect run_command("kits list.csv").stdout.contains("file sizes: partial separation\n")
   })
 }
+
+test "the placebo may be larger at one site and smaller at another" with scenarios {
+  with_tool(() => {
+    write_sites([
+      site("Lyon", "paapappaaapp", 10, "011010011100"),
+      site("Oslo", "ppaapaapppaa", 10, "110010011100"),
+      site("Porto", "appapapaapap", 20, "100101011010"),
+      site("Graz", "papaapappaap", 20, "101001011001"),
+    ])
+
+    expect run_command("kits list.csv --site site")
+      == told_at_sites(48, 4, "perfect separation within sites")
+  })
+}
+
+test "sites where nothing varies, or with one group, don't spoil a separation" with scenarios {
+  with_tool(() => {
+    write_sites(
+      [
+        site("Lyon", "apappapaaapp", 10, "0".repeat(12)),
+        site("Oslo", "appaapapppaappaappaaappa", 15, "011001011100110011000110"),
+        site("Porto", "aappppaappaa", 20, "0".repeat(12)),
+        site("Graz", "ppp", 25, "000"),
+      ],
+      "Centre",
+    )
+
+    expect run_command("kits list.csv --site centre --report private.txt")
+      == told_at_sites(51, 4, "perfect separation within sites")
+  })
+}
+
+test "a leak at one tiny site is reported, with the note" with scenarios {
+  with_tool(() => {
+    write_sites([
+      site("Lyon", "aappppaapaap", 10, "0".repeat(12)),
+      site("Oslo", "appa", 10, "0110"),
+      site("Porto", "aappapappapa", 10, "0".repeat(12)),
+    ])
+
+    expect run_command("kits list.csv --site site") == told_at_sites(
+      28,
+      3,
+      "perfect separation within sites\n   Note: chance could explain this.",
+    )
+  })
+}
+
+test "a leak at most of the sites where a feature varies is partial" with scenarios {
+  with_tool(() => {
+    write_sites([
+      site("Lyon", "appaaapppaap", 10, "100111000110"),
+      site("Oslo", "paappaapppaa", 10, "100110011100"),
+      site("Porto", "papaappaapap", 10, "010110011010"),
+      site("Graz", "papaapapppaa", 10, "101001011100"),
+      site("Turku", "papaaappapap", 10, "001101010011"),
+      site("Leeds", "papaapappaap", 10, "000000000000"),
+    ])
+
+    expect run_command("kits list.csv --site site")
+      == told_at_sites(72, 6, "partial separation within sites")
+  })
+}
+
+test "what's perfect in the whole trial isn't reported again within sites" with scenarios {
+  with_tool(() => {
+    write_sites([
+      site("Lyon", "aappappaappa", 10, "00aa0aa00aa0"),
+      site("Oslo", "ppaaappapaap", 11, "aa000aa0a00a"),
+      site("Porto", "aapppaapppaa", 12, "00aaa00aaa00"),
+    ])
+
+    expect run_command("kits list.csv --site site --report private.txt")
+      == told_at_sites(36, 3, "perfect separation")
+    expect read_file("private.txt") is some(private) and not private.contains("within sites")
+  })
+}
+
+test "with one site, only the count of sites is new" with scenarios {
+  extra = each("100110011100100110011100", "100110011100100110011101", "012301230123012301230123")
+  with_tool(() => {
+    write_sites([site("Oslo", "paappaapppaapaappaapppaa", 10, extra)])
+    usual = run_command("kits list.csv --shuffles 199 --report usual.txt")
+    expect run_command("kits list.csv --shuffles 199 --report site.txt --site site")
+      == CommandResult { ..usual, stdout: usual.stdout.replace("24 kits", "24 kits at 1 site") }
+    expect read_file("site.txt")
+      == read_file("usual.txt").map(text => text.replace("24 kits a", "24 kits at 1 site a"))
+  })
+}

@@ -52,7 +52,8 @@ fn entry(rank: Int, finding: Finding, feature: Feature, list: Assignments, plan:
   // code's own can't change them.
   claim result.bytes.starts_with(
     "{rank}. {printf.replace_control_chars(feature.title)}: ".bytes
-      + (if finding.is_perfect { "perfect separation\n" } else { "partial separation\n" }).bytes
+      + (if finding.is_perfect { "perfect separation" } else { "partial separation" }).bytes
+      + (if finding.is_within_sites() { " within sites\n" } else { "\n" }).bytes
   )
 
   // Between the count of shuffles and the advice is the note, just if chance could explain it.
@@ -63,8 +64,8 @@ fn entry(rank: Int, finding: Finding, feature: Feature, list: Assignments, plan:
   )
 
   title = printf.replace_control_chars(feature.title)
-  var out = "{rank}. {title}: {summary.degree(finding.is_perfect)}\n"
-  out.add(details(finding.split, feature, list))
+  var out = "{rank}. {title}: {summary.degree(finding.is_perfect, finding.is_within_sites())}\n"
+  if finding.evidence is :whole_trial(split) { out.add(details(split, feature, list)) }
   out.add(
     "   Strength: {finding.strength.to_fixed(2)}. Some feature was as strong in "
       + "{finding.matching_shuffles.with_commas()} of {Int(plan.count).with_commas()} shuffles.\n"

@@ -1,17 +1,23 @@
 // The summary that can be shown to people who must stay blinded. It's written from headlines, which
-// have no room for a kit, a group, a file's name or a value.
+// have no room for a kit, a group, a site, a file's name or a value.
 import ./aspects { Aspect }
 import ./findings { Finding }
 import ./shuffles { Plan }
 
-data Headline { aspect: Aspect, is_perfect: Bool, could_be_chance: Bool }
+data Headline { aspect: Aspect, is_perfect: Bool, is_within_sites: Bool, could_be_chance: Bool }
 
 // What a reader must see of a finding. The words are spelled out, so that a slip in the code's own
 // can't change them.
-pub spec fn entry(aspect: Aspect, is_perfect: Bool, could_be_chance: Bool) -> [u8] {
+pub spec fn entry(
+  aspect: Aspect,
+  is_perfect: Bool,
+  is_within_sites: Bool,
+  could_be_chance: Bool,
+) -> [u8] {
   opaque
   aspect.title.bytes
-    + (if is_perfect { ": perfect separation\n" } else { ": partial separation\n" }).bytes
+    + (if is_perfect { ": perfect separation" } else { ": partial separation" }).bytes
+    + (if is_within_sites { " within sites\n" } else { "\n" }).bytes
     + (if could_be_chance { "   Note: chance could explain this.\n" } else { "" }).bytes
     + "   {aspect.advice}\n".bytes
 }
@@ -20,7 +26,14 @@ pub fn text(found: [Finding], kit_count: Size, site_count: Size, plan: Plan) -> 
   // The first finding of each aspect is shown, with the note if chance could explain it.
   claim every at, finding in found {
     if found[..at].all(earlier => earlier.aspect != finding.aspect) {
-      result.bytes.contains(entry(finding.aspect, finding.is_perfect, finding.could_be_chance))
+      result.bytes.contains(
+        entry(
+          finding.aspect,
+          finding.is_perfect,
+          finding.is_within_sites(),
+          finding.could_be_chance,
+        )
+      )
     }
   }
 
@@ -30,21 +43,24 @@ pub fn text(found: [Finding], kit_count: Size, site_count: Size, plan: Plan) -> 
       shown.aspect == finding.aspect
         and (shown.is_perfect or not finding.is_perfect)
         and (finding.could_be_chance or not shown.could_be_chance)
-        and result.bytes.contains(entry(shown.aspect, shown.is_perfect, shown.could_be_chance))
+        and result.bytes.contains(
+          entry(shown.aspect, shown.is_perfect, shown.is_within_sites(), shown.could_be_chance)
+        )
     }
   }
 
   headlines = found.map(finding => Headline {
     aspect: finding.aspect,
     is_perfect: finding.is_perfect,
+    is_within_sites: finding.is_within_sites(),
     could_be_chance: finding.could_be_chance,
   })
 
   render(without_repeats(headlines), kit_count, site_count, plan)
 }
 
-// Two trials get the same summary if their findings agree in these three ways, whichever kits are
-// the placebo, and whichever files and values tell.
+// Two trials get the same summary if their findings agree in these four ways, whichever kits are
+// the placebo, and whichever sites, files and values tell.
 pub proof fn hides_the_details(
   a: [Finding],
   b: [Finding],
@@ -56,6 +72,7 @@ pub proof fn hides_the_details(
   require every at in 0..a.size {
     a[at].aspect == b[at].aspect
       and a[at].is_perfect == b[at].is_perfect
+      and a[at].is_within_sites() == b[at].is_within_sites()
       and a[at].could_be_chance == b[at].could_be_chance
   }
 
@@ -64,7 +81,11 @@ pub proof fn hides_the_details(
 
 fn render(headlines: [Headline], kit_count: Size, site_count: Size, plan: Plan) -> Text {
   claim every headline in headlines {
-    result.bytes.contains(entry(headline.aspect, headline.is_perfect, headline.could_be_chance))
+    result.bytes.contains(
+      entry(
+        headline.aspect, headline.is_perfect, headline.is_within_sites, headline.could_be_chance,
+      )
+    )
   }
 
   run = describe_run(kit_count, site_count, plan)
@@ -77,7 +98,9 @@ fn render(headlines: [Headline], kit_count: Size, site_count: Size, plan: Plan) 
 
   for index, headline in headlines {
     invariant every done in headlines[..index] {
-      out.bytes.contains(entry(done.aspect, done.is_perfect, done.could_be_chance))
+      out.bytes.contains(
+        entry(done.aspect, done.is_perfect, done.is_within_sites, done.could_be_chance)
+      )
     }
 
     out.add("\n{index + 1}. ")
@@ -88,9 +111,11 @@ fn render(headlines: [Headline], kit_count: Size, site_count: Size, plan: Plan) 
 }
 
 fn describe(headline: Headline) -> Text {
-  claim result.bytes == entry(headline.aspect, headline.is_perfect, headline.could_be_chance)
+  claim result.bytes == entry(
+    headline.aspect, headline.is_perfect, headline.is_within_sites, headline.could_be_chance,
+  )
 
-  var out = "{headline.aspect.title}: {degree(headline.is_perfect)}\n"
+  var out = "{headline.aspect.title}: {degree(headline.is_perfect, headline.is_within_sites)}\n"
   if headline.could_be_chance { out.add("   {chance_note}\n") }
   out + "   {headline.aspect.advice}\n"
 }
@@ -135,6 +160,9 @@ pub fn describe_run(kit_count: Size, site_count: Size, plan: Plan) -> Text {
   "Checked {kit_count.with_commas()} kits{sites} against {shuffles} shuffled assignments (seed {plan.seed})."
 }
 
-pub fn degree(is_perfect: Bool) -> Str {
-  if is_perfect { "perfect separation" } else { "partial separation" }
+pub table degree(is_perfect: Bool, is_within_sites: Bool) -> Str {
+  true  | false => "perfect separation"
+  true  | true  => "perfect separation within sites"
+  false | false => "partial separation"
+  false | true  => "partial separation within sites"
 }

@@ -1,7 +1,25 @@
 test "an aspect is named once, unless a later finding rules out chance" {
-  lucky = Headline { aspect: :size, is_perfect: true, could_be_chance: true }
-  partial = Headline { aspect: :size, is_perfect: false, could_be_chance: false }
-  mode = Headline { aspect: :mode, is_perfect: true, could_be_chance: false }
+  lucky = Headline {
+    aspect: :size,
+    is_perfect: true,
+    is_within_sites: false,
+    could_be_chance: true,
+  }
+
+  partial = Headline {
+    aspect: :size,
+    is_perfect: false,
+    is_within_sites: false,
+    could_be_chance: false,
+  }
+
+  mode = Headline {
+    aspect: :mode,
+    is_perfect: true,
+    is_within_sites: false,
+    could_be_chance: false,
+  }
+
   expect without_repeats([mode, lucky, lucky, partial, partial, mode]) == [mode, lucky, partial]
   expect without_repeats([partial, lucky]) == [partial, lucky]
 }
@@ -20,6 +38,7 @@ test "the summary has no other entry or note" (headlines: List<Headline>) {
   shown = render(headlines, 10, 0, Plan { seed: 1, count: 99 })
   expect shown.count(": perfect separation") == headlines.count(each => each.is_perfect)
   expect shown.count(": partial separation") == headlines.count(each => not each.is_perfect)
+  expect shown.count(" within sites") == headlines.count(each => each.is_within_sites)
   expect shown.count("chance could explain") == headlines.count(each => each.could_be_chance)
 }
 
@@ -27,4 +46,11 @@ test "the sites are counted, if there are any" {
   (count, words) = each((0, ""), (1, " at 1 site"), (10, " at 10 sites"), (1200, " at 1,200 sites"))
   expect describe_run(2400, count, Plan { seed: 1, count: 99 })
     == "Checked 2,400 kits{words} against 99 shuffled assignments (seed 1)."
+}
+
+test "being within sites makes a finding neither better nor worse" (a: Headline, b: Headline) {
+  (first, second) =
+    (Headline { ..a, is_within_sites: each(false, true) }, Headline { ..b, aspect: a.aspect })
+  is_worse = (b.is_perfect and not a.is_perfect) or (a.could_be_chance and not b.could_be_chance)
+  expect without_repeats([first, second]).size == if is_worse { 2 } else { 1 }
 }
