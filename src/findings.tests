@@ -1,6 +1,6 @@
 import random
 import system { FileTime }
-import ./assignments { Group }
+import ./assignments { Group, Site }
 import ./samples
 import ./survey { Entry }
 
@@ -382,4 +382,143 @@ test "the order of any two documents tells, whatever is written around them" (
   found = found_in(kits, 19)
   expect found.any(finding => finding.is_perfect and finding.aspect == :time)
     == (first_gap != second_gap)
+}
+
+// Gives the sites their kits in turn. With an even number each, they get as many of both groups.
+fn even_sites(count: Size, size: Size) -> List<Site> {
+  List.filled_by(count, site => Site {
+    name: site.zero_pad(3),
+    kits: List.filled_by(size, place => Size(site * size + place)),
+  })
+}
+
+// `files_of` takes a kit's site and its place there. The even places are in the first group.
+fn measure_sites(count: Size, size: Size, files_of: fn(Int, Int) -> List<Entry>) -> List<Feature> {
+  kits = List.filled_by(count * size, kit => samples.kit(files_of(kit / size, kit % size)))
+  features.measure(kits).features
+}
+
+// Lists what's found about the file "a".
+fn found_at_sites(count: Size, size: Size, files_of: fn(Int, Int) -> List<Entry>) -> List<Text> {
+  measured = measure_sites(count, size, files_of)
+  plan = shuffles.Plan { seed: 1, count: 199 }
+  find(measured, alternating(count * size), even_sites(count, size), plan)
+    .filter(finding => measured[finding.feature].title.contains("\"a\""))
+    .map(finding => {
+      degree = if finding.is_perfect { "perfect" } else { "partial" }
+      way = if finding.is_within_sites() { " within" } else { "" }
+      note = if finding.could_be_chance { ", chance" } else { "" }
+      "{finding.aspect.name}: {degree}{way}{note}"
+    })
+}
+
+test "a separation within sites is reported, however small they are" {
+  for (size, note) in [(Size(2), ", chance"), (12, "")] {
+    found = found_at_sites(4, size, (site, place) => [sized(site / 2 + (site + place) % 2)])
+    expect found == ["size: perfect within{note}"]
+  }
+}
+
+// No value occurs in both groups at any site, but that counts only at a site where values repeat.
+test "each site is taken as the whole trial" {
+  expect found_at_sites(2, 8, (site, place) => [sized((site + place) % 4)])
+    .any(found => found.starts_with("size: perfect within"))
+  expect found_at_sites(2, 8, (site, place) => [sized((site + place) % 8)]).is_empty()
+}
+
+test "among the perfect and among the partial, the whole trial's findings come first" {
+  expect found_at_sites(4, 40, (site, place) => [
+    Entry {
+      ..sized(if place < 4 { 0 } else { (site + place) % 2 }),
+      mode: if place < 24 { 0 } else { place % 2 },
+      user: (site + place) % 2,
+      group: place % 4,
+    },
+  ])
+    == [
+      "owner: perfect",
+      "owner: perfect within",
+      "mode: partial",
+      "size: partial within",
+      "mode: partial within",
+    ]
+}
+
+// What the size of the file "a" does at a site.
+type Sizes = uniform | noisy | missing | telling
+
+fn Sizes.files(self, site: Int, place: Int) -> List<Entry> {
+  is_marked = (site + place) % 2 == 0
+  match self {
+    :uniform => [sized(5)]
+    :noisy => [sized(place)]
+    :missing => if is_marked { [] } else { [sized(place)] }
+    :telling => [sized(if is_marked { 5 } else { 6 })]
+  }
+}
+
+// The first finding that's listed is the one about the file's presence.
+test "within sites, a missing file gets the blame just if the sizes don't tell without it" {
+  (others, expected) = each(
+    ([Sizes.uniform, :uniform], "contents: perfect within"),
+    ([Sizes.noisy, :noisy], "contents: partial within"),
+    ([Sizes.telling, :telling], "size: perfect within"),
+    ([Sizes.telling, :noisy], "size: partial within"),
+  )
+
+  found = found_at_sites(6, 20, (site, place) => {
+    if site < 2 {
+      Sizes.missing.files(site, place)
+    } else {
+      others[site / 2 - 1].files(site, place)
+    }
+  })
+
+  expect found.sorted() == [Text("contents: perfect within"), expected].sorted()
+}
+
+// Five files with random sizes and times, in each site's own language. If `is_marked` is given, the
+// label is larger in the marked kits than in any other.
+fn noisy_files(edit rng: random.Rng, site: Int, is_marked: Bool?) -> List<Entry> {
+  ["label", "b", "c", "d", "e"].map(path => {
+    size = match is_marked {
+      some(marked) if path == "label" => rng.below(500) + if marked { 500 } else { 0 }
+      else => rng.below(1000)
+    }
+
+    Entry { ..made_at(path, rng.below(1000)), size: 5000 * site + size }
+  })
+}
+
+test "a leak at five of ten sites of 12 kits is caught, and so is one at one of 30 sites of 40" {
+  set_time_limit(120s)
+  (count, size, leaking) = each((10, 12, 5), (30, 40, 1))
+  seed = each(0..8)
+  var rng = random.new(seed)
+  measured = measure_sites(count, size, (site, place) => {
+    noisy_files(edit rng, site, if site < leaking { place % 2 == 0 } else { none })
+  })
+
+  plan = shuffles.Plan { seed, count: if seed == 0 { 19 } else { 99 } }
+  expect find(measured, alternating(count * size), even_sites(count, size), plan).any(finding => {
+    measured[finding.feature].title == "size of \"label\""
+      and finding.is_within_sites()
+      and finding.aspect == :size
+      and not finding.could_be_chance
+  })
+}
+
+// About 20 of these 400 trials should raise an alarm, give or take 4. If each way had an allowance
+// of its own, about 40 would.
+test "noise at several sites seldom passes for a leak, in both ways together" {
+  set_time_limit(120s)
+  var rng = random.new(7), alarms = 0
+  for trial in 0..400 {
+    measured = measure_sites(4, 10, (_, _) => noisy_files(edit rng, 0, none)[..2])
+    plan = shuffles.Plan { seed: trial, count: 39 }
+    found = find(measured, alternating(40), even_sites(4, 10), plan)
+    if found.any(finding => not finding.could_be_chance) { alarms += 1 }
+  }
+
+  expect 8 <= alarms <= 29
 }
