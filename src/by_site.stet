@@ -7,6 +7,7 @@ pub data View {
   site: Size,  // its position among the sites
   column: Column,
   levels: List<Size>,    // each level's number in the whole trial
+  ends: List<Size>,      // where each level's readings end
   log_assignments: F64,  // the logarithm of the number of ways to assign the site's kits
   log_values: F64,       // and of the number of values
 }
@@ -37,9 +38,12 @@ fn view_of(site: Size, seen: [Size?], first_size: Size) -> View {
 
   sorted = holders.entry_list().sorted_by(entry => entry.key)
   column = Column(sorted.map(entry => entry.value), seen.size)
+  var ends = List<Size>()
+  for entry in sorted { ends.push((ends.last() else 0) + entry.value.size) }
   View {
     site,
     column,
+    ends,
     levels: sorted.map(entry => entry.key),
     log_assignments: log_choices(seen.size, first_size),
     log_values: F64(column.value_count).ln(),
@@ -58,15 +62,16 @@ fn log_next_choice(total: Size, done: Size) -> F64 { (F64(total - done) / F64(do
 // A surprise is minus the logarithm of a rough chance, so it's fair to sites of any size or
 // balance. About one assignment for each value makes a split perfect, and a weaker one is marked
 // down.
-fn View.surprise(self, allocation: Allocation) -> F64 {
-  splits.strongest_split(@column, allocation).strength * @log_assignments - @log_values
+fn View.surprise(self, allocation: Allocation, edit scratch: List<Int>) -> F64 {
+  splits.top_strength(@column, @ends, allocation, edit scratch) * @log_assignments - @log_values
 }
 
 // `at_sites` has an allocation for every site.
 pub fn score(views: [View], at_sites: [Allocation]) -> F64 {
   claim result >= 0.0  // So it's never NaN, which would upset the ranking.
 
-  combine(views.map(view => view.surprise(at_sites[view.site])))
+  var scratch = List<Int>()
+  combine(views.map(view => view.surprise(at_sites[view.site], edit scratch)))
 }
 
 // For each number of sites, works out how surprising it is that so many were all as surprising as

@@ -22,12 +22,19 @@ test "a view is the column that its site's kits would have alone" (rows: Rows) {
   found = views(column_of(rows), sites, rows.map(row => row.group))
   for site in 0..4 {
     own = rows.filter(row => row.site == site)
+    allocation = Allocation(own.map(row => row.group))
     is_judged =
       Set.of(own.map(row => row.group)).size == 2 and Set.of(own.map(row => row.level)).size > 1
 
     expect found.count(view => view.site == site) == if is_judged { 1 } else { 0 }
     if found.first_where(view => view.site == site) is some(view) {
       expect view.column == column_of(own)
+      expect score([view], List.filled(4, allocation)) == max(
+        splits.strongest_split(view.column, allocation).strength * view.log_assignments
+          - view.log_values,
+        0.0,
+      )
+
       expect view.levels.map(level => levels_of(rows)[level]) == levels_of(own)
     }
   }

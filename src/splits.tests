@@ -127,3 +127,15 @@ test "the strongest split matches brute force" (a: Digit?, b: Digit?, rest: List
 
   expect strongest(values, groups).strength == expected
 }
+
+test "the quick strength is just the strongest split's" (a: Digit?, b: Digit?, rest: List<Sample>) {
+  (drawn, groups) = trial_of(a, b, rest)
+  values = if each(false, true) { drawn.replace("-", "3") } else { drawn }
+  ends = Set.of(values.bytes.filter(value => value != '-')).keys().sorted().map(top => {
+    Size(values.bytes.count(value => value != '-' and value <= top))
+  })
+
+  var used = List.filled(each(0, 40), 7)
+  expect top_strength(column_of(values), ends, allocation_of(groups), edit used)
+    == strongest(values, groups).strength
+}
