@@ -14,6 +14,9 @@ pub data Plan { seed: Int, count: Count }
 // The shuffles are shared among the cores in this many parts.
 const part_count = 64
 
+// With sites, the features seldom fit in the cache, so each is tried on this many shuffles at once.
+const batch_size = 16
+
 pub data Luck {
   // for each column, the shuffles in which some column did as well as it really does
   counts: List<Size>,
@@ -55,21 +58,31 @@ pub fn count_matches(columns: [Column], real: Allocation, sites: [Site], plan: P
 
 fn rank_both_ways(columns: [Column], real: Layout, sites: [Site], plan: Plan) -> Ranking {
   views = columns.map(column => by_site.views(column, sites, real.whole.groups))
-  all_bests = parallel.filled_by(plan.count, index => {
-    real.shuffled(sites, plan.seed, index).bests(columns, views)
+  batches = parallel.filled_by(Int(plan.count).ceil_div(batch_size), batch => {
+    first = batch * batch_size
+    layouts = List.filled_by(
+      min(batch_size, plan.count - first),
+      at => real.shuffled(sites, plan.seed, first + at),
+    )
+    bests_of(layouts, columns, views)
   })
 
   weight = by_site.log_choices(real.whole.groups.size, real.whole.size_of(:first))
-  Ranking(real.bests(columns, views), all_bests, weight)
+  Ranking(bests_of([real], columns, views)[0], batches.flat_map(batch => batch), weight)
 }
 
-fn Layout.bests(self, columns: [Column], views: [List<View>]) -> Bests {
-  var within_sites = 0.0
-  for seen in views {
-    within_sites = max(within_sites, by_site.score(seen, @at_sites))
+fn bests_of(layouts: [Layout], columns: [Column], views: [List<View>]) -> List<Bests> {
+  var all = List.filled(layouts.size, Bests { whole_trial: 0.0, within_sites: 0.0 })
+  for feature, column in columns {
+    for at, layout in layouts {
+      edit bests = all[at]
+      bests.whole_trial =
+        max(bests.whole_trial, splits.strongest_split(column, layout.whole).strength)
+      bests.within_sites = max(bests.within_sites, by_site.score(views[feature], layout.at_sites))
+    }
   }
 
-  Bests { whole_trial: best_strength(columns, @whole), within_sites }
+  all
 }
 
 // Many features put the kits in the same order, and shuffling one of them is enough.

@@ -110,7 +110,7 @@ test "with several sites, every shuffle and feature is ranked in both ways" (
 ) {
   (columns, sites) = (columns_of(rows), sites_of(rows))
   real = Allocation(rows.map(row => row.group))
-  plan = Plan { seed, count: 19 }
+  plan = Plan { seed, count: each<Count>(19, 32) }  // With a short last batch, and without.
   luck = count_matches(columns, real, sites, plan)
   if sites.size <= 1 {
     expect luck == count_matches(columns, real, [], plan)
@@ -119,7 +119,10 @@ test "with several sites, every shuffle and feature is ranked in both ways" (
 
   expected = Ranking(
     plain_bests(columns, sites, real),
-    List.filled_by(19, index => plain_bests(columns, sites, shuffle_of(real, sites, seed, index))),
+    List.filled_by(
+      plan.count,
+      index => plain_bests(columns, sites, shuffle_of(real, sites, seed, index)),
+    ),
     by_site.log_choices(rows.size, real.size_of(:first)),
   )
 
