@@ -467,6 +467,10 @@ test "sites where nothing varies, or with one group, don't spoil a separation" w
 
     expect run_command("kits list.csv --site centre --report private.txt")
       == told_at_sites(51, 4, "perfect separation within sites")
+
+    private = read_file("private.txt") else panic("there's no report")
+    expect private.contains("Varies at 1 site. Perfect at 1: \"Oslo\".\n")
+    expect private.count("Graz") == 1 and not private.contains("Lyon")
   })
 }
 

@@ -2,13 +2,16 @@
 import printf
 import ./assignments { Assignments, Group }
 import ./features { Feature, Measured, max_paired_documents }
-import ./findings { Finding }
+import ./findings { AtSite, Finding }
 import ./shuffles { Plan }
 import ./splits { Reading }
 import ./summary
 
 // If a group has more values than this, only its lowest and highest are shown.
 const max_values_shown = 4
+
+// A finding within sites shows the values at this many, where the split is strongest.
+const max_sites_shown = 3
 
 const pairs_note: Text = "The kits have more than {max_paired_documents} documents in common, "
   + "so the times of no pairs were compared.\n"
@@ -23,12 +26,13 @@ pub fn text(found: [Finding], measured: Measured, list: Assignments, plan: Plan)
   claim if measured.are_pairs_skipped { result.contains(pairs_note) }
 
   features = measured.features
+  telling = Set.of(found.map(finding => finding.feature))
   var out = """
     Does the Folder Tell: PRIVATE report
     This can unblind the trial. Keep it with the list of assignments.
     {summary.describe_run(list.kits.size, list.sites.size, plan)}
-    Features that vary: {features.size}. Features that separate the groups: {found.size}.
-
+    Features that vary: {features.size}. Features that separate the groups: {telling.size}.
+    {note_on_sites(list)}
 
     """
 
@@ -45,6 +49,15 @@ pub fn text(found: [Finding], measured: Measured, list: Assignments, plan: Plan)
   if measured.are_pairs_skipped { out.add(pairs_note) }
   out + "{summary.scope_note}\n"
 }
+
+fn note_on_sites(list: Assignments) -> Text {
+  skipped = list.sites.filter(site => not site.has_both(list.groups))
+  if skipped.is_empty() { return "" }
+  names = skipped.map(site => quoted(site.name)).join(", ")
+  "Sites with only one group, which count only in the whole trial: {names}.\n"
+}
+
+fn quoted(name: Str) -> Text { "\"{printf.replace_control_chars(name)}\"" }
 
 // A name may hold a line break or a terminal's escape, so those are replaced.
 fn entry(rank: Int, finding: Finding, feature: Feature, list: Assignments, plan: Plan) -> Text {
@@ -65,9 +78,14 @@ fn entry(rank: Int, finding: Finding, feature: Feature, list: Assignments, plan:
 
   title = printf.replace_control_chars(feature.title)
   var out = "{rank}. {title}: {summary.degree(finding.is_perfect, finding.is_within_sites())}\n"
-  if finding.evidence is :whole_trial(split) { out.add(details(split, feature, list)) }
+  out.add(match finding.evidence {
+    :whole_trial(split) => details(split, feature, list, "   ")
+    :within_sites(judged) => details_by_site(judged, feature, list)
+  })
+
+  measure = if finding.is_within_sites() { "Combined strength" } else { "Strength" }
   out.add(
-    "   Strength: {finding.strength.to_fixed(2)}. Some feature was as strong in "
+    "   {measure}: {finding.strength.to_fixed(2)}. Some feature was as strong in "
       + "{finding.matching_shuffles.with_commas()} of {Int(plan.count).with_commas()} shuffles.\n"
   )
 
@@ -75,10 +93,49 @@ fn entry(rank: Int, finding: Finding, feature: Feature, list: Assignments, plan:
   out + "   {finding.aspect.advice}\n\n"
 }
 
-fn details(split: splits.Split, feature: Feature, list: Assignments) -> Text {
+fn details_by_site(judged: [AtSite], feature: Feature, list: Assignments) -> Text {
+  perfect = judged
+    .filter(each => each.verdict.is_perfect)
+    .map(each => quoted(list.sites[each.view.site].name))
+
+  var out = "   Varies at {judged.size.with_noun("site", "sites")}. "
+  out.add(
+    if perfect.is_empty() {
+      "Perfect at none.\n"
+    } else {
+      "Perfect at {perfect.size.with_commas()}: {perfect.join(", ")}.\n"
+    }
+  )
+  strongest = judged.sorted_by(each => (-each.verdict.strength, each.view.site))
+  for each in strongest.first_items(max_sites_shown) { out.add(details_at(each, feature, list)) }
+  out
+}
+
+// Describes the site as if its kits were the whole trial.
+fn details_at(judged: AtSite, feature: Feature, list: Assignments) -> Text {
+  site = list.sites[judged.view.site]
+  own_feature = Feature {
+    aspect: feature.aspect,
+    title: feature.title,
+    values: judged.view.levels.map(level => feature.values[level]),
+    column: judged.view.column,
+  }
+
+  own_list = Assignments {
+    kits: site.kits.map(kit => list.kits[kit]),
+    groups: site.kits.map(kit => list.groups[kit]),
+    first_name: list.first_name,
+    second_name: list.second_name,
+  }
+
+  "   At {quoted(site.name)}, with strength {judged.verdict.strength.to_fixed(2)}:\n"
+    + details(judged.verdict.split, own_feature, own_list, "      ")
+}
+
+fn details(split: splits.Split, feature: Feature, list: Assignments, indent: Str) -> Text {
   var lines = Group.all.map(group => "{list.name_of(group)}: {values_of(feature, list, group)}")
   lines.push("Split: {describe_split(split, feature, list)}")
-  lines.map(line => "   {printf.replace_control_chars(line)}\n").join("")
+  lines.map(line => "{indent}{printf.replace_control_chars(line)}\n").join("")
 }
 
 fn values_of(feature: Feature, list: Assignments, group: Group) -> Text {

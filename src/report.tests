@@ -93,3 +93,95 @@ test "with more than 20 documents in common, it says that no pairs were compared
     "The kits have more than 20 documents in common, so the times of no pairs were compared.\n"
   )
 }
+
+// Each site has a name, and its kits' groups and modes. A dash means that a kit lacks the file.
+fn report_on_sites(sites: [(Str, Str, Str)]) -> Text {
+  var rows = "kit,group,site\n", kits = List<survey.Kit>()
+  for (name, groups, modes) in sites {
+    for at, mode in modes.bytes {
+      rows.add(
+        "{100 + kits.size},{if groups[at] == 'p' { "placebo" } else { "active" }},\"{name}\"\n"
+      )
+      file = Entry { ..samples.file("a"), mode: Int(mode) - '0' }
+      kits.push(samples.kit(if mode == '-' { [] } else { [file] }))
+    }
+  }
+
+  list = assignments.parse(rows, "site")
+  measured = features.measure(kits)
+  plan = Plan { seed: 1, count: 99 }
+  found = findings.find(measured.features, Allocation(list.groups), list.sites, plan)
+  text(found, measured, list, plan)
+}
+
+// Three of the six sites have a rough chance of 3 in 70 or less, and 20 × (3 / 70)³ is e to
+// the -6.45.
+test "a finding within sites names each perfect site, and shows the three strongest" {
+  expect report_on_sites([
+    ("Turku", "ppppaaaa", "11112222"),
+    ("Oslo", "ppppaaaa", "44443333"),
+    ("Bern", "ppppaaaa", "33552244"),
+    ("Leeds", "ppppaaaa", "55555555"),
+    ("Graz", "ppppaaaa", "22212111"),
+    ("Riga", "pp", "12"),
+    ("Porto", "ppppaaaa", "66677777"),
+    ("Lyon", "ppppaaaa", "77775566"),
+    ("Cork", "a", "1"),
+  ]) == """
+    Does the Folder Tell: PRIVATE report
+    This can unblind the trial. Keep it with the list of assignments.
+    Checked 59 kits at 9 sites against 99 shuffled assignments (seed 1).
+    Features that vary: 1. Features that separate the groups: 1.
+    Sites with only one group, which count only in the whole trial: "Cork", "Riga".
+
+    1. mode of "a": partial separation within sites
+       Varies at 6 sites. Perfect at 4: "Bern", "Lyon", "Oslo", "Turku".
+       At "Lyon", with strength 1.00:
+          placebo: 0007 in 4 kits
+          active: 0005 in 2 kits, 0006 in 2 kits
+          Split: 0007 picks out 4 of 4 placebo and 0 of 4 active.
+       At "Oslo", with strength 1.00:
+          placebo: 0004 in 4 kits
+          active: 0003 in 4 kits
+          Split: 0004 picks out 4 of 4 placebo and 0 of 4 active.
+       At "Turku", with strength 1.00:
+          placebo: 0001 in 4 kits
+          active: 0002 in 4 kits
+          Split: 0001 picks out 4 of 4 placebo and 0 of 4 active.
+       Combined strength: 6.45. Some feature was as strong in 0 of 99 shuffles.
+       Give each file the same permissions in every kit.
+
+    Not examined: what the documents say, and the files that links lead to.
+
+    """
+}
+
+test "a feature with two findings counts once" {
+  shown = report_on_sites([
+    ("Oslo", "ppppppaaaaaa", "111111222222"),
+    ("Lyon", "ppppppaaaaaa", "111111222222"),
+    ("Bern", "pa", "11"),
+  ])
+
+  expect shown.contains("1. mode of \"a\": perfect separation within sites\n")
+  expect shown.contains("2. mode of \"a\": partial separation\n")
+  expect shown.contains("Features that separate the groups: 1.\n\n")
+}
+
+test "a file that's missing at a site is shown, and a site's name can't control the terminal" {
+  shown =
+    report_on_sites([("a\n\u{1b}b", "ppaa", "--11"), ("c", "pa", "11"), ("d\u{1b}", "p", "1")])
+  expect not shown.contains("\u{1b}") and shown.contains("""
+    . presence of "a": perfect separation within sites
+       Varies at 1 site. Perfect at 1: "a\u{fffd}\u{fffd}b".
+       At "a\u{fffd}\u{fffd}b", with strength 1.00:
+          placebo: none in 2 kits
+          active: present in 2 kits
+    """)
+}
+
+test "an all-clear still names the sites with only one group" {
+  shown = report_on_sites([("Oslo", "pa", "11"), ("Riga", "pp", "11")])
+  expect shown.contains(summary.all_clear) and shown.count("\"Riga\"") == 1
+  expect not shown.contains("Oslo")
+}
