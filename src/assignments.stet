@@ -69,6 +69,24 @@ pub fn parse(text: Str, site_column: Text? = none) -> Assignments {
     }
   }
 
+  // Each kit is at the site that its row names, and at no other.
+  claim if succeeds {
+    any sites_of(rows) returned sites {
+      result.sites == sites
+        and result.kits == rows.map(row => row.kit)
+        and any read_rows returned listed { is_permutation(rows, listed) }
+    }
+  }
+
+  // There are sites just if they were asked for, and then one has both groups.
+  claim if succeeds {
+    if site_column is none {
+      result.sites.is_empty()
+    } else {
+      result.sites.any(site => site.has_both(result.groups))
+    }
+  }
+
   // There are two different groups, and neither is empty.
   claim if succeeds {
     result.first_name != result.second_name
@@ -95,8 +113,31 @@ pub fn parse(text: Str, site_column: Text? = none) -> Assignments {
 }
 
 fn sites_of(rows: [Row]) -> List<Site> {
+  claim if rows.all(row => row.site is none) { result.is_empty() }
+  claim every b in 0..result.size {
+    every a in 0..b { result[a].name < result[b].name }
+  }
+
+  claim every site in result {
+    every kit in site.kits { kit < rows.size and rows[kit].site == site.name }
+  }
+
+  claim every kit, row in rows {
+    if row.site is not none {
+      any site in result { site.kits.has(kit) }
+    }
+  }
+
   var kits_at = Map<Text, List<Size>>()
   for kit, row in rows {
+    invariant every name, kits in kits_at {
+      not kits.is_empty() and every held in kits { held < kit and rows[held].site == name }
+    }
+
+    invariant every done in 0..kit {
+      if rows[done].site is some(name) { kits_at.get(name) is some(kits) and kits.has(done) }
+    }
+
     if row.site is some(name) { kits_at.get_or_insert(name, []).push(kit) }
   }
 
@@ -106,6 +147,10 @@ fn sites_of(rows: [Row]) -> List<Site> {
 fn heading(name: Str) -> Text { name.trim().lower_ascii() }
 
 fn read_rows(text: Str, site_column: Text?) -> List<Row> {
+  claim if succeeds {
+    every row in result { (row.site is none) == (site_column is none) }
+  }
+
   // There's no third group.
   claim if succeeds {
     every a in result {

@@ -1,28 +1,87 @@
 // Looks at a feature as each site sees it, and combines the sites' strengths into one score.
-import ./assignments { Group, Site }
-import ./splits { Allocation, Column }
+import ./assignments { Site }
+import ./splits { Allocation, Column, Split, level_of }
 
 // One feature at one site, taking that site's kits as the whole trial.
 pub data View {
   site: Size,  // its position among the sites
   column: Column,
+  real: Allocation,
   levels: List<Size>,    // each level's number in the whole trial
   ends: List<Size>,      // where each level's readings end
   log_assignments: F64,  // the logarithm of the number of ways to assign the site's kits
   log_values: F64,       // and of the number of values
 }
 
+// Its kits' values differ, or only some have one.
+pub spec fn varies_at(column: Column, site: Site) -> Bool {
+  opaque
+  any a in site.kits {
+    any b in site.kits { level_of(column.readings, a) != level_of(column.readings, b) }
+  }
+}
+
+// The view gives each kit this level of the whole trial, and keeps the levels in order.
+pub spec fn has_levels(view: View, seen: [Size?]) -> Bool {
+  opaque
+  view.column.kit_count == seen.size
+    and (every b in 0..view.levels.size {
+      every a in 0..b { view.levels[a] < view.levels[b] }
+    })
+    and every kit, level in seen {
+      match level_of(view.column.readings, kit) {
+        some(own) => own < view.levels.size and level == view.levels[own]
+        none => level is none
+      }
+    }
+}
+
+// The view has just the groups and the values of the site's kits.
+pub spec fn is_view_of(view: View, column: Column, site: Site, real: Allocation) -> Bool {
+  opaque
+  (every kit in site.kits { kit < real.groups.size })
+    and view.real.groups == site.kits.map(kit => real.groups[kit])
+    and has_levels(view, site.kits.map(kit => level_of(column.readings, kit)))
+}
+
+// The feature varies somewhere, and wherever it does, some split gets every kit right.
+pub spec fn is_perfect_in(views: [View]) -> Bool {
+  opaque
+  not views.is_empty() and every view in views {
+    any split: Split { splits.is_exact(split, view.column, view.real.groups) }
+  }
+}
+
 // Returns a view for each site that has both groups, if the feature varies there. Shuffles keep
 // each site's group sizes, so they would all give the same views.
-pub fn views(column: Column, sites: [Site], groups: [Group]) -> List<View> {
-  var level_by_kit = List<Size?>.filled(column.kit_count, none)
-  for reading in column.readings { level_by_kit[reading.kit] = reading.level }
+pub fn views(column: Column, sites: [Site], real: Allocation) -> List<View> {
+  claim every at, site in sites {
+    (any view in result { view.site == at })
+      == (site.has_both(real.groups) and varies_at(column, site))
+  }
 
+  claim every view in result {
+    view.site < sites.size and is_view_of(view, column, sites[view.site], real)
+  }
+
+  level_by_kit = column.level_by_kit()
   var found = List<View>()
   for at, site in sites {
+    invariant every view in found {
+      view.site < at and is_view_of(view, column, sites[view.site], real)
+    }
+
+    invariant every done in 0..at {
+      (any view in found { view.site == done })
+        == (sites[done].has_both(real.groups) and varies_at(column, sites[done]))
+    }
+
     seen = site.kits.map(kit => level_by_kit[kit])
-    if site.has_both(groups) and seen.any(level => level != seen[0]) {
-      found.push(view_of(at, seen, site.kits.count(kit => groups[kit] == :first)))
+    prove seen == site.kits.map(kit => level_of(column.readings, kit))
+    varies = seen.any(level => level != seen[0])
+    prove varies == varies_at(column, site)
+    if site.has_both(real.groups) and varies {
+      found.push(view_of(at, seen, real.among(site.kits)))
     }
   }
 
@@ -30,24 +89,68 @@ pub fn views(column: Column, sites: [Site], groups: [Group]) -> List<View> {
 }
 
 // Takes the level that each of the site's kits has in the whole trial.
-fn view_of(site: Size, seen: [Size?], first_size: Size) -> View {
-  var holders = Map<Size, List<Size>>()
-  for kit, reading in seen {
-    if reading is some(level) { holders.get_or_insert(level, []).push(kit) }
+fn view_of(site: Size, seen: [Size?], take real: Allocation) -> View {
+  claim result.site == site and result.real == real and has_levels(result, seen)
+
+  sorted = holders_of(seen)
+  holders = sorted.map(entry => entry.value)
+  levels = sorted.map(entry => entry.key)
+  column = Column(holders, seen.size)
+  prove every reading in column.readings {
+    reading.level < levels.size
+      and reading.kit < seen.size
+      and seen[reading.kit] == levels[reading.level]
   }
 
-  sorted = holders.entry_list().sorted_by(entry => entry.key)
-  column = Column(sorted.map(entry => entry.value), seen.size)
+  prove every kit, level in seen {
+    if level is not none {
+      any reading in column.readings { reading.kit == kit }
+    }
+  }
+
   var ends = List<Size>()
-  for entry in sorted { ends.push((ends.last() else 0) + entry.value.size) }
+  for kits in holders { ends.push((ends.last() else 0) + kits.size) }
   View {
     site,
     column,
+    real,
     ends,
-    levels: sorted.map(entry => entry.key),
-    log_assignments: log_choices(seen.size, first_size),
+    levels,
+    log_assignments: log_choices(seen.size, real.size_of(:first)),
     log_values: F64(column.value_count).ln(),
   }
+}
+
+// Returns each level with the kits that have it, from the lowest.
+fn holders_of(seen: [Size?]) -> List<MapEntry<Size, List<Size>>> {
+  claim every b in 0..result.size {
+    every a in 0..b { result[a].key < result[b].key }
+  }
+
+  claim every entry in result {
+    every kit in entry.value { kit < seen.size and seen[kit] == entry.key }
+  }
+
+  claim every kit, level in seen {
+    if level is not none {
+      any entry in result { entry.value.has(kit) }
+    }
+  }
+
+  var holders = Map<Size, List<Size>>()
+  for kit, reading in seen {
+    invariant every level, kits in holders {
+      every held in kits { held < kit and seen[held] == level }
+    }
+
+    invariant every done in 0..kit {
+      if seen[done] is some(level) { holders.get(level) is some(kits) and kits.has(done) }
+    }
+
+    if reading is some(level) { holders.get_or_insert(level, []).push(kit) }
+  }
+
+  holders.entry_list().sorted_by(entry => entry.key)
 }
 
 // The logarithm of the number of ways to choose this many of `total` things.

@@ -69,6 +69,26 @@ pub fn find(
       }
   }
 
+  // With several sites, so is every feature that's perfect at each site where it varies.
+  claim every at in 0..features.size {
+    if sites.size > 1 and by_site.is_perfect_in(by_site.views(features[at].column, sites, real)) {
+      any finding in result { finding.feature == at and finding.is_perfect }
+    }
+  }
+
+  // A finding within sites needs several, and a feature that isn't perfect in the whole trial.
+  claim every finding in result {
+    if finding.is_within_sites() {
+      finding.feature < features.size
+        and sites.size > 1
+        and finding.is_perfect
+          == by_site.is_perfect_in(by_site.views(features[finding.feature].column, sites, real))
+        and every split: Split {
+          not splits.is_exact(split, features[finding.feature].column, real.groups)
+        }
+    }
+  }
+
   // A finding has the note just if more than 5% of the assignments, with the real one, did as well.
   claim every finding in result {
     finding.could_be_chance == (100 * (finding.matching_shuffles + 1) > 5 * (plan.count + 1))
@@ -93,17 +113,61 @@ pub fn find(
       }
   }
 
+  // The same goes within sites, unless the feature is perfect in the whole trial.
+  claim any shuffles.count_matches returned luck {
+    every finding in result {
+      if finding.is_within_sites() {
+        finding.feature < features.size
+          and luck.ranking is some(ranking)
+          and finding.matching_shuffles == matches_within(
+            by_site.views(features[finding.feature].column, sites, real),
+            sites,
+            real,
+            ranking,
+          )
+      }
+    }
+  }
+
+  claim any shuffles.count_matches returned luck {
+    every at in 0..features.size {
+      if luck.ranking is some(ranking)
+          and 100 * (
+            matches_within(by_site.views(features[at].column, sites, real), sites, real, ranking)
+              + 1
+          ) <= 5 * (plan.count + 1) {
+        any finding in result {
+          finding.feature == at and (finding.is_within_sites() or finding.is_perfect)
+        }
+      }
+    }
+  }
+
   // Nothing else is reported, and a finding is blamed on its feature's aspect or on a missing file.
   claim every finding in result {
     (finding.is_perfect or not finding.could_be_chance)
       and (finding.aspect == features[finding.feature].aspect or finding.aspect == :contents)
   }
 
-  claim every at in 1..result.size { may_precede(result[at - 1], result[at]) }
+  claim every at, finding in result {
+    every earlier in result[..at] { may_precede(earlier, finding) }
+  }
 
   luck = shuffles.count_matches(features.map(feature => feature.column), real, sites, plan)
   var found = List<Finding>()
   for at, feature in features {
+    invariant every done in 0..at {
+      if luck.ranking is some(ranking)
+          and 100 * (
+            matches_within(by_site.views(features[done].column, sites, real), sites, real, ranking)
+              + 1
+          ) <= 5 * (plan.count + 1) {
+        any kept in found {
+          kept.feature == done and (kept.is_within_sites() or kept.is_perfect)
+        }
+      }
+    }
+
     finding = judge(at, feature, real, luck.counts[at], plan)
     if finding.is_reported() { found.push(finding) }
     if not finding.is_perfect and luck.ranking is some(ranking) {
@@ -122,6 +186,13 @@ pub fn find(
 fn Finding.is_reported(self) -> Bool { @is_perfect or not @could_be_chance }
 
 fn verdict_on(column: Column, allocation: Allocation) -> Verdict {
+  claim result.is_perfect == splits.is_exact(result.split, column, allocation.groups)
+  claim every split: Split {
+    if splits.is_exact(split, column, allocation.groups) { result.is_perfect }
+  }
+
+  claim result.strength >= 0.0
+
   perfect = splits.perfect_split(column, allocation)
   strongest = splits.strongest_split(column, allocation)
   Verdict {
@@ -138,6 +209,8 @@ fn judge(
   matching_shuffles: Size,
   plan: shuffles.Plan,
 ) -> Finding {
+  claim result.feature == at and not result.is_within_sites()
+
   verdict = verdict_on(feature.column, real)
   Finding {
     feature: at,
@@ -158,20 +231,22 @@ fn judge_within_sites(
   ranking: Ranking,
   plan: shuffles.Plan,
 ) -> Finding {
-  allocations = sites.map(site => real.among(site.kits))
-  views = by_site.views(feature.column, sites, real.groups)
-  judged =
-    views.map(view => AtSite { view, verdict: verdict_on(view.column, allocations[view.site]) })
+  claim result.feature == at and result.is_within_sites() and result.strength >= 0.0
+  claim result.is_perfect == by_site.is_perfect_in(by_site.views(feature.column, sites, real))
+  claim result.matching_shuffles
+    == matches_within(by_site.views(feature.column, sites, real), sites, real, ranking)
+
+  views = by_site.views(feature.column, sites, real)
+  judged = views.map(view => AtSite { view, verdict: verdict_on(view.column, view.real) })
   is_perfect = not judged.is_empty() and judged.all(each => each.verdict.is_perfect)
-  strength = by_site.score(views, allocations)
-  matching_shuffles = ranking.matches(:within_sites, strength)
+  matching_shuffles = matches_within(views, sites, real, ranking)
 
   // Would the finding stand without the sites where the split is just who has the file?
   others = judged
     .filter(each => not takes_every_value(each.verdict.split, each.view.levels.size))
     .map(each => each.view)
 
-  others_matches = ranking.matches(:within_sites, by_site.score(others, allocations))
+  others_matches = matches_within(others, sites, real, ranking)
   would_stand = if is_perfect {
     not others.is_empty()
   } else {
@@ -182,11 +257,19 @@ fn judge_within_sites(
     feature: at,
     aspect: aspect_to_mend(feature.aspect, not would_stand),
     evidence: :within_sites(judged),
-    strength,
+    strength: score_of(views, sites, real),
     is_perfect,
     matching_shuffles,
     could_be_chance: could_be_chance(matching_shuffles, plan.count),
   }
+}
+
+fn score_of(views: [View], sites: [Site], real: Allocation) -> F64 {
+  by_site.score(views, sites.map(site => real.among(site.kits)))
+}
+
+fn matches_within(views: [View], sites: [Site], real: Allocation, ranking: Ranking) -> Size {
+  ranking.matches(:within_sites, score_of(views, sites, real))
 }
 
 fn takes_every_value(split: Split, level_count: Size) -> Bool {

@@ -7,6 +7,7 @@ import system
 import unix { FileInfo }
 import ./aspects { Aspect }
 import ./assignments
+import ./by_site
 import ./features
 import ./findings
 import ./links
@@ -182,9 +183,13 @@ spec fn is_asked_for(plan: shuffles.Plan, options: Options) -> Bool {
 }
 
 // The summary names this aspect as a perfect separation, with the note or without it.
-spec fn calls_perfect(text: [u8], aspect: Aspect) -> Bool {
-  text.contains(summary.entry(aspect, true, false, true))
-    or text.contains(summary.entry(aspect, true, false, false))
+spec fn calls_perfect(text: [u8], aspect: Aspect, is_within_sites: Bool) -> Bool {
+  text.contains(summary.entry(aspect, true, is_within_sites, true))
+    or text.contains(summary.entry(aspect, true, is_within_sites, false))
+}
+
+spec fn calls_perfect_either_way(text: [u8], aspect: Aspect) -> Bool {
+  calls_perfect(text, aspect, false) or calls_perfect(text, aspect, true)
 }
 
 fn check(options: Options) -> Outcome {
@@ -196,7 +201,28 @@ fn check(options: Options) -> Outcome {
           every feature in measured.features {
             if any split: splits.Split { splits.is_exact(split, feature.column, list.groups) } {
               result == :tells
-                and (calls_perfect(printed, feature.aspect) or calls_perfect(printed, :contents))
+                and (calls_perfect(printed, feature.aspect, false)
+                  or calls_perfect(printed, :contents, false))
+            }
+          }
+        }
+      }
+    }
+  }
+
+  // With several sites, they're also told of one that does so at each site where it varies.
+  claim if succeeds {
+    any features.measure returned measured {
+      any assignments.parse returned list {
+        any io.write_stdout(printed) returned _ {
+          every feature in measured.features {
+            if list.sites.size > 1
+                and by_site.is_perfect_in(
+                  by_site.views(feature.column, list.sites, Allocation(list.groups))
+                ) {
+              result == :tells
+                and (calls_perfect_either_way(printed, feature.aspect)
+                  or calls_perfect_either_way(printed, :contents))
             }
           }
         }

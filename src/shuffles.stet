@@ -57,7 +57,7 @@ pub fn count_matches(columns: [Column], real: Allocation, sites: [Site], plan: P
 }
 
 fn rank_both_ways(columns: [Column], real: Layout, sites: [Site], plan: Plan) -> Ranking {
-  views = columns.map(column => by_site.views(column, sites, real.whole.groups))
+  views = columns.map(column => by_site.views(column, sites, real.whole))
   batches = parallel.filled_by(Int(plan.count).ceil_div(batch_size), batch => {
     first = batch * batch_size
     layouts = List.filled_by(

@@ -95,7 +95,7 @@ test "one site is shuffled just as the whole trial is" (groups: List<Group>, see
 fn plain_bests(columns: [Column], sites: [Site], allocation: Allocation) -> Bests {
   var bests = Bests { whole_trial: 0.0, within_sites: 0.0 }
   for column in columns {
-    views = by_site.views(column, sites, allocation.groups)
+    views = by_site.views(column, sites, allocation)
     score = by_site.score(views, sites.map(site => allocation.among(site.kits)))
     bests.within_sites = max(bests.within_sites, score)
     bests.whole_trial = max(bests.whole_trial, splits.strongest_split(column, allocation).strength)

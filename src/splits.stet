@@ -76,6 +76,21 @@ pub fn Column.new(holders: [List<Size>], kit_count: Size) -> Column {
   }
 }
 
+pub fn Column.level_by_kit(self) -> List<Size?> {
+  claim result.size == @kit_count
+    and every kit, level in result { level == level_of(@readings, kit) }
+
+  var levels = List<Size?>.filled(@kit_count, none)
+  for at, reading in @readings {
+    invariant levels.size == @kit_count
+      and every kit, level in levels { level == level_of(@readings[..at], kit) }
+
+    levels[reading.kit] = reading.level
+  }
+
+  levels
+}
+
 // The splits count readings in place of kits, so a kit with two could hide a perfect separation.
 fn check_one_per_kit(readings: [Reading], kit_count: Size) {
   claim is_one_per_kit(readings, kit_count)

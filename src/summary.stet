@@ -37,9 +37,10 @@ pub fn text(found: [Finding], kit_count: Size, site_count: Size, plan: Plan) -> 
     }
   }
 
-  // No finding is played down: one of its aspect is shown that's at least as bad in both ways.
-  claim every finding in found {
-    any shown in found {
+  // No finding is played down: it's shown, or an earlier one of its aspect that's at least as bad
+  // in both ways.
+  claim every at, finding in found {
+    any shown in found[..at + 1] {
       shown.aspect == finding.aspect
         and (shown.is_perfect or not finding.is_perfect)
         and (finding.could_be_chance or not shown.could_be_chance)
@@ -124,8 +125,8 @@ fn describe(headline: Headline) -> Text {
 // to rule out chance does.
 fn without_repeats(headlines: [Headline]) -> List<Headline> {
   claim every headline in result { headlines.has(headline) }
-  claim every headline in headlines {
-    any kept in result { kept.stands_for(headline) }
+  claim every at, headline in headlines {
+    any kept in headlines[..at + 1] { result.has(kept) and kept.stands_for(headline) }
   }
 
   claim every at, headline in headlines {
