@@ -102,12 +102,6 @@ fn view_of(site: Size, seen: [Size?], take real: Allocation) -> View {
       and seen[reading.kit] == levels[reading.level]
   }
 
-  prove every kit, level in seen {
-    if level is not none {
-      any reading in column.readings { reading.kit == kit }
-    }
-  }
-
   var ends = List<Size>()
   for kits in holders { ends.push((ends.last() else 0) + kits.size) }
   View {

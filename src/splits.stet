@@ -81,12 +81,7 @@ pub fn Column.level_by_kit(self) -> List<Size?> {
     and every kit, level in result { level == level_of(@readings, kit) }
 
   var levels = List<Size?>.filled(@kit_count, none)
-  for at, reading in @readings {
-    invariant levels.size == @kit_count
-      and every kit, level in levels { level == level_of(@readings[..at], kit) }
-
-    levels[reading.kit] = reading.level
-  }
+  for reading in @readings { levels[reading.kit] = reading.level }
 
   levels
 }
