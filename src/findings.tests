@@ -522,3 +522,21 @@ test "noise at several sites seldom passes for a leak, in both ways together" {
 
   expect 8 <= alarms <= 29
 }
+
+// Two sites swap the templates between their groups, and a third has documents of its own. This too
+// asks only whether a site could see a difference.
+test "two templates at a site are told apart just if their listings differ" (
+  common: Documents,
+  first: Document?,
+  second: Document?,
+  elsewhere: Documents,
+) {
+  (a, b) = (with_one_more(common, first), with_one_more(common, second))
+  kits = List.filled_by(12, kit => {
+    kit_with(if kit >= 8 { elsewhere } else if (kit / 4 + kit) % 2 == 0 { a } else { b }, 2 * kit)
+  })
+
+  plan = shuffles.Plan { seed: 1, count: 19 }
+  found = find(features.measure(kits).features, alternating(12), even_sites(3, 4), plan)
+  expect found.any(finding => finding.is_perfect) == (kit_with(a, 0) != kit_with(b, 0))
+}

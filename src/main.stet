@@ -328,7 +328,16 @@ fn check(options: Options) -> Outcome {
     io.save_private(file.path(), report.text(found, measured, list, plan))
   }
 
-  io.write_stdout(summary.text(found, kits.size, list.sites.size, plan))
+  shareable = summary.text(found, kits.size, list.sites.size, plan)
+
+  // Only the whole trial's perfect findings rank above one of those, so no other stands for it.
+  prove every finding in found {
+    if finding.is_perfect and not finding.is_within_sites() {
+      calls_perfect(shareable.bytes, finding.aspect, false)
+    }
+  }
+
+  io.write_stdout(shareable)
   if found.is_empty() { :all_clear } else { :tells }
 }
 
