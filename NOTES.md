@@ -2,7 +2,9 @@
 
 ## Open questions about the spec
 
-None.
+- With `--site`, should the three sites that the report shows be the least likely by chance? They're
+  the strongest, as asked. But a site with a single placebo kit has a strength of 1 for any feature
+  whose values all differ, so such sites can crowd out the one that really leaks.
 
 ## Rules that must always hold
 
@@ -17,7 +19,7 @@ None.
 5. I never get an all-clear if a kit was left out or couldn't be read.
 6. The check never changes the kits' folders, and never puts the private report among them.
 7. The private report is never saved by a path that, as I wrote it, runs into the kits.
-8. Without `--site`, no answer depends on the sites.
+8. Without `--site`, the list's sites change no answer.
 
 ## Other rules that a user would notice
 
@@ -42,8 +44,8 @@ None.
 - A kit has to be a real folder. One that's a link or an archive stops the check.
 - A name's length is counted in characters.
 - A perfect separation gives exit code 1 even if chance could explain it.
-- Perfect findings rank first, and then the stronger ones. A split by value is marked down for how
-  many values there are, so it can be perfect with a strength below 1.
+- Perfect findings rank first, then the whole trial's, and then the stronger ones. A split by value
+  is marked down for how many values there are, so it can be perfect with a strength below 1.
 - If a size, mode, owner or time tells only because some kits lack the file, the advice is to give
   every kit the same files.
 - Shuffles keep the sizes of the groups, at each site if there's a `--site`. They know nothing of
@@ -67,8 +69,8 @@ With `--site`:
 - Nothing is reported within sites if there's only one site, or if the feature is perfect in the
   whole trial. One that's partial in the whole trial can have a second finding within sites, and the
   report counts it as one feature.
-- Among the perfect findings, and among the partial, the whole trial's come first. In the summary,
-  being within sites makes a finding neither better nor worse than an earlier one of its kind.
+- In the summary, being within sites makes a finding neither better nor worse than an earlier one of
+  its kind. So a partial separation in the whole trial stands for one within sites.
 - Within sites, a missing file gets the blame if the finding wouldn't stand without the sites where
   the split is just who has the file. A perfect one stands if any site is left, and a partial one if
   those that are left beat chance.

@@ -10,12 +10,14 @@ runs on Linux.
 
 Build it with `stet release -o out/folder-tell`.
 
-    folder-tell KITS LIST [--report FILE] [--ignore NAME] [--seed N] [--shuffles N]
+    folder-tell KITS LIST [--site COLUMN] [--report FILE] [--ignore NAME] [--seed N] [--shuffles N]
 
 - `KITS` holds one folder for each kit. Anything else in it has to be named with `--ignore`.
 - `LIST` is the private list: CSV with the columns `kit`, which is the folder's name, and `group`.
   There must be exactly two groups, with any names, so call several doses all `active`. To pipe it
   in, write `/dev/stdin`, and not `<(…)`.
+- `--site` names the list's column that gives each kit's site. Use it if each site sees only its own
+  kits. See "Checking within sites".
 - The **shareable summary** is printed. It names only kinds of feature, such as "file sizes". It's
   for a sponsor or a monitor. **Don't give it to a site that holds uncorrected folders,** since it
   says where to look.
@@ -62,13 +64,54 @@ Mend the findings from the top and check again, since one cause often shows in s
 On four cores, 10,000 kits with random sizes and times take about 20 seconds with 10 files each, and
 about a minute with 20.
 
+## Checking within sites
+
+With `--site COLUMN`, every kit needs a site, and some site must have both groups. The shuffles stay
+within sites and keep each one's group sizes, so a language doesn't tell just because its site got
+more placebo. If there are several sites, each feature is also split at each site separately, so the
+placebo may be larger at one and smaller at another. Sites with only one group count only in the
+whole trial.
+
+A **perfect separation within sites** gets every kit right at each site where the feature varies.
+It's always reported, unless the feature is already perfect in the whole trial. A **partial
+separation within sites** is reported if it beats chance. Among the perfect findings, and among the
+partial, the whole trial's come first. The summary names no site. The private report says at how
+many sites the feature varies, names each where it's perfect, and shows the three strongest.
+
+**A leak at one small site can pass for chance.** Random sizes sort 12 kits perfectly about once in
+77 tries, and each feature at each site is a try. If the feature varies at no other site, you're
+still told, perhaps with the note. If it varies harmlessly at others, you may get an all-clear. For
+the same reason, the report may name a small or lopsided site that's perfect just by luck.
+
+The sites' strengths are combined like this:
+1. Each becomes a rough chance, `values / assignments ^ strength`, from the number of values that
+   the feature has at the site and the number of ways to assign its kits. So a perfect split counts
+   for much among 40 kits, and for nothing if it only has to single out one kit from others that
+   all differ.
+2. For each number k, take the k sites with the lowest chances. The chance that so many would all
+   do so well is about the highest of theirs to the power of k, times the number of ways to choose
+   k of the sites where the feature varies.
+3. The report's **combined strength** is minus the natural logarithm of the lowest of those, or 0 if
+   that's negative. So quiet sites don't drown out a strong leak at one, or a weaker one at several.
+
+These rough chances only put the features in order. The shuffles decide what beats chance. Each
+assignment's best feature is ranked among all the assignments twice, in the whole trial and within
+sites, and keeps the better rank. A shuffle is "as strong" as a finding if that rank is as good as
+the finding's. Equal ranks in the two ways go by how far each is above its median. So all features,
+all sites and both ways share the one allowance: about one harmless trial in 20, at most, gets a
+finding with no note.
+
+With 10,000 kits at 200 sites, the check usually takes about twice as long as without `--site`, and
+up to about three times. slow/site_speed.py measures that.
+
 ## What an all-clear leaves out
 
 These aren't looked for:
 - What the documents say, and the files that links lead to.
 - The order of two documents' times, **if the kits have more than 20 documents in common.** Then no
   pairs are compared, and only the private report says so. Up to 20, every two that all the kits
-  have are compared. A document is anything but a folder.
+  have are compared. A document is anything but a folder. Even with `--site`, a document that only
+  some sites have is in no pair.
 - Rules about last digits, other than odd and even in the name of a kit's own folder.
 - Times rounded to milliseconds. Whole seconds are noticed.
 - Which of one kit's files are hard links to each other.
@@ -101,31 +144,39 @@ reports, and the features as they were measured.
 **A perfect separation is reported.**
 - Proved: if a measured feature separates the groups perfectly, a finished check exits with 1, and
   the printed summary names a perfect separation of that kind, or of "which files are there". No
-  other feature is called perfect. "Perfect" is defined kit by kit as in NOTES.md, including when
-  values repeat.
+  other feature is called perfect in the whole trial. "Perfect" is defined kit by kit as in
+  NOTES.md, including when values repeat.
+- Proved: with several sites, you're told in the same way if a feature is perfect at each site where
+  it varies, and nothing else is called perfect within sites. Each kit is at the site that its row
+  names. A site is judged just if it has both groups and the feature varies there, and on just its
+  own kits' groups and values. Nothing is reported within sites if there's only one, or if the
+  feature is perfect in the whole trial.
 - Proved: every surveyed kit is handed on to be measured, every measured feature to be judged, and
   every finding to both texts. If you ask for the report, a finished check has saved it, and it has
   an entry for each finding, with its feature's title and whether it's perfect. If measuring says
   that it skipped the pairs of documents, so does the report.
 - Checked on every run: no kit has two values for one feature. Otherwise the program panics.
 - Only tested: matching files across kits, measuring them, the limit of 20 documents, putting the
-  values in order, when a missing file gets the blame, and the values and splits that the report
-  shows. A difference that no feature measures isn't found.
+  values in order, when a missing file gets the blame, and the values, splits and sites that the
+  report shows. A difference that no feature measures isn't found.
 
 **You're told when chance could explain a finding.**
 - Proved: a finding is marked as possible chance just when its feature's count of shuffles is over
-  the 5% limit, and a partial separation is reported just when it isn't. Perfect findings rank
-  first, and then the stronger ones. A shuffle keeps the sizes of the groups.
+  the 5% limit, and a partial separation is reported just when it isn't, in the whole trial or
+  within sites. Perfect findings rank first, then the whole trial's, and then the stronger ones. A
+  shuffle keeps the sizes of the groups, or with `--site`, each site's shuffle keeps that site's.
 - Proved: an entry in the report ends with the note and the advice if its finding is marked, and
   otherwise with just the advice. The summary shows the first finding of each kind in the same way.
-  It leaves out a later one only if it shows one of that kind that's at least as bad.
-- Only tested: the strengths, that shuffles are fair, the count itself, and that the summary has no
-  other entries.
+  It leaves out a later one only if it shows an earlier one of that kind that's at least as bad.
+- Only tested: the strengths and how they're combined, that shuffles are fair, joining the sites'
+  shuffles into one for the whole trial, the count itself with its ranking of the two ways, and that
+  the summary has no other entries.
 
-**The summary shows no assignment or value.**
+**The summary shows no assignment, value or site.**
 - Proved: the check prints the summary once, and nothing else. That depends only on the number of
-  listed kits, the seed, the number of shuffles and, for each finding in order, its kind, whether
-  it's perfect and whether it could be chance. Ties are ordered by kind, and not by a file's name.
+  listed kits and of sites, the seed, the number of shuffles and, for each finding in order, its
+  kind and whether it's perfect, is within sites or could be chance. Ties are ordered by kind, and
+  not by a file's name.
 - The message when a check stops isn't covered, and can name a kit or a file.
 
 **The same seed and tree give the same findings.**
@@ -157,4 +208,6 @@ The tests compare the splits with brute force and the count of shuffles with a p
 false alarms on noise, and check that two templates for a kit are told apart just if their listings
 differ. They hide marks among codes in names and odd numbers in kits' names, change the order of a
 kit's times or of two documents among others, and spell the private files' paths in many ways. They
-plant every kind of leak on a simulated disk, and most kinds on a real one.
+plant every kind of leak on a simulated disk, and most kinds on a real one. Among random sizes and
+times, they catch a leak at five of ten sites of 12 kits, one of 30 sites of 40, and one of 200
+sites of 50.
