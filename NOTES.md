@@ -71,8 +71,8 @@ With `--site`:
   report counts it as one feature.
 - In the summary, being within sites makes a finding neither better nor worse than an earlier one of
   its kind. So a partial separation in the whole trial stands for one within sites.
-- Within sites, a missing file gets the blame if the finding wouldn't stand without the sites where
-  the split is just who has the file. A perfect one stands if any site is left, and a partial one if
-  those that are left beat chance.
+- Within sites, a missing file gets the blame if the finding wouldn't stand among just the kits that
+  have the file. A perfect one stands if some site still has both groups and differing values, and a
+  partial one if it still beats chance.
 - For a finding within sites, the report names every site where it's perfect, and shows the three
   where it's strongest. Ties go in the order of the names' bytes, so `10` comes before `9`.

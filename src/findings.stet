@@ -212,9 +212,10 @@ fn judge(
   claim result.feature == at and not result.is_within_sites()
 
   verdict = verdict_on(feature.column, real)
+  takes_every_value = verdict.split is :range(0, high) and high == feature.values.size - 1
   Finding {
     feature: at,
-    aspect: aspect_to_mend(feature.aspect, takes_every_value(verdict.split, feature.values.size)),
+    aspect: aspect_to_mend(feature.aspect, takes_every_value),
     evidence: :whole_trial(verdict.split),
     strength: verdict.strength,
     is_perfect: verdict.is_perfect,
@@ -241,16 +242,13 @@ fn judge_within_sites(
   is_perfect = not judged.is_empty() and judged.all(each => each.verdict.is_perfect)
   matching_shuffles = matches_within(views, sites, real, ranking)
 
-  // Would the finding stand without the sites where the split is just who has the file?
-  others = judged
-    .filter(each => not takes_every_value(each.verdict.split, each.view.levels.size))
-    .map(each => each.view)
-
-  others_matches = matches_within(others, sites, real, ranking)
+  // Would the finding stand among just the kits that have the file?
+  holders = views.map(view => with_readings(sites[view.site], view))
+  held = by_site.views(feature.column, holders, real)
   would_stand = if is_perfect {
-    not others.is_empty()
+    not held.is_empty()
   } else {
-    not could_be_chance(others_matches, plan.count)
+    not could_be_chance(matches_within(held, holders, real, ranking), plan.count)
   }
 
   Finding {
@@ -272,8 +270,9 @@ fn matches_within(views: [View], sites: [Site], real: Allocation, ranking: Ranki
   ranking.matches(:within_sites, score_of(views, sites, real))
 }
 
-fn takes_every_value(split: Split, level_count: Size) -> Bool {
-  split is :range(0, high) and high == level_count - 1
+// Leaves out the kits that have no value.
+fn with_readings(site: Site, view: View) -> Site {
+  Site { name: site.name, kits: view.column.readings.map(reading => site.kits[reading.kit]) }
 }
 
 // If only one group has a file, then its size and time separate the groups too. But making those

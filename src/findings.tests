@@ -540,3 +540,14 @@ test "two templates at a site are told apart just if their listings differ" (
   found = find(features.measure(kits).features, alternating(12), even_sites(3, 4), plan)
   expect found.any(finding => finding.is_perfect) == (kit_with(a, 0) != kit_with(b, 0))
 }
+
+// At some sites, one of the few kits of its group that have the file holds the largest size. So the
+// strongest split there is a range of sizes, though it's the file's absence that tells.
+test "a file that most of a group lacks isn't blamed on its size either" {
+  found = found_at_sites(8, 20, (site, place) => {
+    if (site + place) % 2 == 0 and place >= 4 { [] } else { [sized((place + site / 2 * 19) % 20)] }
+  })
+
+  expect found.filter(finding => finding.contains("within"))
+    == List.filled(2, Text("contents: partial within"))
+}

@@ -1,6 +1,6 @@
 #!/usr/bin/env python3
-# Checks a trial of 10,000 kits at 200 sites, each with its own language and share of placebo. At one
-# site the placebo's labels are larger. The built program must find that site, and nothing else.
+# Checks a trial of 10,000 kits at 200 sites, each with its own language and share of placebo. At
+# one site the placebo's labels are larger. The built program must find that site, and nothing else.
 import os
 import random
 import subprocess
