@@ -17,6 +17,10 @@ pub data Assignments {
 pub data Site { name: Text, kits: List<Size> }
 
 pub fn Site.has_both(self, groups: [Group]) -> Bool {
+  claim result == any a in @kits {
+    any b in @kits { groups.get(a) != groups.get(b) }
+  }
+
   @kits.any(kit => groups[kit] == :first) and @kits.any(kit => groups[kit] == :second)
 }
 
