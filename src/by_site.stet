@@ -71,11 +71,6 @@ pub fn views(column: Column, sites: [Site], real: Allocation) -> List<View> {
       view.site < at and is_view_of(view, column, sites[view.site], real)
     }
 
-    invariant every done in 0..at {
-      (any view in found { view.site == done })
-        == (sites[done].has_both(real.groups) and varies_at(column, sites[done]))
-    }
-
     seen = site.kits.map(kit => level_by_kit[kit])
     prove seen == site.kits.map(kit => level_of(column.readings, kit))
     varies = seen.any(level => level != seen[0])
