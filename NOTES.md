@@ -2,24 +2,28 @@
 
 ## Open questions about the spec
 
-- With `--site`, should the three sites that the report shows be the least likely by chance? They're
-  the strongest, as asked. But a site with a single placebo kit has a strength of 1 for any feature
-  whose values all differ, so such sites can crowd out the one that really leaks.
+- With `--so-far`, what should the exit code be if nothing tells and kits are still to come? The
+  ticket doesn't say, and rule 5 forbids an all-clear. So it's 2, as for any unfinished check, and
+  both texts say that it isn't an all-clear. Would a code of its own suit your scripts better?
 
 ## Rules that must always hold
 
 1. If a feature perfectly separates the groups, I'm told, however few kits there are. With `--site`,
    I'm also told if it gets every kit right at each site where it varies, however small the sites.
+   With `--so-far`, that goes for the kits that have arrived.
 2. I'm told when chance could explain a finding, allowing for how many features and sites were
    tried, and for judging both the whole trial and within sites.
 3. The shareable summary never shows a kit's assignment or a revealing value, and a file's name
    counts as a value. It never says which order of times or which kit numbers go with a group. It
    never names a site, or says how many sites tell or have only one group.
 4. The same seed and tree give me the same findings.
-5. I never get an all-clear if a kit was left out or couldn't be read.
+5. I never get an all-clear if a kit was left out or couldn't be read. A kit that's still to come
+   is left out.
 6. The check never changes the kits' folders, and never puts the private report among them.
 7. The private report is never saved by a path that, as I wrote it, runs into the kits.
 8. Without `--site`, the list's sites change no answer.
+9. Without `--so-far`, a listed kit with no folder stops the check. If every kit has arrived, the
+   option changes nothing.
 
 ## Other rules that a user would notice
 
@@ -58,7 +62,7 @@
 - A kit's relative link is worked out both from `KITS` as it was written and from where it really
   is. A private file at either place is refused.
 - The report can't be the list, a link or the file that the summary is redirected to.
-- If a check stops before it has any findings, an earlier report is left as it was.
+- If a check stops before the kits are judged, an earlier report is left as it was.
 
 With `--site`:
 - The check stops if that column is missing, a cell in it is empty, or no site has both groups.
@@ -75,4 +79,14 @@ With `--site`:
   have the file. A perfect one stands if some site still has both groups and differing values, and a
   partial one if it still beats chance.
 - For a finding within sites, the report names every site where it's perfect, and shows the three
-  where it's strongest. Ties go in the order of the names' bytes, so `10` comes before `9`.
+  with the lowest rough chance, from the lowest. Chances that agree to nine digits are tied. Ties go
+  in the order of the names' bytes, so `10` comes before `9`.
+
+With `--so-far`:
+- A listed kit has arrived if its name is in `KITS`, even if its folder is empty or it's also named
+  with `--ignore`. Otherwise it's still to come.
+- The findings are those of a list that has only the arrived kits' rows. But every row is checked.
+- The check stops unless both groups have arrived, and with `--site`, both at some one site. The
+  message doesn't say which group is lacking.
+- The summary only counts the kits that are still to come. The report names them on the next line,
+  in the order of the names' bytes.
