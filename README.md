@@ -76,7 +76,8 @@ A **perfect separation within sites** gets every kit right at each site where th
 It's always reported, unless the feature is already perfect in the whole trial. A **partial
 separation within sites** is reported if it beats chance. Among the perfect findings, and among the
 partial, the whole trial's come first. The summary names no site. The private report says at how
-many sites the feature varies, names each where it's perfect, and shows the three strongest.
+many sites the feature varies, names each where it's perfect, and shows the three with the lowest
+rough chance, which is defined below.
 
 **A leak at one small site can pass for chance.** Random sizes sort 12 kits perfectly about once in
 77 tries, and each feature at each site is a try. If the feature varies at no other site, you're
@@ -94,7 +95,7 @@ The sites' strengths are combined like this:
 3. The report's **combined strength** is minus the natural logarithm of the lowest of those, or 0 if
    that's negative. So quiet sites don't drown out a strong leak at one, or a weaker one at several.
 
-These rough chances only put the features in order. The shuffles decide what beats chance. Each
+These rough chances only put things in order. The shuffles decide what beats chance. Each
 assignment's best feature is ranked among all the assignments twice, in the whole trial and within
 sites, and keeps the better rank. A shuffle is "as strong" as a finding if that rank is as good as
 the finding's. Equal ranks in the two ways go by how far each is above its median. So all features,

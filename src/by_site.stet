@@ -154,16 +154,16 @@ fn log_next_choice(total: Size, done: Size) -> F64 { (F64(total - done) / F64(do
 // A surprise is minus the logarithm of a rough chance, so it's fair to sites of any size or
 // balance. About one assignment for each value makes a split perfect, and a weaker one is marked
 // down.
-fn View.surprise(self, allocation: Allocation, edit scratch: List<Int>) -> F64 {
-  splits.top_strength(@column, @ends, allocation, edit scratch) * @log_assignments - @log_values
-}
+pub fn View.surprise(self, strength: F64) -> F64 { strength * @log_assignments - @log_values }
 
 // `at_sites` has an allocation for every site.
 pub fn score(views: [View], at_sites: [Allocation]) -> F64 {
   claim result >= 0.0  // So it's never NaN, which would upset the ranking.
 
   var scratch = List<Int>()
-  combine(views.map(view => view.surprise(at_sites[view.site], edit scratch)))
+  combine(views.map(view => {
+    view.surprise(splits.top_strength(view.column, view.ends, at_sites[view.site], edit scratch))
+  }))
 }
 
 // For each number of sites, works out how surprising it is that so many were all as surprising as

@@ -10,8 +10,11 @@ import ./summary
 // If a group has more values than this, only its lowest and highest are shown.
 const max_values_shown = 4
 
-// A finding within sites shows the values at this many, where the split is strongest.
+// A finding within sites shows the values at this many, where the rough chance is lowest.
 const max_sites_shown = 3
+
+// Equal chances, such as 2 in 4 and 3 in 6, can get surprises that differ by rounding.
+const tie_margin = 1e-9
 
 const pairs_note: Text = "The kits have more than {max_paired_documents} documents in common, "
   + "so the times of no pairs were compared.\n"
@@ -106,9 +109,20 @@ fn details_by_site(judged: [AtSite], feature: Feature, list: Assignments) -> Tex
       "Perfect at {perfect.size.with_commas()}: {perfect.join(", ")}.\n"
     }
   )
-  strongest = judged.sorted_by(each => (-each.verdict.strength, each.view.site))
-  for each in strongest.first_items(max_sites_shown) { out.add(details_at(each, feature, list)) }
+  surprises = judged.map(each => each.view.surprise(each.verdict.strength))
+  for at in most_surprising(surprises) { out.add(details_at(judged[at], feature, list)) }
   out
+}
+
+// Returns the positions of the sites to show, from the most surprising. The earlier one wins a tie.
+fn most_surprising(surprises: [F64]) -> List<Int> {
+  var left = List.filled_by(surprises.size, at => at), shown = List<Int>()
+  while shown.size < max_sites_shown and left.map(at => surprises[at]).max() is some(most) {
+    next = left.find_where(at => surprises[at] >= most - tie_margin) else panic("a surprise is NaN")
+    shown.push(left.remove(next))
+  }
+
+  shown
 }
 
 // Describes the site as if its kits were the whole trial.

@@ -116,7 +116,7 @@ fn report_on_sites(sites: [(Str, Str, Str)]) -> Text {
 
 // Three of the six sites have a rough chance of 3 in 70 or less, and 20 × (3 / 70)³ is e to
 // the -6.45.
-test "a finding within sites names each perfect site, and shows the three strongest" {
+test "a finding within sites names each perfect site, and shows the three least likely" {
   expect report_on_sites([
     ("Turku", "ppppaaaa", "11112222"),
     ("Oslo", "ppppaaaa", "44443333"),
@@ -136,10 +136,6 @@ test "a finding within sites names each perfect site, and shows the three strong
 
     1. mode of "a": partial separation within sites
        Varies at 6 sites. Perfect at 4: "Bern", "Lyon", "Oslo", "Turku".
-       At "Lyon", with strength 1.00:
-          placebo: 0007 in 4 kits
-          active: 0005 in 2 kits, 0006 in 2 kits
-          Split: 0007 picks out 4 of 4 placebo and 0 of 4 active.
        At "Oslo", with strength 1.00:
           placebo: 0004 in 4 kits
           active: 0003 in 4 kits
@@ -148,12 +144,54 @@ test "a finding within sites names each perfect site, and shows the three strong
           placebo: 0001 in 4 kits
           active: 0002 in 4 kits
           Split: 0001 picks out 4 of 4 placebo and 0 of 4 active.
+       At "Lyon", with strength 1.00:
+          placebo: 0007 in 4 kits
+          active: 0005 in 2 kits, 0006 in 2 kits
+          Split: 0007 picks out 4 of 4 placebo and 0 of 4 active.
        Combined strength: 6.45. Some feature was as strong in 0 of 99 shuffles.
        Give each file the same permissions in every kit.
 
     Not examined: what the documents say, and the files that links lead to.
 
     """
+}
+
+fn sites_shown(report: Str) -> List<Text> {
+  report.lines()
+    .filter_map(line => line.strip_prefix("   At \"").map(rest => Text(rest.cut('"').0)))
+}
+
+test "sites with one placebo kit don't crowd out a weaker split among 40 kits" {
+  var sites = ["A", "B", "C", "D", "E", "F"].map(name => (name, "paaaa", "12345"))
+  sites.push(
+    ("Oslo", "ppppppppppppppppppppaaaaaaaaaaaaaaaaaaaa", "6666666666666666667777777777777777777766")
+  )
+
+  expect sites_shown(report_on_sites(sites)) == ["Oslo", "A", "B"]
+}
+
+test "sites with the same rough chance are shown in name order, whatever their shape" {
+  // Each has a rough chance of 1 in 2, or else of 1.
+  shapes = each(
+    [("paaa", "2111"), ("paaaaa", "122233"), ("ppaa", "1123"), ("paaaaaaaaa", "1223344555")],
+    [("pa", "12"), ("paaaaa", "123456"), ("paa", "213"), ("paaaaaaa", "12345678")],
+  )
+
+  first = each(0..4)
+  var sites = List<(Str, Str, Str)>()
+  for at, name in ["9", "10", "a", "B"] {
+    (groups, modes) = shapes[(first + at) % 4]
+    sites.push((name, groups, modes))
+  }
+
+  expect sites_shown(report_on_sites(sites)) == ["10", "9", "B"]
+}
+
+type Step = u8 where it <= 5
+
+test "the sites shown are the first three by surprise, and then by position" (steps: List<Step>) {
+  sorted = List.filled_by(steps.size, at => at).sorted_by(at => (-Int(steps[at]), at))
+  expect most_surprising(steps.map(step => F64(step) / 1000.0 - 0.002)) == sorted.first_items(3)
 }
 
 test "a feature with two findings counts once" {
