@@ -11,7 +11,8 @@ pub data Assignments {
   groups: List<Group>,
   first_name: Text,
   second_name: Text,
-  sites: List<Site> = [],  // There are none unless a column was named for them.
+  sites: List<Site> = [],    // There are none unless a column was named for them.
+  to_come: List<Text> = [],  // Listed kits that haven't arrived, in name order. They're not above.
 }
 
 pub data Site { name: Text, kits: List<Size> }
@@ -40,6 +41,8 @@ pub type ListError =
   | missing_site_column
   | empty_site(line: Int)
   | no_site_with_both
+  | one_group_so_far
+  | no_site_with_both_so_far
 
 // These messages never quote the list, since they may end up in a log.
 ListError is Shown {
@@ -53,32 +56,52 @@ ListError is Shown {
       :missing_site_column => "the first line must name the column that was given to --site"
       :empty_site(line) => "line {line}: the site is empty"
       :no_site_with_both => "no site has kits of both groups"
+      :one_group_so_far => "kits of both groups must have arrived"
+      :no_site_with_both_so_far => "kits of both groups must have arrived for some one site"
     }
   }
 }
 
 data Row { kit: Text, group: Text, site: Text? }
 
+fn Row.has_arrived(self, arrived: Set<Text>?) -> Bool {
+  names = arrived else return true
+  names.has(@kit)
+}
+
 // Reads CSV that has the columns kit and group, and the sites' if one is named. It ignores any
-// others.
-pub fn parse(text: Str, site_column: Text? = none) -> Assignments {
-  // No row is lost or added, and each kit is in the group that its row names.
+// others. If `arrived` is given, every row is still checked, but the other kits are set aside.
+pub fn parse(text: Str, site_column: Text? = none, arrived: Set<Text>? = none) -> Assignments {
+  // No row is lost or added. Each kit is in the group that its row names, or is still to come.
   claim if succeeds {
     any read_rows returned rows {
-      result.kits.size == rows.size and result.groups.size == rows.size and every row in rows {
-        any at, kit in result.kits {
-          kit == row.kit and result.name_of(result.groups[at]) == row.group
+      result.kits.size + result.to_come.size == rows.size
+        and result.groups.size == result.kits.size
+        and every row in rows {
+          if arrived is some(names) and not names.has(row.kit) {
+            result.to_come.has(row.kit)
+          } else {
+            any at, kit in result.kits {
+              kit == row.kit and result.name_of(result.groups[at]) == row.group
+            }
+          }
         }
-      }
     }
   }
 
-  // Each kit is at the site that its row names, and at no other.
+  // A kit is set aside only if it hasn't arrived.
+  claim if succeeds {
+    every kit in result.to_come { arrived is some(names) and not names.has(kit) }
+  }
+
+  // Each kit that has arrived is at the site that its row names, and at no other.
   claim if succeeds {
     any sites_of(rows) returned sites {
       result.sites == sites
         and result.kits == rows.map(row => row.kit)
-        and any read_rows returned listed { is_permutation(rows, listed) }
+        and any read_rows returned listed {
+          is_permutation(rows, listed.filter(row => row.has_arrived(arrived)))
+        }
     }
   }
 
@@ -98,13 +121,17 @@ pub fn parse(text: Str, site_column: Text? = none) -> Assignments {
       and result.groups.has(:second)
   }
 
-  rows = read_rows(text, site_column).sorted_by(row => row.kit[..])
-  first = rows.first() else fail ListError.too_few_groups
-  second = rows.first_where(row => row.group != first.group) else fail ListError.too_few_groups
+  listed = read_rows(text, site_column)
+  rows = listed.filter(row => row.has_arrived(arrived)).sorted_by(row => row.kit[..])
+  to_come = listed.filter(row => not row.has_arrived(arrived)).map(row => row.kit).sorted()
+  too_few = if to_come.is_empty() { ListError.too_few_groups } else { ListError.one_group_so_far }
+  first = rows.first() else fail too_few
+  second = rows.first_where(row => row.group != first.group) else fail too_few
   groups = rows.map(row => if row.group == first.group { Group.first } else { Group.second })
   sites = sites_of(rows)
   if site_column is not none and not sites.any(site => site.has_both(groups)) {
-    fail ListError.no_site_with_both
+    if to_come.is_empty() { fail ListError.no_site_with_both }
+    fail ListError.no_site_with_both_so_far
   }
 
   Assignments {
@@ -113,6 +140,7 @@ pub fn parse(text: Str, site_column: Text? = none) -> Assignments {
     first_name: first.group,
     second_name: second.group,
     sites,
+    to_come,
   }
 }
 
