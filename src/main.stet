@@ -253,11 +253,13 @@ fn check(options: Options) -> Outcome {
   }
 
   // The summary is of all the findings, and its other inputs say nothing about the groups.
-  claim before summary.text(summarized, kit_count, site_count, plan) {
+  claim before summary.text(summarized, counts, plan) {
     is_asked_for(plan, options)
       and (any findings.find returned found { identical(summarized, found) })
       and any assignments.parse returned list {
-        kit_count == list.kits.size and site_count == list.sites.size
+        counts.kits == list.kits.size
+          and counts.sites == list.sites.size
+          and counts.to_come == list.to_come.size
       }
   }
 
@@ -328,7 +330,7 @@ fn check(options: Options) -> Outcome {
     io.save_private(file.path(), report.text(found, measured, list, plan))
   }
 
-  shareable = summary.text(found, kits.size, list.sites.size, plan)
+  shareable = summary.text(found, summary.Counts(list), plan)
 
   // Only the whole trial's perfect findings rank above one of those, so no other stands for it.
   prove every finding in found {

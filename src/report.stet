@@ -30,16 +30,17 @@ pub fn text(found: [Finding], measured: Measured, list: Assignments, plan: Plan)
 
   features = measured.features
   telling = Set.of(found.map(finding => finding.feature))
+  counts = summary.Counts(list)
   var out = """
     Does the Folder Tell: PRIVATE report
     This can unblind the trial. Keep it with the list of assignments.
-    {summary.describe_run(list.kits.size, list.sites.size, plan)}
+    {summary.describe_run(counts, plan)}{names_to_come(list)}
     Features that vary: {features.size}. Features that separate the groups: {telling.size}.
     {note_on_sites(list)}
 
     """
 
-  if found.is_empty() { out.add("{summary.all_clear}\n\n") }
+  if found.is_empty() { out.add("{summary.nothing_found(counts)}\n\n") }
   for index, finding in found {
     invariant every at in 0..index {
       found[at].feature < features.size
@@ -51,6 +52,11 @@ pub fn text(found: [Finding], measured: Measured, list: Assignments, plan: Plan)
 
   if measured.are_pairs_skipped { out.add(pairs_note) }
   out + "{summary.scope_note}\n"
+}
+
+fn names_to_come(list: Assignments) -> Text {
+  if list.to_come.is_empty() { return "" }
+  "\nNot checked: {list.to_come.map(kit => quoted(kit)).join(", ")}."
 }
 
 fn note_on_sites(list: Assignments) -> Text {

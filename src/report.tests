@@ -64,6 +64,25 @@ test "an all-clear says so" {
   expect report_on(_ => samples.file("a")).contains(summary.all_clear)
 }
 
+test "the kits that are still to come are named, and there's no all-clear" {
+  rows = "kit,group\n9,a\n1,a\n\"x\n\u{1b}\",b\n2,b\n10,b\n"
+  list = assignments.parse(rows, arrived: Set<Text>.of(["1", "2"]))
+  measured = features.measure([samples.kit([]), samples.kit([])])
+  expect text([], measured, list, Plan { seed: 1, count: 99 }) == """
+    Does the Folder Tell: PRIVATE report
+    This can unblind the trial. Keep it with the list of assignments.
+    Checked 2 kits against 99 shuffled assignments (seed 1).
+    Still to come: 3 kits.
+    Not checked: "10", "9", "x\u{fffd}\u{fffd}".
+    Features that vary: 0. Features that separate the groups: 0.
+
+    Nothing tells so far. This isn't an all-clear, so check again when more kits have arrived.
+
+    Not examined: what the documents say, and the files that links lead to.
+
+    """
+}
+
 // The label is older than the carton in the placebo kits, and no older in the others.
 fn timed_files(kit: Int, count: Size) -> List<Entry> {
   var files = List.filled_by(count - 2, at => samples.file("other-{at}"))

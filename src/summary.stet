@@ -1,10 +1,18 @@
 // The summary that can be shown to people who must stay blinded. It's written from headlines, which
 // have no room for a kit, a group, a site, a file's name or a value.
 import ./aspects { Aspect }
+import ./assignments { Assignments }
 import ./findings { Finding }
 import ./shuffles { Plan }
 
 data Headline { aspect: Aspect, is_perfect: Bool, is_within_sites: Bool, could_be_chance: Bool }
+
+// How many kits were checked, at how many sites, and how many other kits are still to come.
+pub data Counts { kits: Size, sites: Size = 0, to_come: Size = 0 }
+
+pub fn Counts.new(list: Assignments) -> Counts {
+  Counts { kits: list.kits.size, sites: list.sites.size, to_come: list.to_come.size }
+}
 
 // What a reader must see of a finding. The words are spelled out, so that a slip in the code's own
 // can't change them.
@@ -22,7 +30,7 @@ pub spec fn entry(
     + "   {aspect.advice}\n".bytes
 }
 
-pub fn text(found: [Finding], kit_count: Size, site_count: Size, plan: Plan) -> Text {
+pub fn text(found: [Finding], counts: Counts, plan: Plan) -> Text {
   // The first finding of each aspect is shown, with the note if chance could explain it.
   claim every at, finding in found {
     if found[..at].all(earlier => earlier.aspect != finding.aspect) {
@@ -57,18 +65,12 @@ pub fn text(found: [Finding], kit_count: Size, site_count: Size, plan: Plan) -> 
     could_be_chance: finding.could_be_chance,
   })
 
-  render(without_repeats(headlines), kit_count, site_count, plan)
+  render(without_repeats(headlines), counts, plan)
 }
 
 // Two trials get the same summary if their findings agree in these four ways, whichever kits are
 // the placebo, and whichever sites, files and values tell.
-pub proof fn hides_the_details(
-  a: [Finding],
-  b: [Finding],
-  kit_count: Size,
-  site_count: Size,
-  plan: Plan,
-) {
+pub proof fn hides_the_details(a: [Finding], b: [Finding], counts: Counts, plan: Plan) {
   require a.size == b.size
   require every at in 0..a.size {
     a[at].aspect == b[at].aspect
@@ -77,10 +79,10 @@ pub proof fn hides_the_details(
       and a[at].could_be_chance == b[at].could_be_chance
   }
 
-  claim text(a, kit_count, site_count, plan) == text(b, kit_count, site_count, plan)
+  claim text(a, counts, plan) == text(b, counts, plan)
 }
 
-fn render(headlines: [Headline], kit_count: Size, site_count: Size, plan: Plan) -> Text {
+fn render(headlines: [Headline], counts: Counts, plan: Plan) -> Text {
   claim every headline in headlines {
     result.bytes.contains(
       entry(
@@ -89,10 +91,10 @@ fn render(headlines: [Headline], kit_count: Size, site_count: Size, plan: Plan) 
     )
   }
 
-  run = describe_run(kit_count, site_count, plan)
+  run = describe_run(counts, plan)
   var out = "Does the Folder Tell: shareable summary\n{run}\n\n"
   if headlines.is_empty() {
-    out.add("{all_clear}\n")
+    out.add("{nothing_found(counts)}\n")
   } else {
     out.add("What separates the groups, strongest first:\n")
   }
@@ -155,10 +157,19 @@ pub const all_clear = "No feature separates the groups perfectly, or better than
 pub const chance_note = "Note: chance could explain this."
 pub const scope_note = "Not examined: what the documents say, and the files that links lead to."
 
-pub fn describe_run(kit_count: Size, site_count: Size, plan: Plan) -> Text {
+pub fn nothing_found(counts: Counts) -> Str {
+  if counts.to_come == 0 { return all_clear }
+  "Nothing tells so far. This isn't an all-clear, so check again when more kits have arrived."
+}
+
+pub fn describe_run(counts: Counts, plan: Plan) -> Text {
   shuffles = Int(plan.count).with_commas()
-  sites = if site_count == 0 { "" } else { " at {site_count.with_noun("site", "sites")}" }
-  "Checked {kit_count.with_commas()} kits{sites} against {shuffles} shuffled assignments (seed {plan.seed})."
+  sites = if counts.sites == 0 { "" } else { " at {counts.sites.with_noun("site", "sites")}" }
+  checked = "Checked {counts.kits.with_commas()} kits{sites} against {shuffles} shuffled "
+    + "assignments (seed {plan.seed})."
+
+  if counts.to_come == 0 { return checked }
+  "{checked}\nStill to come: {counts.to_come.with_noun("kit", "kits")}."
 }
 
 pub table degree(is_perfect: Bool, is_within_sites: Bool) -> Str {
