@@ -19,12 +19,13 @@ import ./survey
 
 // Checks whether the kits' document folders give away which kits are the placebo, and prints a
 // summary that's safe to share. Exits with 0 if nothing tells, 1 if something does, and 2 if the
-// check couldn't be finished.
+// check couldn't be finished, or if nothing tells so far but kits are still to come.
 data Options {
   kits: cli.File,  // the folder that holds one folder for each kit
   list: cli.File,  // the private list of assignments: CSV with the columns kit and group
   report: cli.File?,  // where to save the private report, which can unblind the trial
   site: Text?,  // the list's column of sites, to check each site's kits against each other too
+  so_far: Bool,  // check the kits that have arrived, though others are still to come
   ignore: List<Text>,  // a name in KITS that isn't a kit
   seed: Int = 1,  // chooses the shuffles
   shuffles: shuffles.Count = 10_000,  // how many shuffled assignments to compare with
@@ -50,7 +51,8 @@ fn read_list(options: Options) -> assignments.Assignments {
   path = options.list.path()
   if io.is_within(path, options.kits.path()) { fail among_kits(options.list) }
   text = io.read_text(path)
-  assignments.parse(text, options.site) catch e {
+  arrived: Set<Text>? = if options.so_far { survey.names_in(options.kits.path()) } else { none }
+  assignments.parse(text, options.site, arrived) catch e {
     fail Refusal { message: "{options.list.text()}: {e}" }
   }
 }
@@ -232,14 +234,24 @@ fn check(options: Options) -> Outcome {
 
   // Each step is given all that the one before it returned, so nothing is lost between them.
   claim before io.read_text(path, _) { path == options.list.path() }
-  claim before assignments.parse(parsed, site_column) {
+  claim before assignments.parse(parsed, site_column, _) {
     site_column == options.site and any io.read_text returned text { parsed == text }
   }
 
+  // Kits are set aside just with --so-far, and then by what KITS holds.
+  claim before assignments.parse(_, _, arrived) {
+    match arrived {
+      none => not options.so_far
+      some(names) => options.so_far and any survey.names_in(top) returned found {
+        top == options.kits.path() and identical(names, found)
+      }
+    }
+  }
+
   claim before survey.read_kits(top, names, ignored) {
-    top == options.kits.path()
-      and ignored == options.ignore
-      and any assignments.parse returned list { names == list.kits }
+    top == options.kits.path() and any assignments.parse returned list {
+      names == list.kits and ignored == options.ignore + list.to_come
+    }
   }
 
   claim before features.measure(measuring) {
@@ -281,12 +293,18 @@ fn check(options: Options) -> Outcome {
   claim never uses Stdout except [io.write_stdout]
   claim never uses Log
 
-  // It gives an all-clear just if nothing was found.
+  // It gives an all-clear just if nothing was found and no kit is still to come.
   claim if succeeds {
     any findings.find returned found {
-      result == if found.is_empty() { :all_clear } else { :tells }
+      any assignments.parse returned list {
+        (result == :tells) == not found.is_empty()
+          and (result == :all_clear) == (found.is_empty() and list.to_come.is_empty())
+      }
     }
   }
+
+  // Without --so-far, it can only end in those two ways, or fail.
+  claim if succeeds and not options.so_far { result != :unfinished }
 
   // The report is all that it writes, and it's saved if it was asked for.
   claim never uses files except [files.read, io.save_private]
@@ -321,7 +339,9 @@ fn check(options: Options) -> Outcome {
 
   if options.report is some(file) { check_report_place(file, options) }
   list = read_list(options)
-  kits = survey.read_kits(options.kits.path(), list.kits, options.ignore)
+
+  // A kit that arrives from now on waits for the next check.
+  kits = survey.read_kits(options.kits.path(), list.kits, options.ignore + list.to_come)
   check_paths(kits, options)
   measured = features.measure(kits)
   plan = shuffles.Plan { seed: options.seed, count: options.shuffles }
@@ -340,7 +360,8 @@ fn check(options: Options) -> Outcome {
   }
 
   io.write_stdout(shareable)
-  if found.is_empty() { :all_clear } else { :tells }
+  if not found.is_empty() { return :tells }
+  if list.to_come.is_empty() { :all_clear } else { :unfinished }
 }
 
 fn main() -> u8 {

@@ -531,3 +531,186 @@ test "with one site, only the count of sites is new" with scenarios {
       == read_file("usual.txt").map(text => text.replace("24 kits a", "24 kits at 1 site a"))
   })
 }
+
+// The groups of kits 1001 to 1036, which are at three sites of twelve.
+const planned = "appapaapaappppaapaapappaappapaapaapp"
+
+// Lists that many of the planned kits.
+fn write_plan(count: Size) {
+  var list = "kit,group,site\n"
+  for at, group in planned[..count].bytes {
+    name = if group == 'p' { "placebo" } else { "active" }
+    list.add("{1001 + at},{name},{["Lyon", "Oslo", "Porto"][at / 12]}\n")
+  }
+
+  write_file("list.csv", list)
+}
+
+fn deliver(first: Int, last: Int, has_long_label: fn(Int) -> Bool) {
+  for kit in first..=last {
+    write_file(
+      "kits/{kit}/label.txt",
+      if has_long_label(kit) { "label, long\n" } else { "label\n" },
+    )
+  }
+}
+
+fn is_planned_placebo(kit: Int) -> Bool { planned[kit - 1001] == 'p' }
+
+fn sizes_tell(run: Str, degree: Str = "perfect separation") -> CommandResult {
+  CommandResult {
+    exit_code: 1,
+    stdout: """
+      Does the Folder Tell: shareable summary
+      {run}
+
+      What separates the groups, strongest first:
+
+      1. file sizes: {degree}
+         Pad each document to one size in every kit.
+
+      Not examined: what the documents say, and the files that links lead to.
+
+      """,
+  }
+}
+
+test "a leak in the kits that have arrived is reported, but only with --so-far" with scenarios {
+  with_tool(() => {
+    write_plan(32)
+    deliver(1001, 1024, is_planned_placebo)
+    expect run_command("kits list.csv --so-far") == sizes_tell(
+      "Checked 24 kits against 10,000 shuffled assignments (seed 1).\nStill to come: 8 kits."
+    )
+
+    expect run_command("kits list.csv") == refusal("kit 1025 is in the list, but has no folder")
+  })
+}
+
+test "the first kit may be still to come, and only the report names it" with scenarios {
+  with_tool(() => {
+    write_plan(25)
+    deliver(1002, 1025, is_planned_placebo)
+    run = "Checked 24 kits against 999 shuffled assignments (seed 7).\nStill to come: 1 kit."
+    expect run_command("kits list.csv --so-far --seed 7 --shuffles 999 --report private.txt")
+      == sizes_tell(run)
+
+    private = read_file("private.txt") else panic("there's no report")
+    expect private.contains("{run}\nNot checked: \"1001\".\n")
+    expect private.contains("   placebo: 12 in 12 kits\n   active: 6 in 12 kits\n")
+  })
+}
+
+test "only the sites whose kits have arrived are counted and judged" with scenarios {
+  with_tool(() => {
+    write_plan(36)
+    deliver(1001, 1024, kit => is_planned_placebo(kit) == (kit <= 1012))
+    expect run_command("kits list.csv --so-far --site site") == sizes_tell(
+      "Checked 24 kits at 2 sites against 10,000 shuffled assignments (seed 1).\n"
+        + "Still to come: 12 kits.",
+      "perfect separation within sites",
+    )
+  })
+}
+
+test "there's no all-clear until the last kit has arrived" with scenarios {
+  with_tool(() => {
+    write_plan(24)
+    deliver(1001, 1023, _ => false)
+    expect run_command("kits list.csv --so-far --report private.txt") == CommandResult {
+      exit_code: 2,
+      stdout: """
+        Does the Folder Tell: shareable summary
+        Checked 23 kits against 10,000 shuffled assignments (seed 1).
+        Still to come: 1 kit.
+
+        Nothing tells so far. This isn't an all-clear, so check again when more kits have arrived.
+
+        Not examined: what the documents say, and the files that links lead to.
+
+        """,
+    }
+
+    expect read_file("private.txt") is some(private) and private.contains("Not checked: \"1024\".")
+
+    deliver(1024, 1024, _ => false)
+    expect run_command("kits list.csv --so-far") == CommandResult {
+      stdout: """
+        Does the Folder Tell: shareable summary
+        Checked 24 kits against 10,000 shuffled assignments (seed 1).
+
+        No feature separates the groups perfectly, or better than chance.
+
+        Not examined: what the documents say, and the files that links lead to.
+
+        """,
+    }
+  })
+}
+
+test "if every kit has arrived, --so-far changes nothing" with scenarios {
+  options = each("", "--site site", "--ignore 1003")
+  is_leaking = each(false, true)
+  with_tool(() => {
+    write_plan(24)
+    deliver(1001, 1024, kit => is_leaking and is_planned_placebo(kit))
+    expect run_command("kits list.csv --shuffles 99 --report so-far.txt --so-far {options}")
+      == run_command("kits list.csv --shuffles 99 --report usual.txt {options}")
+    expect read_file("usual.txt") is not none and read_file("so-far.txt") == read_file("usual.txt")
+  })
+}
+
+test "an unlisted folder or a bad row still stops the check" with scenarios {
+  with_tool(() => {
+    write_plan(32)
+    deliver(1001, 1024, is_planned_placebo)
+    deliver(2001, 2001, _ => false)
+    expect run_command("kits list.csv --so-far")
+      == refusal("\"2001\" isn't in the list. If it's not a kit, name it with --ignore")
+    expect run_command("kits list.csv --so-far --ignore 2001 --shuffles 19").exit_code == 1
+
+    io.remove_tree("kits/2001")
+    write_plan(24)
+    io.append_lines("list.csv", "1025,plaecbo,Porto\n")
+    expect run_command("kits list.csv --so-far")
+      == refusal("list.csv: line 26: this is a third group, and there must be exactly two")
+  })
+}
+
+test "a kit that's a link or a file isn't taken to be still to come" with scenarios {
+  target = each<Path?>(none, "1001", "nowhere")
+  with_tool(() => {
+    write_plan(32)
+    deliver(1001, 1024, is_planned_placebo)
+    match target {
+      some(path) => file_details.make_symlink(path, "kits/1025")
+      none => write_file("kits/1025", "an archive")
+    }
+
+    run = run_command("kits list.csv --so-far")
+    expect run.exit_code == 2 and run.stdout == "" and run.stderr.contains("1025")
+  })
+}
+
+test "the check stops until both groups have arrived, and at one site with --site" with scenarios {
+  with_tool(() => {
+    write_plan(each<Size>(8, 24))
+    for kit in [1001, 1004, 1006, 1007] { deliver(kit, kit, _ => false) }
+    expect run_command("kits list.csv --so-far")
+      == refusal("list.csv: kits of both groups must have arrived")
+
+    write_plan(24)
+    deliver(1013, 1013, _ => false)
+    expect run_command("kits list.csv --so-far --site site")
+      == refusal("list.csv: kits of both groups must have arrived for some one site")
+  })
+}
+
+test "the report can't take the place of a kit that's still to come" with scenarios {
+  with_tool(() => {
+    write_plan(8)
+    deliver(1001, 1004, is_planned_placebo)
+    expect run_command("kits list.csv --so-far --report kits/1005")
+      == refusal("kits/1005 is private, so it can't be among the kits")
+  })
+}

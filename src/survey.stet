@@ -35,6 +35,18 @@ Mismatch is Shown {
   }
 }
 
+// Returns all that the folder holds, of any kind. So a kit that's a link or a file has arrived, and
+// the survey then refuses it.
+pub fn names_in(top: Path) -> Set<Text> {
+  claim if succeeds {
+    any io.list_names(listed) returned found {
+      listed == top and every name: Text { result.has(name) == found.has(name) }
+    }
+  }
+
+  Set.of(io.list_names(top))
+}
+
 // Surveys the named kits in that order. It fails if any part of one can't be read, or if the folder
 // holds something else that isn't `ignored`, since that could be a kit that the list left out.
 pub fn read_kits(top: Path, names: [Text], ignored: [Text]) -> List<Kit> {
