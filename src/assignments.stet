@@ -72,20 +72,25 @@ fn Row.has_arrived(self, arrived: Set<Text>?) -> Bool {
 // Reads CSV that has the columns kit and group, and the sites' if one is named. It ignores any
 // others. If `arrived` is given, every row is still checked, but the other kits are set aside.
 pub fn parse(text: Str, site_column: Text? = none, arrived: Set<Text>? = none) -> Assignments {
-  // No row is lost or added. Each kit is in the group that its row names, or is still to come.
+  // No row is lost or added.
   claim if succeeds {
     any read_rows returned rows {
-      result.kits.size + result.to_come.size == rows.size
-        and result.groups.size == result.kits.size
-        and every row in rows {
-          if arrived is some(names) and not names.has(row.kit) {
-            result.to_come.has(row.kit)
-          } else {
-            any at, kit in result.kits {
-              kit == row.kit and result.name_of(result.groups[at]) == row.group
-            }
+      result.kits.size + result.to_come.size == rows.size and result.groups.size == result.kits.size
+    }
+  }
+
+  // Each kit is in the group that its row names, or else is still to come.
+  claim if succeeds {
+    any read_rows returned rows {
+      every row in rows {
+        if arrived is some(names) and not names.has(row.kit) {
+          result.to_come.has(row.kit)
+        } else {
+          any at, kit in result.kits {
+            kit == row.kit and result.name_of(result.groups[at]) == row.group
           }
         }
+      }
     }
   }
 
@@ -124,6 +129,10 @@ pub fn parse(text: Str, site_column: Text? = none, arrived: Set<Text>? = none) -
   listed = read_rows(text, site_column)
   rows = listed.filter(row => row.has_arrived(arrived)).sorted_by(row => row.kit[..])
   to_come = listed.filter(row => not row.has_arrived(arrived)).map(row => row.kit).sorted()
+  prove every row in listed {
+    if row.has_arrived(arrived) { rows.has(row) } else { to_come.has(row.kit) }
+  }
+
   too_few = if to_come.is_empty() { ListError.too_few_groups } else { ListError.one_group_so_far }
   first = rows.first() else fail too_few
   second = rows.first_where(row => row.group != first.group) else fail too_few
