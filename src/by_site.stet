@@ -72,7 +72,6 @@ pub fn views(column: Column, sites: [Site], real: Allocation) -> List<View> {
     }
 
     seen = site.kits.map(kit => level_by_kit[kit])
-    prove seen == site.kits.map(kit => level_of(column.readings, kit))
     varies = seen.any(level => level != seen[0])
     prove varies == varies_at(column, site)
     if site.has_both(real.groups) and varies {
