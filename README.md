@@ -10,7 +10,8 @@ runs on Linux.
 
 Build it with `stet release -o out/folder-tell`.
 
-    folder-tell KITS LIST [--site COLUMN] [--report FILE] [--ignore NAME] [--seed N] [--shuffles N]
+    folder-tell KITS LIST [--site COLUMN] [--so-far] [--report FILE] [--ignore NAME]
+                          [--seed N] [--shuffles N]
 
 - `KITS` holds one folder for each kit. Anything else in it has to be named with `--ignore`.
 - `LIST` is the private list: CSV with the columns `kit`, which is the folder's name, and `group`.
@@ -18,6 +19,7 @@ Build it with `stet release -o out/folder-tell`.
   in, write `/dev/stdin`, and not `<(…)`.
 - `--site` names the list's column that gives each kit's site. Use it if each site sees only its own
   kits. See "Checking within sites".
+- `--so-far` checks the kits that have arrived. See "Checking a batch at a time".
 - The **shareable summary** is printed. It names only kinds of feature, such as "file sizes". It's
   for a sponsor or a monitor. **Don't give it to a site that holds uncorrected folders,** since it
   says where to look.
@@ -27,6 +29,7 @@ Build it with `stet release -o out/folder-tell`.
   see that, and the file may end up holding the report.
 - The seed is 1 and there are 10,000 shuffles, unless you choose others.
 - The exit code is 0 if nothing tells, 1 if something does, and 2 if the check couldn't be finished.
+  It's also 2 if nothing tells so far, but kits are still to come.
 
 In this trial, the placebo's labels are one byte longer:
 
@@ -105,6 +108,22 @@ finding with no note.
 With 10,000 kits at 200 sites, the check usually takes about twice as long as without `--site`, and
 up to about three times. slow/site_speed.py measures that.
 
+## Checking a batch at a time
+
+A listed kit with no folder usually stops the check. With `--so-far`, a listed kit whose name isn't
+in `KITS` is still to come, and the others are judged as if the list had only their rows. Both texts
+count just those kits and their sites, and the next line reads, say, `Still to come: 8 kits.` The
+private report names them. If every kit has arrived, the option changes nothing.
+
+**There's no all-clear until every kit has arrived,** since a later batch may differ from the
+earlier ones. What tells is reported as usual, with exit code 1. If nothing does, both texts say
+"Nothing tells so far", and the exit code is 2.
+
+The check stops unless both groups have arrived, and with `--site`, both at some one site. A bad row
+stops it even if its kit is still to come, as does an unlisted folder, or a kit that's a link or a
+file. A folder that's only partly copied has arrived, so wait for the copying to end. Each check has
+its own 5% allowance for chance, so checking after many batches gives more false alarms in all.
+
 ## What an all-clear leaves out
 
 These aren't looked for:
@@ -140,7 +159,8 @@ The program reads the text of the kits' links, and follows none of them. So thes
 ## What's proved, and what's tested
 
 The proofs are about runs that finish. They start from the list's rows, the entries that the system
-reports, and the features as they were measured.
+reports, and the features as they were measured. With `--so-far`, the kits that are judged are the
+ones that have arrived.
 
 **A perfect separation is reported.**
 - Proved: if a measured feature separates the groups perfectly, a finished check exits with 1, and
@@ -175,9 +195,9 @@ reports, and the features as they were measured.
 
 **The summary shows no assignment, value or site.**
 - Proved: the check prints the summary once, and nothing else. That depends only on the number of
-  listed kits and of sites, the seed, the number of shuffles and, for each finding in order, its
-  kind and whether it's perfect, is within sites or could be chance. Ties are ordered by kind, and
-  not by a file's name.
+  kits checked, of their sites and of kits still to come, the seed, the number of shuffles and, for
+  each finding in order, its kind and whether it's perfect, is within sites or could be chance. Ties
+  are ordered by kind, and not by a file's name.
 - The message when a check stops isn't covered, and can name a kit or a file.
 
 **The same seed and tree give the same findings.**
@@ -187,11 +207,14 @@ reports, and the features as they were measured.
   order in which files were made, a copy of the tree and the number of cores make no difference.
 
 **There's no all-clear if a kit was left out or couldn't be read.**
-- Proved: a check exits with 0 only if it finished and found nothing. Each row's kit keeps its
-  group, the folder of that name is walked, and every other name in `KITS` was given to `--ignore`.
-  Each entry that the walk finds is kept, and any failure that it reports stops the check.
+- Proved: a check exits with 0 only if it finished, found nothing and has no kit still to come. A
+  row's kit is still to come just if you gave `--so-far` and its name wasn't in `KITS`. Otherwise it
+  keeps its group, and the folder of that name is walked. Every name in `KITS` that isn't listed was
+  given to `--ignore`. Each entry that the walk finds is kept, and any failure that it reports stops
+  the check.
 - Only tested: reading the CSV into rows, that the walk reaches everything, and copying each entry's
-  size, mode, owner, time and target.
+  size, mode, owner, time and target. So are the words about kits that are still to come, and that
+  `--so-far` finds just what a list cut down by hand does.
 
 **The kits are left alone.**
 - Proved: the report is the only file that it writes, and only after the system has said that its
