@@ -158,75 +158,74 @@ The program reads the text of the kits' links, and follows none of them. So thes
 
 ## What's proved, and what's tested
 
-The proofs are about runs that finish. They start from the list's rows, the entries that the system
-reports, and the features as they were measured. With `--so-far`, the kits that are judged are the
-ones that have arrived.
+**The proofs cover how features are judged, and not how they're found.** A feature is one thing
+that's measured in each kit, such as the label's size. These limits apply to every rule below:
+- Matching files across kits and measuring them are only tested. **A leak can get an all-clear** if
+  no feature measures it, or if the wrong files are matched. "What an all-clear leaves out" and
+  REVIEWS.md list the known cases.
+- Reading the list's CSV is only tested. So is reaching every file in a kit, and reading its size,
+  mode, owner, time and target.
+- The proofs are about checks that finish. That a good list and tree are accepted is only tested.
+- With `--so-far`, only the kits that have arrived are judged.
 
-**A perfect separation is reported.**
-- Proved: if a measured feature separates the groups perfectly, a finished check exits with 1, and
-  the printed summary names a perfect separation of that kind, or of "which files are there". No
-  other feature is called perfect in the whole trial. "Perfect" is defined kit by kit as in
-  NOTES.md, including when values repeat.
-- Proved: with several sites, you're told in the same way if a feature is perfect at each site where
-  it varies, and nothing else is called perfect within sites. Each kit is at the site that its row
-  names. A site is judged just if it has both groups and the feature varies there, and on just its
-  own kits' groups and values. Nothing is reported within sites if there's only one, or if the
-  feature is perfect in the whole trial.
-- Proved: every surveyed kit is handed on to be measured, every measured feature to be judged, and
-  every finding to both texts. If you ask for the report, a finished check has saved it, and it has
-  an entry for each finding, with its feature's title and whether it's perfect. If measuring says
-  that it skipped the pairs of documents, so does the report.
+**A perfect separation is reported.** NOTES.md defines "perfect".
+- Proved: if a feature separates the groups perfectly, the exit code is 1 and the summary says
+  "perfect separation". It names that kind of feature, or "which files are there".
+- Proved: with several sites, the same goes for a feature that's perfect at each site where it
+  varies. A site counts if it has both groups, and is judged on just the kits that the list puts
+  there.
+- Proved: no other finding is marked as perfect. Nothing is reported within sites if there's only
+  one site, or if the feature is already perfect in the whole trial.
+- Proved: if you ask for the report, it's saved, and it names each finding and says whether it's
+  perfect.
 - Checked on every run: no kit has two values for one feature. Otherwise the program panics.
-- Only tested: matching files across kits, measuring them, the limit of 20 documents, putting the
-  values in order, when a missing file gets the blame, and the values, splits and sites that the
-  report shows. A difference that no feature measures isn't found.
+- Only tested: which advice a finding gets, and the values, splits and sites that the report shows.
+  So is the report's note that there were too many documents to compare their times.
 
 **You're told when chance could explain a finding.**
-- Proved: a finding is marked as possible chance just when its feature's count of shuffles is over
-  the 5% limit, and a partial separation is reported just when it isn't, in the whole trial or
-  within sites. Perfect findings rank first, then the whole trial's, and then the stronger ones. A
-  shuffle keeps the sizes of the groups, or with `--site`, each site's shuffle keeps that site's.
-- Proved: an entry in the report ends with the note and the advice if its finding is marked, and
-  otherwise with just the advice. The summary shows the first finding of each kind in the same way.
-  It leaves out a later one only if it shows an earlier one of that kind that's at least as bad.
-- Only tested: the strengths and how they're combined, that shuffles are fair, joining the sites'
-  shuffles into one for the whole trial, the count itself with its ranking of the two ways, and that
-  the summary has no other entries.
+- Proved: a finding is marked as possible chance just when the count of shuffles that did as well is
+  over the 5% limit. A partial separation is reported just when its count is within that limit.
+- Proved: the report gives the note on chance to just the marked findings. The summary shows the
+  first finding of each kind, with the note if it's marked. It also shows a later one, unless an
+  earlier one of that kind is at least as bad.
+- Proved: the report numbers perfect findings first, then the whole trial's, then the stronger ones.
+- Proved: a shuffle keeps the sizes of the groups. With `--site`, each site's shuffle does.
+- Only tested: the count itself, and so the rate of one false alarm in 20. That includes the
+  strengths, the fairness of the shuffles, and how the sites are combined.
+- Only tested: the order of the summary's entries, and that it has no others.
 
 **The summary shows no assignment, value or site.**
-- Proved: the check prints the summary once, and nothing else. That depends only on the number of
-  kits checked, of their sites and of kits still to come, the seed, the number of shuffles and, for
-  each finding in order, its kind and whether it's perfect, is within sites or could be chance. Ties
-  are ordered by kind, and not by a file's name.
-- The message when a check stops isn't covered, and can name a kit or a file.
+- Proved: a check prints the summary once, and nothing else. It's written from these alone:
+  - how many kits were checked, at how many sites, and how many are still to come
+  - the seed and the number of shuffles
+  - the findings' kinds, in order, and whether each is perfect, is within sites or could be chance
+- Proved: findings that tie are ordered by kind, and not by a file's name.
+- Error messages aren't covered, and can name a kit or a file.
 
 **The same seed and tree give the same findings.**
-- Proved: the code that counts the shuffles is given the seed and the number that you asked for. The
-  compiler checks that measuring and shuffling use no clock, disk or outside randomness.
+- Proved: measuring and shuffling use no clock, disk or outside randomness. The shuffling is given
+  the seed and the number that you asked for.
 - Only tested: that it makes that many shuffles from that seed, and that the order of the rows, the
   order in which files were made, a copy of the tree and the number of cores make no difference.
 
 **There's no all-clear if a kit was left out or couldn't be read.**
-- Proved: a check exits with 0 only if it finished, found nothing and has no kit still to come. A
-  row's kit is still to come just if you gave `--so-far` and its name wasn't in `KITS`. Otherwise it
-  keeps its group, and the folder of that name is walked. Every name in `KITS` that isn't listed was
-  given to `--ignore`. Each entry that the walk finds is kept, and any failure that it reports stops
-  the check.
-- Only tested: reading the CSV into rows, that the walk reaches everything, and copying each entry's
-  size, mode, owner, time and target. So are the words about kits that are still to come, and that
+- Proved: the exit code is 0 only if the check finished, found nothing and has no kit still to come.
+- Proved: a listed kit is still to come just if you gave `--so-far` and its name wasn't in `KITS`.
+  Every other listed kit is read from its own folder, and keeps its group.
+- Proved: the check stops if the system reports a failure to read any part of a kit, or if `KITS`
+  holds a name that's neither listed nor given to `--ignore`.
+- Only tested: that the two texts give no all-clear in words while kits are still to come, and that
   `--so-far` finds just what a list cut down by hand does.
 
-**The kits are left alone.**
-- Proved: the report is the only file that it writes, and only after the system has said that its
-  path is outside `KITS`, and isn't a link, the list or the file that the summary is printed to.
-  The list is read only after the system has said that it's outside `KITS`.
-- Proved: the report is saved only after its path as written was compared with `KITS` as written,
-  and found to be outside.
-- Only tested: that comparison itself, with its `.` and `..`, making it for the list too, and
-  finding the current folder. So is that the check stops if a kit's link points to the report or the
-  list, or to a folder above them.
-- Only tested: that only you can read the report, that it's saved whole or not at all, and finding
-  the summary's file.
+**The kits are left alone, and the private files stay out of them.** See "Keeping the private files
+out of the kits" for what can go unnoticed.
+- Proved: the report is the only file that's written.
+- Proved: before the list is read or the report is saved, the system has said that it's outside
+  `KITS`. It has also said that the report isn't a link, the list or standard output.
+- Only tested: that a path is refused if it runs into the kits as you wrote it, or if a kit's link
+  points to it or to a folder above it.
+- Only tested: that the report is saved whole or not at all, and that only you can read it. On a
+  disk that ignores modes, such as FAT or many network shares, others may be able to.
 
 The tests compare the splits with brute force and the count of shuffles with a plain loop, count
 false alarms on noise, and check that two templates for a kit are told apart just if their listings
