@@ -93,3 +93,102 @@ README.md names the first four. I tried each one, and each could hurt.
 - Names that aren't UTF-8, set-group-ID bits, times before 1970, and folders 300 deep.
 - 10,000 kits of 10 files: 28 seconds, or 38 with 200 sites. With 32-digit hashes in the names, 67
   and 79 seconds. Memory stayed at about 250 MB or less.
+
+## 2027-01-07, a second review, at 80ab02f
+
+The code is the same as at 62bb8fd, so the bugs above are still open.
+
+### Bugs, worst first
+
+Each input is built in an empty folder, after the setup in the review above.
+
+**1. With `--site`, one lopsided site hides a leak at the others.** There are 25 sites of four kits,
+two in each group. Fifteen kits have a longer label, and all of them are placebo. A 26th site has 40
+active kits, all with the usual label. Each site has its own range of kit numbers.
+
+    echo kit,group,site > list.csv
+    orders=(PPAA PAPA APPA PAAP APAP AAPP)
+    for n in $(seq 0 139); do
+      s=$((n / 4)) size=1000; g=${orders[s % 6]:n % 4:1}
+      if ((n >= 100)); then s=25 g=A; fi
+      if [[ $g = P && $s -lt 15 && $s != "$last" ]]; then size=1001 last=$s; fi
+      mkdir -p kits/$n; echo $n,$g,$s >> list.csv; truncate -s $size kits/$n/label.pdf
+    done
+    touch -d @1700000000 kits/*/* kits/*; folder-tell kits list.csv --site site
+
+- Right answer: "file sizes: partial separation" and exit code 1. It's README.md's "one relabeled
+  batch of placebo kits". Shuffles within sites make all 15 placebo once in 32,768 tries. The answer
+  does fit README.md's "some feature was as strong", but no owner would call this leak chance.
+- It gave the all-clear and exited with 0. It gives the right answer without the 26th site
+  (`seq 0 99`), and also without `--site`.
+- A language does the same. With random kit numbers, and a 26th site of 5 placebo and 95 active
+  kits, 18 of 20 trials got an all-clear if that site had `manual-fr.pdf` for `manual-en.pdf`. With
+  the same manual everywhere, none did. A leak in 10 of 12 sites of eight kits was still caught.
+
+**2. An all-clear when the documents are numbered, and one is optional.** Every kit has `N-2.pdf`,
+where N is its number, and that file is larger in every placebo kit than in any active one.
+
+    for n in $(seq 16); do
+      kit $n
+      truncate -s $((5000 + 100 * p + n)) kits/$n/$n-2.pdf
+      truncate -s $((700 * n)) kits/$n/$n-3.pdf
+      if [ $n -le 8 ]; then truncate -s 2000 kits/$n/$n-1.pdf; fi
+    done; check
+
+- Right answer: "file sizes: perfect separation" and exit code 1, by SPEC.md and rule 1. This is
+  like the first bug above, but nothing in these names is random, and they hold no code of letters.
+- It gave the all-clear and exited with 0. With `doc-2.pdf` and so on, it gives the right answer.
+  With random sizes, 16 of 20 trials of 16 kits got an all-clear, and 10 of 20 with 24 kits.
+- Who has a document is missed too. Only placebo kits had `N-form-5.pdf`, and each had forms 1 to 4
+  and 6 to 9 at random. That got an all-clear in 16 of 20 trials of 24 kits, and 4 of 20 with 60.
+
+**3. An all-clear when a name's words are joined by an en dash.** The third word is P or A.
+
+    marks=(A P)
+    for n in $(seq 16); do
+      kit $n; touch kits/$n/label–${codes[n]}–${marks[p]}–${codes[17 - n]}.pdf
+    done; check
+
+- Right answer: "names: perfect separation" and exit code 1. NOTES.md says that such a name is
+  measured by each word, and this mark is a word of its own.
+- It gave the all-clear and exited with 0, as in 20 of 20 trials of 200 kits with random codes. A
+  no-break space or a full-width `＿` does the same. With hyphens, all 20 were reported.
+
+**4. An all-clear when every placebo label says `v01`, and every active one says `v1`.**
+
+    versions=(v1 v01)
+    for n in $(seq 16); do kit $n; touch kits/$n/label-$n-${versions[p]}.pdf; done; check
+
+- Right answer: a perfect separation by names or their lengths, and exit code 1. A site can sort
+  every kit at a glance, and README.md doesn't list this among what's left out.
+- It gave the all-clear and exited with 0, as in 19 of 20 random trials of 16 kits, and 9 of 20 with
+  24. With 60 or 200 kits, it was reported, but only as partial. With `v2` for `v01`, it's right.
+
+### Gaps for the owner to decide
+
+I tried each one, and each got a plain all-clear. README.md names all but the last two.
+- **One missing file turns off a comparison of times.** In 60 kits, the label was newer than the
+  insert just in the placebo ones, among eight other files. All 20 trials were reported. With the
+  insert missing from one kit, 19 of 20 got an all-clear, and neither text says that it was skipped.
+- **Empty folders.** With `--so-far`, 48 filled kits and 16 empty folders get exit code 0. So do 64
+  empty folders. If the printer makes the folders first, the all-clear comes too early.
+- **Where links lead.** Each label was `../../store/N.pdf`, and only the placebo's were missing, or
+  were a byte longer. A copy that follows links would show either to the sites.
+- **A last digit.** The labels had random serial numbers, ending in 1 if placebo and 0 if active.
+- **Smaller marks:** an extended attribute that names the group, times rounded to milliseconds in
+  one group, and which two of a kit's files are hard links to each other.
+- **The length of one word.** A code had five letters if placebo and four if active, beside a word
+  of 3 to 12 letters. All 20 trials of 60 kits got an all-clear, and 15 of 20 with 200.
+- **One file's size against another's.** Two files had the same random size in active kits, and
+  differed by a byte in placebo ones. With 200 kits, 19 of 20 trials got an all-clear.
+
+### What else I tried, and found right
+
+- A leak in sizes, beside a kit copied into another, a second copy of a label, or a stray label.
+- Forty lots that each went to one group, with and without one stray kit.
+- Options that are repeated, empty or at their limits, `-` for a file, and `--site` naming the kit's
+  or the group's column. The summary piped back in as the list, and a list that's there twice.
+- `KITS` as a link, `.` or `..`, a current folder that was removed, a report's name of 255 bytes,
+  and a report aimed at a list that's read from standard input.
+- 40 kits of 1,000 files took 3 seconds. 10,000 kits with 3,000 lots took 4, or 9 at 2,500 sites.
+- I didn't try unreadable files, or a tree that changes during the check.
