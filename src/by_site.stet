@@ -1,5 +1,6 @@
 // Looks at a feature as each site sees it, and combines the sites' strengths into one score.
 import ./assignments { Site }
+import ./batches { Batch, Lanes }
 import ./splits { Allocation, Column, Split, level_of }
 
 // One feature at one site, taking that site's kits as the whole trial.
@@ -8,7 +9,6 @@ pub data View {
   column: Column,
   real: Allocation,
   levels: List<Size>,    // each level's number in the whole trial
-  ends: List<Size>,      // where each level's readings end
   log_assignments: F64,  // the logarithm of the number of ways to assign the site's kits
   log_values: F64,       // and of the number of values
 }
@@ -96,13 +96,10 @@ fn view_of(site: Size, seen: [Size?], take real: Allocation) -> View {
       and seen[reading.kit] == levels[reading.level]
   }
 
-  var ends = List<Size>()
-  for kits in holders { ends.push((ends.last() else 0) + kits.size) }
   View {
     site,
     column,
     real,
-    ends,
     levels,
     log_assignments: log_choices(seen.size, real.size_of(:first)),
     log_values: F64(column.value_count).ln(),
@@ -159,10 +156,20 @@ pub fn View.surprise(self, strength: F64) -> F64 { strength * @log_assignments -
 pub fn score(views: [View], at_sites: [Allocation]) -> F64 {
   claim result >= 0.0  // So it's never NaN, which would upset the ranking.
 
-  var scratch = List<Int>()
   combine(views.map(view => {
-    view.surprise(splits.top_strength(view.column, view.ends, at_sites[view.site], edit scratch))
+    view.surprise(splits.strongest_split(view.column, at_sites[view.site]).strength)
   }))
+}
+
+// Gives the score in each lane. `at_sites` has a batch for every site.
+pub fn scores(views: [View], at_sites: [Batch]) -> Lanes {
+  strengths = views.map(view => batches.top_strengths(view.column, at_sites[view.site]))
+  var all = [0.0; batches.width]
+  for lane in 0..batches.width {
+    all[lane] = combine(List.filled_by(views.size, at => views[at].surprise(strengths[at][lane])))
+  }
+
+  all
 }
 
 // For each number of sites, works out how surprising it is that so many were all as surprising as

@@ -2,6 +2,7 @@
 import parallel
 import random
 import ./assignments { Group, Site }
+import ./batches { Batch, Lanes }
 import ./by_site { View }
 import ./ranking { Bests, Ranking }
 import ./splits { Allocation, Column, Reading }
@@ -11,11 +12,11 @@ pub type Count = u32 where it >= 19, "must be at least 19"
 
 pub data Plan { seed: Int, count: Count }
 
+// The last batch may have more shuffles than are needed, and those aren't counted.
+fn Plan.batch_count(self) -> Int { Int(@count).ceil_div(batches.width) }
+
 // The shuffles are shared among the cores in this many parts.
 const part_count = 64
-
-// With sites, the features seldom fit in the cache, so each is tried on this many shuffles at once.
-const batch_size = 16
 
 pub data Luck {
   // for each column, the shuffles in which some column did as well as it really does
@@ -39,13 +40,16 @@ pub fn count_matches(columns: [Column], real: Allocation, sites: [Site], plan: P
 
   // With one way of judging, no shuffle's result has to be kept.
   totals = parallel.fold(
-    plan.count,
+    plan.batch_count(),
     part_count,
     List.filled(columns.size, Size(0)),
-    (edit counts, index) => {
-      best = best_strength(distinct, layout.shuffled(sites, plan.seed, index).whole)
-      for at, strength in strengths {
-        if best >= strength { counts[at] += 1 }
+    (edit counts, batch) => {
+      layouts = layout.batch(sites, plan.seed, batch)
+      bests = best_strengths(distinct, Batch(lane => layouts[lane].whole))
+      for best in bests.first_items(plan.count - batch * batches.width) {
+        for at, strength in strengths {
+          if best >= strength { counts[at] += 1 }
+        }
       }
     },
     (edit counts, take more) => {
@@ -58,31 +62,27 @@ pub fn count_matches(columns: [Column], real: Allocation, sites: [Site], plan: P
 
 fn rank_both_ways(columns: [Column], real: Layout, sites: [Site], plan: Plan) -> Ranking {
   views = columns.map(column => by_site.views(column, sites, real.whole))
-  batches = parallel.filled_by(Int(plan.count).ceil_div(batch_size), batch => {
-    first = batch * batch_size
-    layouts = List.filled_by(
-      min(batch_size, plan.count - first),
-      at => real.shuffled(sites, plan.seed, first + at),
-    )
-    bests_of(layouts, columns, views)
-  })
+  shuffled = parallel
+    .filled_by(plan.batch_count(), at => bests_of(real.batch(sites, plan.seed, at), columns, views))
+    .flat_map(batch => batch)
 
   weight = by_site.log_choices(real.whole.groups.size, real.whole.size_of(:first))
-  Ranking(bests_of([real], columns, views)[0], batches.flat_map(batch => batch), weight)
+  real_bests = bests_of(List.filled(batches.width, real), columns, views)[0]
+  Ranking(real_bests, shuffled[..plan.count], weight)
 }
 
+// Takes a layout for each lane.
 fn bests_of(layouts: [Layout], columns: [Column], views: [List<View>]) -> List<Bests> {
-  var all = List.filled(layouts.size, Bests { whole_trial: 0.0, within_sites: 0.0 })
-  for feature, column in columns {
-    for at, layout in layouts {
-      edit bests = all[at]
-      bests.whole_trial =
-        max(bests.whole_trial, splits.strongest_split(column, layout.whole).strength)
-      bests.within_sites = max(bests.within_sites, by_site.score(views[feature], layout.at_sites))
-    }
-  }
+  whole = Batch(lane => layouts[lane].whole)
+  at_sites =
+    List.filled_by(layouts[0].at_sites.size, site => Batch(lane => layouts[lane].at_sites[site]))
 
-  all
+  whole_trial = best_strengths(columns, whole)
+  within_sites = best_of(views, each => by_site.scores(each, at_sites))
+  List.filled_by(batches.width, lane => Bests {
+    whole_trial: whole_trial[lane],
+    within_sites: within_sites[lane],
+  })
 }
 
 // Many features put the kits in the same order, and shuffling one of them is enough.
@@ -107,10 +107,15 @@ fn without_repeats(columns: [Column]) -> List<Column> {
   distinct
 }
 
-fn best_strength(columns: [Column], allocation: Allocation) -> F64 {
-  var best = 0.0
-  for column in columns {
-    best = max(best, splits.strongest_split(column, allocation).strength)
+fn best_strengths(columns: [Column], batch: Batch) -> Lanes {
+  best_of(columns, column => batches.top_strengths(column, batch))
+}
+
+fn best_of<T>(features: [T], scores_of: fn(T) -> Lanes) -> Lanes {
+  var best = [0.0; batches.width]
+  for feature in features {
+    scores = scores_of(feature)
+    for lane in 0..batches.width { best[lane] = batches.larger(best[lane], scores[lane]) }
   }
 
   best
@@ -121,6 +126,11 @@ data Layout { whole: Allocation, at_sites: List<Allocation> }
 
 fn Layout.new(whole: Allocation, sites: [Site]) -> Layout {
   Layout { whole, at_sites: sites.map(site => whole.among(site.kits)) }
+}
+
+// Returns the shuffles of the batch with this number.
+fn Layout.batch(self, sites: [Site], seed: Int, number: Int) -> List<Layout> {
+  List.filled_by(batches.width, lane => @shuffled(sites, seed, number * batches.width + lane))
 }
 
 // Each shuffle has its own generator, so the results don't depend on the number of cores.

@@ -245,7 +245,7 @@ fn Tally.minus(self, other: Tally) -> Tally {
 fn Tally.is_one_group(self) -> Bool { @firsts == 0 or @firsts == @kits }
 
 // Tries each threshold, each single value, each run of values that only one group has, and the
-// split by value. This runs for every feature in every shuffle, so it allocates nothing.
+// split by value. batches.top_strengths does the same for the shuffles.
 pub fn strongest_split(column: Column, allocation: Allocation) -> Scored {
   claim result.strength >= 0.0  // So it's never NaN, which would upset the ranking.
 
@@ -278,16 +278,15 @@ pub fn strongest_split(column: Column, allocation: Allocation) -> Scored {
     value = Tally {}
   }
 
-  strength = strength_by_value(column, allocation)
+  strength = if separates_by_value(column, allocation) { column.strength_by_value() } else { 0.0 }
   if strength > best.strength { best = Scored { split: :by_value, strength } }
   best
 }
 
-// The more values there are, the easier it is for each to fall in one group by luck.
-fn strength_by_value(column: Column, allocation: Allocation) -> F64 {
-  kits = allocation.groups.size
-  if kits <= 2 or not separates_by_value(column, allocation) { return 0.0 }
-  F64(kits - column.value_count) / F64(kits - 2)
+// The strength if no value occurs in both groups. The more values there are, the easier it is for
+// each to fall in one group by luck.
+pub fn Column.strength_by_value(self) -> F64 {
+  if @kit_count <= 2 { 0.0 } else { F64(@kit_count - @value_count) / F64(@kit_count - 2) }
 }
 
 // Takes the range that picks out these kits if it's stronger.
@@ -300,56 +299,4 @@ fn Scored.improve(edit self, low: Size, high: Size, picked: Tally, everyone: Tal
   if spread == 0.0 { return }
   strength = lean * lean / spread
   if strength > @strength { self = Scored { split: :range(low, high), strength } }
-}
-
-// Gives just the strength of `strongest_split`, a few times faster if few kits share each value, as
-// at a site. It has no branch that depends on the groups. `ends` says where each level's readings
-// end, and `firsts` is scratch space.
-pub fn top_strength(
-  column: Column,
-  ends: [Size],
-  allocation: Allocation,
-  edit firsts: List<Int>,
-) -> F64 {
-  readings = column.readings
-  firsts.grow_to(readings.size, 0)
-  var all_firsts = 0
-  for at, reading in readings {
-    all_firsts += if allocation.groups[reading.kit] == :first { 1 } else { 0 }
-    firsts[at] = all_firsts
-  }
-
-  everyone = (F64(allocation.groups.size), F64(allocation.first_size))
-  var best = 0.0, below = Tally {}, below_run = Tally {}
-  for end in ends {
-    through = Tally { kits: end, firsts: firsts[end - 1] }
-    run = through.minus(below_run)
-    mixed_pairs = run.firsts * (run.kits - run.firsts)
-    if mixed_pairs > 0 { below_run = below }
-    of_run = through.minus(below_run).strength(everyone)
-    best = larger(best, larger(of_run, through.strength(everyone)))
-
-    // If every kit has a reading, then the levels from here up only mirror those below.
-    if readings.size < column.kit_count {
-      above = Tally { kits: readings.size, firsts: all_firsts }.minus(below)
-      best = larger(best, above.strength(everyone))
-    }
-
-    below = through
-  }
-
-  larger(best, strength_by_value(column, allocation))
-}
-
-// Unlike `max`, this is one instruction.
-fn larger(a: F64, b: F64) -> F64 {
-  if b > a { b } else { a }
-}
-
-// Picking every kit has no spread, but no lean either.
-fn Tally.strength(self, everyone: (F64, F64)) -> F64 {
-  (kits, firsts) = everyone
-  lean = F64(@firsts) * kits - F64(@kits) * firsts
-  spread = F64(@kits) * (kits - F64(@kits)) * (firsts * (kits - firsts))
-  lean * lean / larger(spread, 1.0)
 }

@@ -1,3 +1,5 @@
+import ./batches
+
 // Each character is one kit's value, and a dash means that it has none.
 fn column_of(values: Str) -> Column {
   distinct = Set.of(values.bytes.filter(value => value != '-')).keys().sorted()
@@ -128,14 +130,19 @@ test "the strongest split matches brute force" (a: Digit?, b: Digit?, rest: List
   expect strongest(values, groups).strength == expected
 }
 
-test "the quick strength is just the strongest split's" (a: Digit?, b: Digit?, rest: List<Sample>) {
+test "the quick strength is just the strongest split's, in each lane" (
+  a: Digit?,
+  b: Digit?,
+  rest: List<Sample>,
+) {
   (drawn, groups) = trial_of(a, b, rest)
   values = if each(false, true) { drawn.replace("-", "3") } else { drawn }
-  ends = Set.of(values.bytes.filter(value => value != '-')).keys().sorted().map(top => {
-    Size(values.bytes.count(value => value != '-' and value <= top))
+  turned = List.filled_by(batches.width, lane => {
+    groups.last_bytes(lane % groups.size) + groups.first_bytes(groups.size - lane % groups.size)
   })
 
-  var used = List.filled(each(0, 40), 7)
-  expect top_strength(column_of(values), ends, allocation_of(groups), edit used)
-    == strongest(values, groups).strength
+  batch = batches.Batch(lane => allocation_of(turned[lane]))
+  for lane, strength in batches.top_strengths(column_of(values), batch) {
+    expect strength == strongest(values, turned[lane]).strength
+  }
 }
