@@ -714,3 +714,53 @@ test "the report can't take the place of a kit that's still to come" with scenar
       == refusal("kits/1005 is private, so it can't be among the kits")
   })
 }
+
+// A code of letters for each of the first 24 planned kits.
+const codes = "QXK BTM ZRA HCW MPD EYN VJS KAF TLB CUG WEH GNR "
+  + "RDV AMZ PHT LSC DKE UBQ NWJ FOI XGU JZO SIY OFX"
+
+fn code_of(at: Int) -> Text { codes.words().get(at % 24) else panic("there are 24 codes") }
+
+const checked_24 = "Checked 24 kits against 10,000 shuffled assignments (seed 1)."
+
+fn all_clear(run: Str) -> CommandResult {
+  CommandResult {
+    stdout: """
+      Does the Folder Tell: shareable summary
+      {run}
+
+      No feature separates the groups perfectly, or better than chance.
+
+      Not examined: what the documents say, and the files that links lead to.
+
+      """,
+  }
+}
+
+// In a name, C stands for the kit's code and N for its number.
+test "an optional document doesn't hide a leak in another" with scenarios {
+  (customs, label, manual, title) = each(
+    ("customs-C.txt", "label-C.txt", "manual-C.txt", "label-*.txt"),
+    ("N-1.txt", "N-2.txt", "N-3.txt", "*-2.txt"),
+  )
+
+  gap = each(30, 0)
+  with_tool(() => {
+    write_plan(24)
+    for at in 0..24 {
+      kit = 1001 + at
+      label_size = 40 + at + if is_planned_placebo(kit) { gap } else { 0 }
+      for (name, size) in [(customs, 20), (label, label_size), (manual, 10 + 7 * at)] {
+        if name == customs and at >= 12 { continue }
+        filled = name.replace("N", "{kit}").replace("C", code_of(at))
+        write_file("kits/{kit}/{filled}", "x".repeat(size))
+      }
+    }
+
+    expect run_command("kits list.csv --report private.txt")
+      == if gap > 0 { sizes_tell(checked_24) } else { all_clear(checked_24) }
+
+    private = read_file("private.txt") else panic("there's no report")
+    expect private.contains("1. size of \"{title}\": perfect separation\n") == (gap > 0)
+  })
+}
