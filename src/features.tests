@@ -261,3 +261,30 @@ test "times, spans, modes and numbers in names are ordered by size" {
   expect feature.column.readings.map(reading => (reading.kit, reading.level))
     == [(5, 0), (4, 1), (3, 2), (2, 3), (1, 4), (0, 5)]
 }
+
+// Each document is a second newer than the one before, but the last two change places in kit 1. The
+// first kit also has a customs form, which comes first by name.
+fn coded_kits(count: Size, naming: Str) -> List<Kit> {
+  List.filled_by(3, number => {
+    code = ["QXK", "BTM", "ZRA"][number]
+    var seconds = List.filled_by(count, at => at)
+    if number == 1 { seconds.swap(count - 2, count - 1) }
+    documents = List.filled_by(count, at => {
+      file_at(naming.replace("C", code).replace("D", "doc{Char(u8(97 + at))}"), seconds[at])
+    })
+
+    kit(if number == 0 { [file_at("customs-{code}.pdf", 99)] + documents } else { documents })
+  })
+}
+
+test "up to 20 documents with a code are compared in time, both in name order and by their words" {
+  count = each<Size>(2, 11, 20)
+  kits = coded_kits(count, "D-C.pdf")
+  (one, other) = (Char(u8(95 + count)), Char(u8(96 + count)))
+  pairs = compared_pairs(kits)
+  expect pairs.has(
+    "time: time of \"doc{one}-*.pdf\" compared with \"doc{other}-*.pdf\": older newer older"
+  )
+
+  expect pairs.any(line => line.contains(`time of "*.pdf" compared with "*.pdf" (match 2): newer`))
+}

@@ -551,3 +551,66 @@ test "a file that most of a group lacks isn't blamed on its size either" {
   expect found.filter(finding => finding.contains("within"))
     == List.filled(2, Text("contents: partial within"))
 }
+
+// In a path, D stands for the document's own word, C for the kit's code and N for its number.
+table Naming | path: Str {
+  code_last  | "D-C.txt"
+  code_first | "C_D.txt"
+  number     | "N-D.txt"
+  in_folder  | "docs/D (C).txt"
+  folder     | "C/D.txt"
+  ending     | "D.C"
+}
+
+type Leak = nothing | size | mode | time | presence
+
+// Which of six pairs of kits have a document.
+type Holders = [Bool; 6]
+type Others = List<Holders> where it.size <= 4
+data Papers { naming: Naming, is_numbered: Bool, before: Others, after: Others }
+
+// The two kits of a pair are in different groups, and differ only in their names and the leak.
+fn Papers.kit(self, kit: Int, leak: Leak) -> survey.Kit {
+  (pair, mark) = (kit / 2, kit % 2)
+  var entries = List<Entry>()
+  for at, holders in @before + [[true; 6]] + @after {
+    path = @naming.path
+      .replace("D", if @is_numbered { "{at}" } else { "{Char(u8(97 + at))}" })
+      .replace("C", "x{Char(u8(97 + kit))}")
+      .replace("N", "{100 + 2 * kit}")
+
+    usual = Entry { ..made_at(path, 100 * pair), size: 100 * pair, mode: 100 * pair }
+    if at != @before.size {
+      if holders[pair] { entries.push(usual) }
+      continue
+    }
+
+    match leak {
+      :nothing => entries.push(usual)
+      :size => entries.push(Entry { ..usual, size: 250 + 10 * mark + pair })
+      :mode => entries.push(Entry { ..usual, mode: 250 + 10 * mark + pair })
+      :time => entries.push(Entry { ..usual, modified: FileTime.from_seconds(250 + mark) })
+      :presence => if mark == 0 { entries.push(usual) }
+    }
+  }
+
+  samples.kit(entries)
+}
+
+// This knows how the names were made, and nothing of how they're matched.
+test "a leak in one document is found, whichever others each kit has" (papers: Papers) {
+  (leak, aspect) = each<(Leak, Aspect?)>(
+    (:nothing, none),
+    (:size, :size),
+    (:mode, :mode),
+    (:time, :time),
+    (:presence, :contents),
+  )
+
+  found = found_in(List.filled_by(12, kit => papers.kit(kit, leak)), 19)
+  if aspect is none {
+    expect not found.any(finding => finding.is_perfect)
+  } else {
+    expect found.any(finding => finding.is_perfect and finding.aspect == aspect)
+  }
+}
