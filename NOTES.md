@@ -2,6 +2,10 @@
 
 ## Open questions about the spec
 
+- Should the one-word rule apply to a document that's already matched in every kit, with no guess?
+  Read strictly, it makes `label-*-v1.txt` and `label-*-v01.txt` two documents, and adds "which
+  files are there" to an answer that the ticket gives as just "name lengths". So there it doesn't
+  apply. README.md gives the cost, under "Which files are compared".
 - With `--so-far`, what should the exit code be if nothing tells and kits are still to come? The
   ticket doesn't say, and rule 5 forbids an all-clear. So it's 2, as for any unfinished check, and
   both texts say that it isn't an all-clear. Would a code of its own suit your scripts better?
@@ -24,6 +28,7 @@
 8. Without `--site`, the list's sites change no answer.
 9. Without `--so-far`, a listed kit with no folder stops the check. If every kit has arrived, the
    option changes nothing.
+10. Which files are compared never depends on the groups.
 
 ## Other rules that a user would notice
 
@@ -33,6 +38,8 @@
 - Files are matched across kits by path, then by path with any numbers masked (`label-#.pdf`), then
   by extension (`*.pdf`). Several that match in one kit are paired off in name order, so documents
   with wholly random names may be paired wrongly. Each kit's totals and extremes are tested too.
+- Matches by word are added to those, and replace none. Folders are matched by word too, but only
+  with folders. If an earlier way made the same match, the report keeps that way's title.
 - A name or a link's target is measured whole, by its length, with its numbers masked, and by each
   number. If it differs between kits in more than its numbers, it's also measured by each word and
   each word's last character.
@@ -42,6 +49,8 @@
 - For every two documents that all the kits have, whether the one is older than, as old as or newer
   than the other is a feature, to the nanosecond. A document is anything but a folder, so an entry
   that's a folder in any kit isn't one.
+- The documents in common are counted twice: without the matches by word, and with those in place of
+  any that share a file with them. Each list that has at most 20 has its pairs compared.
 - The name of a kit's own folder is a feature, so a range of kit numbers that went to one group
   tells. So does whether each number in that name is odd or even. The numbers are matched by their
   place from the start, and also from the end if some names have more of them than others.

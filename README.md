@@ -67,6 +67,24 @@ Mend the findings from the top and check again, since one cause often shows in s
 On four cores, 10,000 kits with random sizes and times take about 20 seconds with 10 files each, and
 about a minute with 20.
 
+## Which files are compared
+
+Files are matched across kits by their paths, then with any numbers masked, and then by extension.
+If a kit has several that match, they're paired off in name order, which is a guess. So there's one
+more rule: **files whose paths differ in just one word are the same document,** provided that no kit
+has two that fit. `label-*.txt` or `*-2.txt` is then measured in all the usual ways, including which
+kits have one. The groups play no part in any of this.
+
+The rule has these limits:
+- **Paths that differ in two words aren't matched by it,** as with `label-QXK-LSC.txt`, or with
+  `QXK/label-QXK.txt`. Nor are those whose punctuation differs. An optional document can still hide
+  a leak in files that are named like that.
+- One kit with two that fit, such as `label-QXK.txt` and `label-old.txt`, turns it off for
+  `label-*.txt` in all the kits.
+- It doesn't divide a match that took no guess and covers every kit. If each kit has just one PDF,
+  which is `customs-QXK.pdf` in some and `notice-BTM.pdf` in others, they're one document whose name
+  varies.
+
 ## Checking within sites
 
 With `--site COLUMN`, every kit needs a site, and some site must have both groups. The shuffles stay
@@ -128,10 +146,10 @@ its own 5% allowance for chance, so checking after many batches gives more false
 
 These aren't looked for:
 - What the documents say, and the files that links lead to.
-- The order of two documents' times, **if the kits have more than 20 documents in common.** Then no
-  pairs are compared, and only the private report says so. Up to 20, every two that all the kits
-  have are compared. A document is anything but a folder. Even with `--site`, a document that only
-  some sites have is in no pair.
+- The order of two documents' times, **if the kits have more than 20 documents in common.** Then some
+  or all of the pairs are skipped, and only the private report says so. Up to 20, every two that all
+  the kits have are compared. A document is anything but a folder. Even with `--site`, a document
+  that only some sites have is in no pair.
 - Rules about last digits, other than odd and even in the name of a kit's own folder.
 - Times rounded to milliseconds. Whole seconds are noticed.
 - Which of one kit's files are hard links to each other.

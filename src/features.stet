@@ -2,7 +2,7 @@
 // assignments.
 import system { FileTime }
 import ./aspects { Aspect }
-import ./lineup
+import ./lineup { Member, Slot }
 import ./names
 import ./splits { Column }
 import ./survey { Entry, Kit }
@@ -14,9 +14,11 @@ pub data Feature { aspect: Aspect, title: Text, values: List<Value>, column: Col
 // The times of every two documents are compared only if the kits have at most this many in common.
 pub const max_paired_documents = 20
 
+pub type Paired = every_pair | some_pairs | no_pairs
+
 pub data Measured {
   features: List<Feature>,  // those that vary, since the others can't tell anything
-  are_pairs_skipped: Bool,
+  paired: Paired,
 }
 
 pub fn measure(kits: [Kit]) -> Measured uses nothing {
@@ -35,15 +37,14 @@ pub fn measure(kits: [Kit]) -> Measured uses nothing {
     found.measure_times(slot.title, entries, timelines)
     found.measure_links(slot.title, entries, kits)
     if entries.size == kits.size and entries.all(entry => entry.item.kind is not :folder) {
-      common.push(Document { title: slot.title, times: entries.map(entry => entry.item.modified) })
+      common.push(Document { slot, times: entries.map(entry => entry.item.modified) })
     }
   }
 
-  are_pairs_skipped = common.size > max_paired_documents
-  if not are_pairs_skipped { found.measure_pairs(common) }
+  paired = found.measure_pairs(common)
   found.measure_kit_numbers(kits)
   found.measure_whole_kits(kits)
-  Measured { features: found.list, are_pairs_skipped }
+  Measured { features: found.list, paired }
 }
 
 data Features { kit_count: Size, list: List<Feature> = [] }
@@ -104,18 +105,36 @@ fn Features.measure_times(edit self, title: Str, entries: [Subject<Entry>], time
 }
 
 // A document that all the kits have, with its time in each of them.
-data Document { title: Text, times: List<FileTime> }
+data Document { slot: Slot, times: List<FileTime> }
 
 // A document's place in the order of times can't show this if others fall at random around the two.
-fn Features.measure_pairs(edit self, documents: [Document]) {
+// A file that's matched by word may be in another slot too. So the documents are listed both
+// without those matches and with them, and each list has its own pairs and its own limit.
+fn Features.measure_pairs(edit self, documents: [Document]) -> Paired {
+  var by_word = Set<Member>()
+  for document in documents {
+    if document.slot.basis is :by_word { by_word.extend(document.slot.members) }
+  }
+
+  lists = [
+    documents.map(each => each.slot.basis is not :by_word),
+    documents.map(each => {
+      each.slot.basis is :by_word or not each.slot.members.any(member => by_word.has(member))
+    }),
+  ].filter(is_listed => is_listed.count(each => each) <= max_paired_documents)
+
+  if lists.is_empty() { return :no_pairs }
   kits = List.filled_by(@kit_count, kit => Subject { kit, item: kit })
-  for at, one in documents {
-    for other in documents[at + 1..] {
-      @add(:time, "time of {one.title} compared with {other.title}", kits, kit => {
+  for a, one in documents {
+    for b, other in documents {
+      if a >= b or not lists.any(is_listed => is_listed[a] and is_listed[b]) { continue }
+      @add(:time, "time of {one.slot.title} compared with {other.slot.title}", kits, kit => {
         :order(Order.of(one.times[kit], other.times[kit]))
       })
     }
   }
+
+  if lists.size == 2 { :every_pair } else { :some_pairs }
 }
 
 // Returns the times of all but the folders, from the oldest.

@@ -171,7 +171,7 @@ test "a folder, or a document that some kit lacks, isn't compared or counted tow
     kit(entries)
   })
 
-  expect measure(kits).are_pairs_skipped == (count == 21)
+  expect measure(kits).paired == if count == 21 { :no_pairs } else { :every_pair }
   expect compared_pairs(kits)
     == if count == 21 {
       []
@@ -287,4 +287,14 @@ test "up to 20 documents with a code are compared in time, both in name order an
   )
 
   expect pairs.any(line => line.contains(`time of "*.pdf" compared with "*.pdf" (match 2): newer`))
+}
+
+test "documents that only a word matches can't take the others over the limit on pairs" {
+  kits = ["x", "y"].map(code => {
+    coded = List.filled_by(19, at => file("{Char(u8(97 + at))}-doc.{code}"))
+    kit(coded + [file_at("one", 1), file_at("two", if code == "x" { 0 } else { 2 })])
+  })
+
+  expect measure(kits).paired == :some_pairs
+  expect compared_pairs(kits) == [`time: time of "one" compared with "two": newer older`]
 }

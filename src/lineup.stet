@@ -7,25 +7,32 @@ pub data Member { kit: Size, entry: Size }
 
 // Entries that play the same part, such as the label, with at most one from each kit. They're in
 // the order of the kits.
-pub data Slot { title: Text, members: List<Member> }
+pub data Slot { title: Text, members: List<Member>, basis: Basis }
+
+pub type Basis =
+  | only_one  // No kit has another entry that matches in the same way.
+  | in_order  // Some kit has several, so they were paired off in name order, perhaps wrongly.
+  | by_word   // The paths differ in just one word, and no other way made this match.
 
 // The ways to match entries, from the strictest to the loosest.
 type Match = same_path | same_pattern | same_extension
 
 // Puts every entry in at least one slot. An entry that finds no counterpart in some kit is tried
-// again by the next way of matching, so it may be in several.
+// again by the next way of matching, so it may be in several. The slots by word come last.
 pub fn slots(kits: [Kit]) -> List<Slot> {
-  var unmatched = List<Member>()
+  var all = List<Member>()
   for kit, contents in kits {
-    for entry in 0..contents.entries.size { unmatched.push(Member { kit, entry }) }
+    for entry in 0..contents.entries.size { all.push(Member { kit, entry }) }
   }
 
   var found = List<Slot>(), seen = Set<List<Member>>()
+  var unmatched = copy all, settled = Set<Member>()
   for way in Match.all {
     var matched = Set<Member>()
     for slot in line_up(kits, unmatched, way) {
       is_complete = slot.members.size == kits.size
       if is_complete { matched.extend(slot.members) }
+      if is_complete and slot.basis is :only_one { settled.extend(slot.members) }
 
       is_worth_keeping = slot.members.size > 1 or is_complete or way is :same_extension
       if is_worth_keeping and not seen.has(slot.members) {
@@ -35,6 +42,15 @@ pub fn slots(kits: [Kit]) -> List<Slot> {
     }
 
     unmatched.retain(member => not matched.has(member))
+  }
+
+  // If every kit has just one label, then label-*-v1 and label-*-v01 aren't two documents.
+  titles = Set.of(found.map(slot => slot.title))
+  for slot in line_up_by_word(kits, all) {
+    if seen.has(slot.members) or slot.members.all(member => settled.has(member)) { continue }
+    seen.add(slot.members)
+    title = if titles.has(slot.title) { "{slot.title} (one word)" } else { slot.title }
+    found.push(Slot { ..slot, title })
   }
 
   found
@@ -54,6 +70,32 @@ fn line_up(kits: [Kit], members: [Member], way: Match) -> List<Slot> {
   by_key.map(((key, ordinal), matching) => Slot {
     title: title_of(key, ordinal, way),
     members: matching,
+    basis: if by_key.has((key, 2)) { :in_order } else { :only_one },
+  })
+}
+
+// A path with one word left out. Folders are kept apart, so that one can't spoil a match of files.
+data Template { before: Text, after: Text, is_folder: Bool }
+
+// Matches the entries that fit a template, unless some kit has two that do.
+fn line_up_by_word(kits: [Kit], members: [Member]) -> List<Slot> {
+  var by_template = Map<Template, List<Member>>()
+  for member in members {
+    Entry { path, kind, .. } = kits[member.kit].entries[member.entry]
+    for (start, end) in names.word_spans(path) {
+      template = Template { before: path[..start], after: path[end..], is_folder: kind is :folder }
+      by_template.get_or_insert(template, []).push(member)
+    }
+  }
+
+  by_template.retain((_, fitting) => {
+    fitting.size > 1 and fitting.chunks_by(member => member.kit).size == fitting.size
+  })
+
+  by_template.map((template, fitting) => Slot {
+    title: "\"{template.before}*{template.after}\"",
+    members: fitting,
+    basis: :by_word,
   })
 }
 

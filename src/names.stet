@@ -1,4 +1,5 @@
 // Takes apart a file's name or a link's target.
+import unicode
 
 // Replaces each run of digits with #, so that the names of different kits' files can match.
 pub fn pattern(name: Str) -> Text {
@@ -51,11 +52,22 @@ pub fn numbers(name: Str) -> List<Text> {
 expect numbers("label-0040-v00.2") == ["40", "0", "2"]
 expect numbers("label").is_empty()
 
-const separators = ascii_set_where(byte => not byte.is_letter() and not byte.is_digit())
-
-// Returns what lies between the spaces and the punctuation.
-pub fn words(name: Str) -> List<Text> {
-  name.split_in(separators).filter(word => not word.is_empty()).map(word => Text(word))
+fn is_separator(char: Char) -> Bool {
+  Int(char) < 128 and char is not 'a'..='z' | 'A'..='Z' | '0'..='9'
 }
+
+// Returns where each word starts and ends. Words lie between the spaces and the punctuation.
+pub fn word_spans(name: Str) -> List<(Int, Int)> {
+  var spans = List<(Int, Int)>(), start = 0
+  for (at, char) in unicode.char_indices("{name} ") {
+    if not is_separator(char) { continue }
+    if start < at { spans.push((start, at)) }
+    start = at + char.utf8_size()
+  }
+
+  spans
+}
+
+pub fn words(name: Str) -> List<Text> { word_spans(name).map(((start, end)) => name[start..end]) }
 
 expect words("../a7f/é_v2 (1).pdf") == ["a7f", "é", "v2", "1", "pdf"]

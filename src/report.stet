@@ -1,7 +1,7 @@
 // The coordinator's private report, which names the files and shows each group's values.
 import printf
 import ./assignments { Assignments, Group }
-import ./features { Feature, Measured, max_paired_documents }
+import ./features { Feature, Measured, Paired, max_paired_documents }
 import ./findings { AtSite, Finding }
 import ./shuffles { Plan }
 import ./splits { Reading }
@@ -16,8 +16,14 @@ const max_sites_shown = 3
 // Equal chances, such as 2 in 4 and 3 in 6, can get surprises that differ by rounding.
 const tie_margin = 1e-9
 
-const pairs_note: Text = "The kits have more than {max_paired_documents} documents in common, "
-  + "so the times of no pairs were compared.\n"
+fn pairs_note(paired: Paired) -> Text {
+  too_many = "The kits have more than {max_paired_documents} documents in common"
+  match paired {
+    :every_pair => ""
+    :some_pairs => "{too_many}, so the times of only some pairs were compared.\n"
+    :no_pairs => "{too_many}, so the times of no pairs were compared.\n"
+  }
+}
 
 pub fn text(found: [Finding], measured: Measured, list: Assignments, plan: Plan) -> Text {
   // Every finding has an entry, under its own feature's title.
@@ -26,7 +32,7 @@ pub fn text(found: [Finding], measured: Measured, list: Assignments, plan: Plan)
       and result.contains(entry(index + 1, finding, measured.features[finding.feature], list, plan))
   }
 
-  claim if measured.are_pairs_skipped { result.contains(pairs_note) }
+  claim result.contains(pairs_note(measured.paired))
 
   features = measured.features
   telling = Set.of(found.map(finding => finding.feature))
@@ -50,7 +56,7 @@ pub fn text(found: [Finding], measured: Measured, list: Assignments, plan: Plan)
     out.add(entry(index + 1, finding, features[finding.feature], list, plan))
   }
 
-  if measured.are_pairs_skipped { out.add(pairs_note) }
+  out.add(pairs_note(measured.paired))
   out + "{summary.scope_note}\n"
 }
 
