@@ -764,3 +764,36 @@ test "an optional document doesn't hide a leak in another" with scenarios {
     expect private.contains("1. size of \"{title}\": perfect separation\n") == (gap > 0)
   })
 }
+
+// Lists 25 sites of four kits, two in each group, and a 26th with these groups and this manual. At
+// 15 of the small sites, one placebo kit's label is `gap` bytes longer.
+fn write_lopsided(groups: Str, manual: Str, number_of: fn(Int) -> Int, gap: Size) {
+  var list = "kit,group,site\n"
+  marked = [0, 5, 10, 21, 26, 31, 42, 47, 48, 63, 64, 69, 80, 85, 90]
+  for at, group in ("papaapap".repeat(13)[..100] + groups).bytes {
+    kit = number_of(at)
+    name = if group == 'p' { "placebo" } else { "active" }
+    list.add("{kit},{name},S{(min(at / 4, 25) + 1).zero_pad(2)}\n")
+    write_file("kits/{kit}/label.txt", "label\n" + "x".repeat(if marked.has(at) { gap } else { 0 }))
+    write_file("kits/{kit}/{if at < 100 { "manual-en.txt" } else { manual }}", "manual\n")
+  }
+
+  write_file("list.csv", list)
+}
+
+test "a site of active kits with its own numbers doesn't hide a leak at the others" with scenarios {
+  with_tool(() => {
+    write_lopsided("a".repeat(40), "manual-en.txt", at => 1000 + 2 * at, 1)
+    expect run_command("kits list.csv --site site") == told_at_sites(140, 26, "partial separation")
+  })
+}
+
+test "nor does a mostly active site with its own language, which doesn't tell" with scenarios {
+  gap = each<Size>(1, 0)
+  with_tool(() => {
+    groups = "aaaaaaaaaapaaaaaaaaa".repeat(5)
+    write_lopsided(groups, "manual-fr.txt", at => 1000 + 4 * (at % 100) + 2 * (at / 100), gap)
+    expect run_command("kits list.csv --site site")
+      == told_at_sites(200, 26, if gap > 0 { "partial separation" } else { none })
+  })
+}
