@@ -614,3 +614,75 @@ test "a leak in one document is found, whichever others each kit has" (papers: P
     expect found.any(finding => finding.is_perfect and finding.aspect == aspect)
   }
 }
+
+// How another site's label compares with the usual one, of 10 bytes, and the relabeled one, of 11.
+type OwnLabel = shorter | usual | as_relabeled | longer | missing
+type GroupSize = u8 where it <= 60
+data OtherSite { firsts: GroupSize, seconds: GroupSize, label: OwnLabel, is_foreign: Bool }
+type OtherSites = List<OtherSite> where it.size <= 3
+
+// Its kits all have the same documents.
+fn OtherSite.files(self) -> List<Entry> {
+  manual = Entry { ..made_at("manual-fr", 5), size: 7, mode: 0o600 }
+  labels: List<Entry> = match @label {
+    :shorter => [sized(9)]
+    :usual => [sized(10)]
+    :as_relabeled => [sized(11)]
+    :longer => [sized(12)]
+    :missing => []
+  }
+
+  labels + [if @is_foreign { manual } else { samples.file("manual-en") }]
+}
+
+// The first group is spread evenly, so the kits' numbers don't tell within the site.
+fn OtherSite.groups(self) -> List<Group> {
+  size = Int(@firsts) + @seconds
+  List.filled_by(size, at => {
+    if (at + 1) * @firsts / size > at * @firsts / size { Group.first } else { Group.second }
+  })
+}
+
+// At 15 of 25 sites of four kits, one kit of the first group was relabeled. No one site shows that.
+test "what differs only from site to site neither hides a leak nor passes for one" (
+  others: OtherSites,
+) {
+  set_time_limit(120s)
+  gap = each(1, 0)
+  var sites = even_sites(25, 4), groups = copy alternating(100).groups
+  var files = List<List<Entry>>()
+  for kit in 0..100 {
+    is_marked = kit % 4 == 0 and kit < 60
+    files.push([sized(if is_marked { 10 + gap } else { 10 }), samples.file("manual-en")])
+  }
+
+  for other in others {
+    own = other.groups()
+    kits = List.filled_by(own.size, at => Size(groups.size + at))
+    sites.push(Site { name: "other {sites.size}", kits })
+    groups.extend(own)
+    files.grow_by(own.size, other.files())
+  }
+
+  kits = List.filled_by(files.size, kit => samples.kit(files[kit], "{1000 + 2 * kit}"))
+  measured = features.measure(kits).features
+  found = find(measured, Allocation(groups), sites, shuffles.Plan { seed: 1, count: 199 })
+  expect found.all(finding => finding.aspect == :size and not finding.could_be_chance)
+  expect found.any(finding => measured[finding.feature].title == `size of "a"`) == (gap > 0)
+  expect found.is_empty() == (gap == 0)
+}
+
+// About 20 of these 400 trials should raise an alarm, give or take 4.
+test "noise beside a lopsided site seldom passes for a leak" {
+  set_time_limit(120s)
+  var rng = random.new(7), alarms = 0
+  groups = alternating(36).groups + List.filled(12, Group.second)
+  sites = even_sites(8, 4) + [Site { name: "large", kits: List.filled_by(16, at => Size(32 + at)) }]
+  for trial in 0..400 {
+    measured = measure_sites(3, 16, (third, _) => noisy_files(edit rng, third / 2, none)[..2])
+    found = find(measured, Allocation(groups), sites, shuffles.Plan { seed: trial, count: 39 })
+    if found.any(finding => not finding.could_be_chance) { alarms += 1 }
+  }
+
+  expect 8 <= alarms <= 29
+}
