@@ -16,7 +16,7 @@
    I'm also told if it gets every kit right at each site where it varies, however small the sites.
    With `--so-far`, that goes for the kits that have arrived.
 2. I'm told when chance could explain a finding, allowing for how many features and sites were
-   tried, and for judging both the whole trial and within sites.
+   tried, and for each way of judging them.
 3. The shareable summary never shows a kit's assignment or a revealing value, and a file's name
    counts as a value. It never says which order of times or which kit numbers go with a group. It
    never names a site, or says how many sites tell or have only one group.
@@ -29,6 +29,7 @@
 9. Without `--so-far`, a listed kit with no folder stops the check. If every kit has arrived, the
    option changes nothing.
 10. Which files are compared never depends on the groups.
+11. With or without `--site`, about one harmless trial in 20, at most, gets a finding with no note.
 
 ## Other rules that a user would notice
 
@@ -57,8 +58,9 @@
 - A kit has to be a real folder. One that's a link or an archive stops the check.
 - A name's length is counted in characters.
 - A perfect separation gives exit code 1 even if chance could explain it.
-- Perfect findings rank first, then the whole trial's, and then the stronger ones. A split by value
-  is marked down for how many values there are, so it can be perfect with a strength below 1.
+- Perfect findings rank first. Then the whole trial's come before those within sites, and pooled
+  ones come last. Among those, the stronger come first. A split by value is marked down for how many
+  values there are, so it can be perfect with a strength below 1.
 - If a size, mode, owner or time tells only because some kits lack the file, the advice is to give
   every kit the same files.
 - Shuffles keep the sizes of the groups, at each site if there's a `--site`. They know nothing of
@@ -84,9 +86,13 @@ With `--site`:
   report counts it as one feature.
 - In the summary, being within sites makes a finding neither better nor worse than an earlier one of
   its kind. So a partial separation in the whole trial stands for one within sites.
-- Within sites, a missing file gets the blame if the finding wouldn't stand among just the kits that
-  have the file. A perfect one stands if some site still has both groups and differing values, and a
-  partial one if it still beats chance.
+- Within sites or pooled, a missing file gets the blame if the finding wouldn't stand among just the
+  kits that have the file. A perfect one stands if some site still has both groups and differing
+  values, and a partial one if it still beats chance.
+- A feature gets a pooled finding only if it isn't reported in the whole trial, and doesn't beat
+  chance within sites. Both texts call that a "partial separation".
+- Pooling shares the one allowance for chance (rule 11), so it can tip a finding that's close to the
+  5% limit. A perfect one is still reported, with the note.
 - For a finding within sites, the report names every site where it's perfect, and shows the three
   with the lowest rough chance, from the lowest. Chances that agree to nine digits are tied. Ties go
   in the order of the names' bytes, so `10` comes before `9`.

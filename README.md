@@ -96,7 +96,7 @@ whole trial.
 A **perfect separation within sites** gets every kit right at each site where the feature varies.
 It's always reported, unless the feature is already perfect in the whole trial. A **partial
 separation within sites** is reported if it beats chance. Among the perfect findings, and among the
-partial, the whole trial's come first. The summary names no site. The private report says at how
+partial, the whole trial's come before these. The summary names no site. The private report says at how
 many sites the feature varies, names each where it's perfect, and shows the three with the lowest
 rough chance, which is defined below.
 
@@ -116,12 +116,25 @@ The sites' strengths are combined like this:
 3. The report's **combined strength** is minus the natural logarithm of the lowest of those, or 0 if
    that's negative. So quiet sites don't drown out a strong leak at one, or a weaker one at several.
 
-These rough chances only put things in order. The shuffles decide what beats chance. Each
-assignment's best feature is ranked among all the assignments twice, in the whole trial and within
-sites, and keeps the better rank. A shuffle is "as strong" as a finding if that rank is as good as
-the finding's. Equal ranks in the two ways go by how far each is above its median. So all features,
-all sites and both ways share the one allowance: about one harmless trial in 20, at most, gets a
-finding with no note.
+**A site with mostly one group doesn't drown out a leak at the others.** Its language or its range of
+kit numbers is strong in every shuffle of the whole trial. So the sites are also **pooled**: one
+split is made at all the sites that have both groups and where the feature varies, and each kit is
+judged against its own site's share of the groups. That catches one relabeled placebo kit at each of
+15 small sites. It's reported last, as a **partial separation**, if the other two ways can't tell it
+from chance. The split is on the values as they are, so such a thin leak can still be missed if
+every site's label has a size of its own.
+
+The report's **pooled strength** is `2 × lean² / spread − ln(values) / 2`. The lean is how many more
+of the picked kits are in one group than their sites' shares would give. The spread is the sum over
+the sites of `picked × left / (kits − 1)`. For a run of values that only one group has, it's added
+up value by value.
+
+These rough chances and strengths only put things in order. The shuffles decide what beats chance.
+Each assignment's best feature is ranked among all the assignments three times, in the whole trial,
+within sites and pooled, and keeps the best rank. A shuffle is "as strong" as a finding if that rank
+is as good as the finding's. Equal ranks in different ways go by how far each is above its median.
+So all features, all sites and all three ways share the one allowance: about one harmless trial in
+20, at most, gets a finding with no note.
 
 With 10,000 kits at 200 sites, the check usually takes about twice as long as without `--site`, and
 up to about three times. slow/site_speed.py measures that.

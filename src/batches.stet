@@ -7,6 +7,8 @@ pub const width = 16
 // A number for each assignment in a batch.
 pub type Lanes = [F64; width]
 
+pub const zeros: Lanes = [0.0; width]
+
 // Assignments of the same kits, with the same sizes of groups. A kit has a 1 in each lane that puts
 // it in the first group.
 pub type Batch { kits: List<[u8; width]>, first_size: Int }
@@ -24,9 +26,12 @@ pub fn Batch.new(allocation_in: fn(Int) -> Allocation) -> Batch {
   Batch { kits, first_size: first.size_of(:first) }
 }
 
+// Puts one assignment in every lane.
+pub fn Batch.of(allocation: Allocation) -> Batch { Batch(_ => allocation) }
+
 // Counts the kits of the first group.
 pub inline fn Batch.firsts_among(self, readings: [Reading]) -> Lanes {
-  var firsts = [0.0; width]
+  var firsts = zeros
   for reading in readings {
     kit = @kits[reading.kit]
     for lane in 0..width { firsts[lane] += F64(kit[lane]) }
@@ -43,8 +48,8 @@ pub simd fn top_strengths(column: Column, batch: Batch) -> Lanes {
   (read, missing) = (F64(readings.size), F64(batch.kits.size - readings.size))
   read_firsts = if missing > 0.0 { batch.firsts_among(readings) } else { [everyone.1; width] }
 
-  var best = [0.0; width], mixed = [0.0; width], below_firsts = [0.0; width], below = 0.0
-  var run = [0.0; width], run_firsts = [0.0; width]
+  var best = zeros, mixed = zeros, below_firsts = zeros, below = 0.0
+  var run = zeros, run_firsts = zeros
   for sharing in readings.chunks_by(reading => reading.level) {
     (value, value_firsts) = (F64(sharing.size), batch.firsts_among(sharing))
 

@@ -152,19 +152,17 @@ fn log_next_choice(total: Size, done: Size) -> F64 { (F64(total - done) / F64(do
 // down.
 pub fn View.surprise(self, strength: F64) -> F64 { strength * @log_assignments - @log_values }
 
-// `at_sites` has an allocation for every site.
-pub fn score(views: [View], at_sites: [Allocation]) -> F64 {
+// The real assignment's score.
+pub fn score(views: [View]) -> F64 {
   claim result >= 0.0  // So it's never NaN, which would upset the ranking.
 
-  combine(views.map(view => {
-    view.surprise(splits.strongest_split(view.column, at_sites[view.site]).strength)
-  }))
+  combine(views.map(view => view.surprise(splits.strongest_split(view.column, view.real).strength)))
 }
 
 // Gives the score in each lane. `at_sites` has a batch for every site.
 pub fn scores(views: [View], at_sites: [Batch]) -> Lanes {
   strengths = views.map(view => batches.top_strengths(view.column, at_sites[view.site]))
-  var all = [0.0; batches.width]
+  var all = batches.zeros
   for lane in 0..batches.width {
     all[lane] = combine(List.filled_by(views.size, at => views[at].surprise(strengths[at][lane])))
   }

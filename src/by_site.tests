@@ -31,7 +31,7 @@ test "a view is the column that its site's kits would have alone" (rows: Rows) {
     expect found.count(view => view.site == site) == if is_judged { 1 } else { 0 }
     if found.first_where(view => view.site == site) is some(view) {
       expect view.column == column_of(own) and view.real == allocation
-      expect score([view], List.filled(4, allocation)) == max(
+      expect score([view]) == max(
         splits.strongest_split(view.column, allocation).strength * view.log_assignments
           - view.log_values,
         0.0,
@@ -47,7 +47,7 @@ fn is_close(a: F64, b: F64) -> Bool { (a - b).abs() < 1e-9 }
 // The score of a site whose first kits are in the first group, and have these levels.
 fn score_alone(first_size: Size, seen: [Size?]) -> F64 {
   groups = places(seen.size).map(kit => if kit < first_size { Group.first } else { Group.second })
-  score([view_of(0, seen, Allocation(groups))], [Allocation(groups)])
+  score([view_of(0, seen, Allocation(groups))])
 }
 
 fn all_different(count: Size) -> List<Size?> { List.filled_by(count, kit => some(Size(kit))) }

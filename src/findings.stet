@@ -1,9 +1,11 @@
 // Decides which features are reported, and in what order.
 import ./aspects { Aspect }
 import ./assignments { Site }
+import ./batches { Batch }
 import ./by_site { View }
 import ./features { Feature }
-import ./ranking { Ranking }
+import ./pooled { Pool }
+import ./ranking { Ranking, Way }
 import ./shuffles
 import ./splits { Allocation, Column, Split }
 
@@ -12,7 +14,7 @@ pub data Finding {
   feature: Size,   // its position among the features
   aspect: Aspect,  // what has to be made uniform
   evidence: Evidence,
-  strength: F64,  // within sites, the sites' strengths combined
+  strength: F64,  // on the scale of its way of judging
   is_perfect: Bool,
   matching_shuffles: Size,  // the shuffles in which some feature was at least as strong
   could_be_chance: Bool,
@@ -20,10 +22,19 @@ pub data Finding {
 
 pub type Evidence =
   | whole_trial(Split)
-  | within_sites(List<AtSite>)  // the sites where the feature varies, in name order
+  | within_sites(List<AtSite>)        // the sites where the feature varies, in name order
+  | pooled(Split, sites: List<Size>)  // and those sites' positions
 
 pub data AtSite { view: View, verdict: Verdict }
 pub data Verdict { split: Split, strength: F64, is_perfect: Bool }
+
+pub fn Finding.way(self) -> Way {
+  match @evidence {
+    :whole_trial(_) => :whole_trial
+    :within_sites(_) => :within_sites
+    :pooled(..) => :pooled
+  }
+}
 
 pub fn Finding.is_within_sites(self) -> Bool { @evidence is :within_sites(_) }
 
@@ -35,16 +46,16 @@ fn could_be_chance(matching_shuffles: Size, shuffle_count: Size) -> Bool {
 expect not could_be_chance(0, 19) and could_be_chance(1, 19)
 expect not could_be_chance(499, 10_000) and could_be_chance(500, 10_000)
 
-// Perfect findings rank first, then the whole trial's, and then the stronger ones. Ties go by
+// Perfect findings rank first. Then they go by the way of judging, and then by strength. Ties go by
 // aspect, so that the summary's order says nothing about the files' names.
 pub spec fn may_precede(a: Finding, b: Finding) -> Bool {
   if a.is_perfect != b.is_perfect { return a.is_perfect }
-  if a.is_within_sites() != b.is_within_sites() { return b.is_within_sites() }
+  if a.way() != b.way() { return a.way() is :whole_trial or b.way() is :pooled }
   a.strength > b.strength or (a.strength == b.strength and Int(a.aspect) <= Int(b.aspect))
 }
 
 // Returns each feature that separates the groups perfectly, and then each that does so better than
-// chance, in the whole trial or within sites.
+// chance, in the whole trial, within sites or with the sites pooled.
 pub fn find(
   features: [Feature],
   real: Allocation,
@@ -56,7 +67,7 @@ pub fn find(
     every split: Split {
       if splits.is_exact(split, features[at].column, real.groups) {
         any finding in result {
-          finding.feature == at and finding.is_perfect and not finding.is_within_sites()
+          finding.feature == at and finding.is_perfect and finding.way() is :whole_trial
         }
       }
     }
@@ -104,11 +115,12 @@ pub fn find(
 
   claim any shuffles.count_matches returned luck {
     (every finding in result {
-      finding.is_within_sites() or luck.counts.get(finding.feature) == finding.matching_shuffles
+      finding.way() is not :whole_trial
+        or luck.counts.get(finding.feature) == finding.matching_shuffles
     })
       and every at in 0..features.size {
         if luck.counts.get(at) is some(count) and 100 * (count + 1) <= 5 * (plan.count + 1) {
-          any finding in result { finding.feature == at and not finding.is_within_sites() }
+          any finding in result { finding.feature == at and finding.way() is :whole_trial }
         }
       }
   }
@@ -119,12 +131,8 @@ pub fn find(
       if finding.is_within_sites() {
         finding.feature < features.size
           and luck.ranking is some(ranking)
-          and finding.matching_shuffles == matches_within(
-            by_site.views(features[finding.feature].column, sites, real),
-            sites,
-            real,
-            ranking,
-          )
+          and finding.matching_shuffles
+            == matches_within(by_site.views(features[finding.feature].column, sites, real), ranking)
       }
     }
   }
@@ -132,12 +140,46 @@ pub fn find(
   claim any shuffles.count_matches returned luck {
     every at in 0..features.size {
       if luck.ranking is some(ranking)
-          and 100 * (
-            matches_within(by_site.views(features[at].column, sites, real), sites, real, ranking)
-              + 1
-          ) <= 5 * (plan.count + 1) {
+          and 100 * (matches_within(by_site.views(features[at].column, sites, real), ranking) + 1)
+            <= 5 * (plan.count + 1) {
         any finding in result {
           finding.feature == at and (finding.is_within_sites() or finding.is_perfect)
+        }
+      }
+    }
+  }
+
+  // A pooled finding is partial, and has its own feature's count.
+  claim any shuffles.count_matches returned luck {
+    every finding in result {
+      if finding.way() is :pooled {
+        not finding.is_perfect
+          and luck.ranking is some(ranking)
+          and finding.matching_shuffles == matches_pooled(
+            by_site.views(features[finding.feature].column, sites, real),
+            sites,
+            Batch.of(real),
+            ranking,
+          )
+      }
+    }
+  }
+
+  // A feature that beats chance when pooled is reported with no note, unless it's perfect in the
+  // whole trial.
+  claim any shuffles.count_matches returned luck {
+    every at in 0..features.size {
+      if luck.ranking is some(ranking)
+          and 100 * (
+            matches_pooled(
+              by_site.views(features[at].column, sites, real),
+              sites,
+              Batch.of(real),
+              ranking,
+            ) + 1
+          ) <= 5 * (plan.count + 1) {
+        any finding in result {
+          finding.feature == at and (finding.way() is :whole_trial or not finding.could_be_chance)
         }
       }
     }
@@ -154,14 +196,13 @@ pub fn find(
   }
 
   luck = shuffles.count_matches(features.map(feature => feature.column), real, sites, plan)
+  real_batch = Batch.of(real)
   var found = List<Finding>()
   for at, feature in features {
     invariant every done in 0..at {
       if luck.ranking is some(ranking)
-          and 100 * (
-            matches_within(by_site.views(features[done].column, sites, real), sites, real, ranking)
-              + 1
-          ) <= 5 * (plan.count + 1) {
+          and 100 * (matches_within(by_site.views(features[done].column, sites, real), ranking) + 1)
+            <= 5 * (plan.count + 1) {
         any kept in found {
           kept.feature == done and (kept.is_within_sites() or kept.is_perfect)
         }
@@ -171,15 +212,23 @@ pub fn find(
     finding = judge(at, feature, real, luck.counts[at], plan)
     if finding.is_reported() { found.push(finding) }
     if not finding.is_perfect and luck.ranking is some(ranking) {
-      at_sites = judge_within_sites(at, feature, real, sites, ranking, plan)
+      views = by_site.views(feature.column, sites, real)
+      at_sites = judge_within_sites(at, feature, views, real, sites, ranking, plan)
       if at_sites.is_reported() { found.push(at_sites) }
+
+      // Pooling is for the leaks that the other two ways can't tell from chance.
+      if finding.could_be_chance
+          and at_sites.could_be_chance
+          and not could_be_chance(matches_pooled(views, sites, real_batch, ranking), plan.count) {
+        found.push(judge_pooled(at, feature, views, real, sites, ranking, plan))
+      }
     }
   }
 
   prove every finding in found { finding.strength >= 0.0 }
 
   found.sorted_by(finding => {
-    (not finding.is_perfect, finding.is_within_sites(), -finding.strength, Int(finding.aspect))
+    (not finding.is_perfect, Int(finding.way()), -finding.strength, Int(finding.aspect))
   })
 }
 
@@ -209,7 +258,7 @@ fn judge(
   matching_shuffles: Size,
   plan: shuffles.Plan,
 ) -> Finding {
-  claim result.feature == at and not result.is_within_sites()
+  claim result.feature == at and result.way() is :whole_trial
 
   verdict = verdict_on(feature.column, real)
   takes_every_value = verdict.split is :range(0, high) and high == feature.values.size - 1
@@ -227,20 +276,19 @@ fn judge(
 fn judge_within_sites(
   at: Size,
   feature: Feature,
+  views: [View],
   real: Allocation,
   sites: [Site],
   ranking: Ranking,
   plan: shuffles.Plan,
 ) -> Finding {
   claim result.feature == at and result.is_within_sites() and result.strength >= 0.0
-  claim result.is_perfect == by_site.is_perfect_in(by_site.views(feature.column, sites, real))
-  claim result.matching_shuffles
-    == matches_within(by_site.views(feature.column, sites, real), sites, real, ranking)
+  claim result.is_perfect == by_site.is_perfect_in(views)
+  claim result.matching_shuffles == matches_within(views, ranking)
 
-  views = by_site.views(feature.column, sites, real)
   judged = views.map(view => AtSite { view, verdict: verdict_on(view.column, view.real) })
   is_perfect = not judged.is_empty() and judged.all(each => each.verdict.is_perfect)
-  matching_shuffles = matches_within(views, sites, real, ranking)
+  matching_shuffles = matches_within(views, ranking)
 
   // Would the finding stand among just the kits that have the file?
   holders = views.map(view => with_readings(sites[view.site], view))
@@ -248,26 +296,57 @@ fn judge_within_sites(
   would_stand = if is_perfect {
     not held.is_empty()
   } else {
-    not could_be_chance(matches_within(held, holders, real, ranking), plan.count)
+    not could_be_chance(matches_within(held, ranking), plan.count)
   }
 
   Finding {
     feature: at,
     aspect: aspect_to_mend(feature.aspect, not would_stand),
     evidence: :within_sites(judged),
-    strength: score_of(views, sites, real),
+    strength: by_site.score(views),
     is_perfect,
     matching_shuffles,
     could_be_chance: could_be_chance(matching_shuffles, plan.count),
   }
 }
 
-fn score_of(views: [View], sites: [Site], real: Allocation) -> F64 {
-  by_site.score(views, sites.map(site => real.among(site.kits)))
+fn matches_within(views: [View], ranking: Ranking) -> Size {
+  ranking.matches(:within_sites, by_site.score(views))
 }
 
-fn matches_within(views: [View], sites: [Site], real: Allocation, ranking: Ranking) -> Size {
-  ranking.matches(:within_sites, score_of(views, sites, real))
+fn judge_pooled(
+  at: Size,
+  feature: Feature,
+  views: [View],
+  real: Allocation,
+  sites: [Site],
+  ranking: Ranking,
+  plan: shuffles.Plan,
+) -> Finding {
+  claim result.feature == at and result.way() is :pooled and result.strength >= 0.0
+  claim result.matching_shuffles == matches_pooled(views, sites, Batch.of(real), ranking)
+
+  batch = Batch.of(real)
+  strongest = Pool(views, sites).strongest_split(batch)
+  matching_shuffles = ranking.matches(:pooled, strongest.strength)
+
+  // Would the finding stand among just the kits that have the file?
+  holders = views.map(view => with_readings(sites[view.site], view))
+  held = by_site.views(feature.column, holders, real)
+  is_only_presence = could_be_chance(matches_pooled(held, holders, batch, ranking), plan.count)
+  Finding {
+    feature: at,
+    aspect: aspect_to_mend(feature.aspect, is_only_presence),
+    evidence: :pooled(strongest.split, views.map(view => view.site)),
+    strength: strongest.strength,
+    is_perfect: false,
+    matching_shuffles,
+    could_be_chance: could_be_chance(matching_shuffles, plan.count),
+  }
+}
+
+fn matches_pooled(views: [View], sites: [Site], real: Batch, ranking: Ranking) -> Size {
+  ranking.matches(:pooled, Pool(views, sites).strongest_split(real).strength)
 }
 
 // Leaves out the kits that have no value.

@@ -672,6 +672,23 @@ test "what differs only from site to site neither hides a leak nor passes for on
   expect found.is_empty() == (gap == 0)
 }
 
+// At 15 sites, one kit of the first group lacks the file, and so do all 40 of the second group's at
+// another site. The sizes differ, but only among kits of both groups alike.
+test "a pooled finding blames a missing file, if the sizes don't tell without it" {
+  groups = alternating(120).groups + List.filled(40, Group.second)
+  large = Site { name: "large", kits: List.filled_by(40, at => Size(120 + at)) }
+  measured = measure_sites(20, 8, (site, place) => {
+    if site >= 15 or place == 0 { [] } else { [sized((place + site) % 8)] }
+  })
+
+  plan = shuffles.Plan { seed: 1, count: 199 }
+  found = find(measured, Allocation(groups), even_sites(15, 8) + [large], plan)
+  expect found.first_where(finding => measured[finding.feature].title == `size of "a"`)
+      is some(size)
+    and size.way() is :pooled
+    and size.aspect == :contents
+}
+
 // About 20 of these 400 trials should raise an alarm, give or take 4.
 test "noise beside a lopsided site seldom passes for a leak" {
   set_time_limit(120s)

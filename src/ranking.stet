@@ -1,10 +1,18 @@
-// Lets the two ways of judging share one allowance for chance. A strength in the whole trial can't
-// be compared with a score within sites, so each is judged by its rank among the shuffles.
+// Lets the ways of judging share one allowance for chance. One way's scores can't be compared with
+// another's, so each is judged by its rank among the shuffles.
 
-pub type Way = whole_trial | within_sites
+pub type Way = whole_trial | within_sites | pooled
 
 // What the best feature got in one assignment, in each way.
-pub data Bests { whole_trial: F64, within_sites: F64 }
+pub data Bests { whole_trial: F64, within_sites: F64, pooled: F64 }
+
+fn Bests.of(self, way: Way) -> F64 {
+  match way {
+    :whole_trial => @whole_trial
+    :within_sites => @within_sites
+    :pooled => @pooled
+  }
+}
 
 // One way's bests, from the lowest. The real assignment's is among them, since the comparison is
 // only fair if it's treated like any shuffle. `weight` turns one of them into a surprise.
@@ -19,34 +27,26 @@ fn Scale.standing(self, score: F64) -> Standing {
   (-as_good, (score - @bests[@bests.size / 2]) * @weight)
 }
 
-// `standings` has each shuffle's in the way that's better for it, from the lowest.
-pub type Ranking { whole_trial: Scale, within_sites: Scale, standings: List<Standing> }
+// `scales` has one for each way. `standings` has each shuffle's in the way that's best for it, from
+// the lowest.
+pub type Ranking { scales: List<Scale>, standings: List<Standing> }
 
 pub fn Ranking.new(real: Bests, shuffled: [Bests], whole_trial_weight: F64) -> Ranking {
-  whole_trial = scale_of(real, shuffled, whole_trial_weight, bests => bests.whole_trial)
-  within_sites = scale_of(real, shuffled, 1.0, bests => bests.within_sites)
-  var standings = shuffled.map(bests => {
-    (a, b) = (whole_trial.standing(bests.whole_trial), within_sites.standing(bests.within_sites))
-    if a < b { b } else { a }
+  scales = Way.all.map(way => Scale {
+    bests: (shuffled + [real]).map(bests => bests.of(way)).sorted_by(best => best),
+    weight: if way is :whole_trial { whole_trial_weight } else { 1.0 },
   })
 
-  standings.sort_by(standing => standing)
-  Ranking { whole_trial, within_sites, standings }
+  standings = shuffled.map(bests => {
+    all = Way.all.map(way => scales[Int(way)].standing(bests.of(way)))
+    all.max_by(standing => standing) else panic("there's no way")
+  })
+
+  Ranking { scales, standings: standings.sorted_by(standing => standing) }
 }
 
-fn scale_of(real: Bests, shuffled: [Bests], weight: F64, pick: fn(Bests) -> F64) -> Scale {
-  var bests = shuffled.map(pick)
-  bests.push(pick(real))
-  bests.sort_by(best => best)
-  Scale { bests, weight }
-}
-
-// Returns the number of shuffles in which some feature did as well as this score, in either way.
+// Returns the number of shuffles in which some feature did as well as this score, in any way.
 pub fn Ranking.matches(self, way: Way, score: F64) -> Size {
-  standing = match way {
-    :whole_trial => @whole_trial.standing(score)
-    :within_sites => @within_sites.standing(score)
-  }
-
+  standing = @scales[Int(way)].standing(score)
   @standings.size - @standings.partition_point(other => other < standing)
 }

@@ -4,7 +4,7 @@ import ./assignments { Assignments, Group }
 import ./features { Feature, Measured, Paired, max_paired_documents }
 import ./findings { AtSite, Finding }
 import ./shuffles { Plan }
-import ./splits { Reading }
+import ./splits { Column, Reading }
 import ./summary
 
 // If a group has more values than this, only its lowest and highest are shown.
@@ -96,9 +96,15 @@ fn entry(rank: Int, finding: Finding, feature: Feature, list: Assignments, plan:
   out.add(match finding.evidence {
     :whole_trial(split) => details(split, feature, list, "   ")
     :within_sites(judged) => details_by_site(judged, feature, list)
+    :pooled(split, sites) => pooled_details(split, sites, feature, list)
   })
 
-  measure = if finding.is_within_sites() { "Combined strength" } else { "Strength" }
+  measure = match finding.way() {
+    :whole_trial => "Strength"
+    :within_sites => "Combined strength"
+    :pooled => "Pooled strength"
+  }
+
   out.add(
     "   {measure}: {finding.strength.to_fixed(2)}. Some feature was as strong in "
       + "{finding.matching_shuffles.with_commas()} of {Int(plan.count).with_commas()} shuffles.\n"
@@ -147,15 +153,32 @@ fn details_at(judged: AtSite, feature: Feature, list: Assignments) -> Text {
     column: judged.view.column,
   }
 
-  own_list = Assignments {
-    kits: site.kits.map(kit => list.kits[kit]),
-    groups: site.kits.map(kit => list.groups[kit]),
+  "   At {quoted(site.name)}, with strength {judged.verdict.strength.to_fixed(2)}:\n"
+    + details(judged.verdict.split, own_feature, cut_down(list, site.kits), "      ")
+}
+
+// Describes these sites as if their kits were the whole trial, since the others would blur the
+// split.
+fn pooled_details(split: splits.Split, sites: [Size], feature: Feature, list: Assignments) -> Text {
+  own_kits = sites.flat_map(site => list.sites[site].kits)
+  levels = feature.column.level_by_kit()
+  var holders = List.filled(feature.values.size, List<Size>())
+  for place, kit in own_kits {
+    if levels[kit] is some(level) { holders[level].push(place) }
+  }
+
+  own_feature = Feature { ..feature, column: Column(holders, own_kits.size) }
+  "   Varies at {sites.size.with_noun("site", "sites")}. Among their kits:\n"
+    + details(split, own_feature, cut_down(list, own_kits), "      ")
+}
+
+fn cut_down(list: Assignments, kept: [Size]) -> Assignments {
+  Assignments {
+    kits: kept.map(kit => list.kits[kit]),
+    groups: kept.map(kit => list.groups[kit]),
     first_name: list.first_name,
     second_name: list.second_name,
   }
-
-  "   At {quoted(site.name)}, with strength {judged.verdict.strength.to_fixed(2)}:\n"
-    + details(judged.verdict.split, own_feature, own_list, "      ")
 }
 
 fn details(split: splits.Split, feature: Feature, list: Assignments, indent: Str) -> Text {

@@ -175,6 +175,21 @@ test "a finding within sites names each perfect site, and shows the three least 
     """
 }
 
+// In the whole trial, Riga's active kits cancel out the placebo kits that have the same mode.
+test "a pooled finding shows just the sites where the feature varies" {
+  names = List.filled_by(15, at => "{at}")
+  (groups, modes) = ("a".repeat(40), "2".repeat(40))
+  sites = names.map(name => (name[..], "ppaa", "2111")) + [("Riga", groups[..], modes[..])]
+  expect report_on_sites(sites).contains("""
+    1. mode of "a": partial separation
+       Varies at 15 sites. Among their kits:
+          placebo: 0001 in 15 kits, 0002 in 15 kits
+          active: 0001 in 30 kits
+          Split: 0001 picks out 15 of 30 placebo and 30 of 30 active.
+       Pooled strength: 7.15. Some feature was as strong in 1 of 99 shuffles.
+    """)
+}
+
 fn sites_shown(report: Str) -> List<Text> {
   report.lines()
     .filter_map(line => line.strip_prefix("   At \"").map(rest => Text(rest.cut('"').0)))

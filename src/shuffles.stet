@@ -4,6 +4,7 @@ import random
 import ./assignments { Group, Site }
 import ./batches { Batch, Lanes }
 import ./by_site { View }
+import ./pooled { Pool }
 import ./ranking { Bests, Ranking }
 import ./splits { Allocation, Column, Reading }
 
@@ -21,7 +22,7 @@ const part_count = 64
 pub data Luck {
   // for each column, the shuffles in which some column did as well as it really does
   counts: List<Size>,
-  ranking: Ranking?,  // gives such a count for a score within sites, if there are several
+  ranking: Ranking?,  // gives such a count for the other ways' scores, if there are several sites
 }
 
 // Comparing with the best of all the columns allows for how many features were tried.
@@ -33,7 +34,7 @@ pub fn count_matches(columns: [Column], real: Allocation, sites: [Site], plan: P
   distinct = without_repeats(columns)
   layout = Layout(real, sites)
   if sites.size > 1 {
-    ranked = rank_both_ways(distinct, layout, sites, plan)
+    ranked = rank_every_way(distinct, layout, sites, plan)
     counts = strengths.map(strength => ranked.matches(:whole_trial, strength))
     return Luck { counts, ranking: ranked }
   }
@@ -60,28 +61,38 @@ pub fn count_matches(columns: [Column], real: Allocation, sites: [Site], plan: P
   Luck { counts: totals, ranking: none }
 }
 
-fn rank_both_ways(columns: [Column], real: Layout, sites: [Site], plan: Plan) -> Ranking {
+fn rank_every_way(columns: [Column], real: Layout, sites: [Site], plan: Plan) -> Ranking {
   views = columns.map(column => by_site.views(column, sites, real.whole))
+  pools = views.map(each => Pool(each, sites))
   shuffled = parallel
-    .filled_by(plan.batch_count(), at => bests_of(real.batch(sites, plan.seed, at), columns, views))
+    .filled_by(plan.batch_count(), at => {
+      bests_of(real.batch(sites, plan.seed, at), columns, views, pools)
+    })
     .flat_map(batch => batch)
 
   weight = by_site.log_choices(real.whole.groups.size, real.whole.size_of(:first))
-  real_bests = bests_of(List.filled(batches.width, real), columns, views)[0]
+  real_bests = bests_of(List.filled(batches.width, real), columns, views, pools)[0]
   Ranking(real_bests, shuffled[..plan.count], weight)
 }
 
 // Takes a layout for each lane.
-fn bests_of(layouts: [Layout], columns: [Column], views: [List<View>]) -> List<Bests> {
+fn bests_of(
+  layouts: [Layout],
+  columns: [Column],
+  views: [List<View>],
+  pools: [Pool],
+) -> List<Bests> {
   whole = Batch(lane => layouts[lane].whole)
   at_sites =
     List.filled_by(layouts[0].at_sites.size, site => Batch(lane => layouts[lane].at_sites[site]))
 
   whole_trial = best_strengths(columns, whole)
   within_sites = best_of(views, each => by_site.scores(each, at_sites))
+  pooled_bests = best_of(pools, pool => pool.scores(whole))
   List.filled_by(batches.width, lane => Bests {
     whole_trial: whole_trial[lane],
     within_sites: within_sites[lane],
+    pooled: pooled_bests[lane],
   })
 }
 
@@ -112,7 +123,7 @@ fn best_strengths(columns: [Column], batch: Batch) -> Lanes {
 }
 
 fn best_of<T>(features: [T], scores_of: fn(T) -> Lanes) -> Lanes {
-  var best = [0.0; batches.width]
+  var best = batches.zeros
   for feature in features {
     scores = scores_of(feature)
     for lane in 0..batches.width { best[lane] = batches.larger(best[lane], scores[lane]) }

@@ -93,18 +93,20 @@ test "one site is shuffled just as the whole trial is" (groups: List<Group>, see
 
 // Columns aren't merged here, and each site's allocation is read from the whole trial's.
 fn plain_bests(columns: [Column], sites: [Site], allocation: Allocation) -> Bests {
-  var bests = Bests { whole_trial: 0.0, within_sites: 0.0 }
+  var bests = Bests { whole_trial: 0.0, within_sites: 0.0, pooled: 0.0 }
   for column in columns {
     views = by_site.views(column, sites, allocation)
-    score = by_site.score(views, sites.map(site => allocation.among(site.kits)))
+    score = by_site.score(views)
     bests.within_sites = max(bests.within_sites, score)
+    together = Pool(views, sites).strongest_split(Batch.of(allocation))
+    bests.pooled = max(bests.pooled, together.strength)
     bests.whole_trial = max(bests.whole_trial, splits.strongest_split(column, allocation).strength)
   }
 
   bests
 }
 
-test "with several sites, every shuffle and feature is ranked in both ways" (
+test "with several sites, every shuffle and feature is ranked in every way" (
   rows: Rows,
   seed: Int,
 ) {

@@ -1,0 +1,127 @@
+import ./assignments { Group }
+import ./splits { Allocation, Column }
+
+type Level = u8 where it <= 4
+type SiteNumber = u8 where it <= 2
+data Row { group: Group, site: SiteNumber, level: Level? }
+type Rows = List<Row> where it.size <= 16
+
+fn kits_where(rows: [Row], test: fn(Row) -> Bool) -> List<Size> {
+  List.filled_by(rows.size, kit => Size(kit)).filter(kit => test(rows[kit]))
+}
+
+fn levels_of(rows: [Row]) -> List<Level> {
+  Set.of(rows.filter_map(row => row.level)).keys().sorted()
+}
+
+fn allocation_of(rows: [Row]) -> Allocation { Allocation(rows.map(row => row.group)) }
+
+fn pool_of(rows: [Row]) -> Pool {
+  holders = levels_of(rows).map(level => kits_where(rows, row => row.level == level))
+  sites =
+    [0, 1, 2].map(site => Site { name: "{site}", kits: kits_where(rows, row => row.site == site) })
+
+  Pool(by_site.views(Column(holders, rows.size), sites, allocation_of(rows)), sites)
+}
+
+// The rows of each site that has both groups and more than one value.
+fn judged_sites(rows: [Row]) -> List<List<Row>> {
+  rows.group_by(row => row.site).values().filter(own => {
+    Set.of(own.map(row => row.group)).size == 2 and Set.of(own.map(row => row.level)).size > 1
+  })
+}
+
+fn Row.is_in(self, low: Level, high: Level) -> Bool {
+  @level is some(level) and low <= level <= high
+}
+
+fn lean_of(sites: [List<Row>], low: Level, high: Level) -> F64 {
+  sites.sum(own => {
+    picked = own.filter(row => row.is_in(low, high))
+    share = F64(own.count(row => row.group == :first)) / F64(own.size)
+    F64(picked.count(row => row.group == :first)) - share * F64(picked.size)
+  })
+}
+
+fn spread_of(sites: [List<Row>], low: Level, high: Level) -> F64 {
+  sites.sum(own => {
+    picked = own.count(row => row.is_in(low, high))
+    F64(picked * (own.size - picked)) / F64(own.size - 1)
+  })
+}
+
+// The score of this range as README.md defines it, or 0 if it isn't tried.
+fn plain_score(rows: [Row], low: Level, high: Level) -> F64 {
+  sites = judged_sites(rows)
+  judged = sites.flat_map(own => own)
+  levels = levels_of(judged)
+  picked = judged.filter(row => row.is_in(low, high))
+  var spreads = List<F64>()
+  if low == high or low == levels.first() or high == levels.last() {
+    spreads.push(spread_of(sites, low, high))
+  }
+
+  // Only the longest run that ends at a level is tried.
+  before = levels.last_where(level => level < low)
+  is_run = Set.of(picked.map(row => row.group)).size == 1
+  is_longest = judged.any(row => row.level == before and row.group != picked[0].group)
+  if low < high and is_run and (before is none or is_longest) {
+    spreads.push(levels_of(picked).sum(level => spread_of(sites, level, level)))
+  }
+
+  spread = spreads.filter(each => each > 0.0).min() else return 0.0
+  values = Set.of(judged.map(row => row.level)).size
+  max(2.0 * lean_of(sites, low, high).powi(2) / spread - F64(values).ln() / 2.0, 0.0)
+}
+
+fn plain_best(rows: [Row]) -> F64 {
+  levels = levels_of(judged_sites(rows).flat_map(own => own))
+  var best = 0.0
+  for at, low in levels {
+    for high in levels[at..] { best = max(best, plain_score(rows, low, high)) }
+  }
+
+  best
+}
+
+fn is_close(a: F64, b: F64) -> Bool { (a - b).abs() < 1e-9 }
+
+// Moves each site's groups along by this many of its kits.
+fn turned(rows: [Row], by: Size) -> List<Row> {
+  var moved = copy rows
+  for site in 0..3 {
+    kits = kits_where(rows, row => row.site == site)
+    for at, kit in kits { moved[kit].group = rows[kits[(at + by) % kits.size]].group }
+  }
+
+  moved
+}
+
+test "the score in each lane matches brute force" (rows: Rows) {
+  batch = Batch(lane => allocation_of(turned(rows, lane)))
+  for lane, score in pool_of(rows).scores(batch) {
+    expect is_close(score, plain_best(turned(rows, lane)))
+  }
+}
+
+test "the strongest split is one that has that score" (rows: Rows) {
+  (pool, batch) = (pool_of(rows), Batch.of(allocation_of(rows)))
+  strongest = pool.strongest_split(batch)
+  expect strongest.strength == pool.scores(batch)[0]
+  if strongest.strength > 0.0 {
+    :range(low, high) = strongest.split else panic("only ranges are tried")
+    levels = levels_of(rows)
+    expect is_close(plain_score(rows, levels[low], levels[high]), strongest.strength)
+  }
+}
+
+test "a site whose kits all have one value changes no score" (
+  rows: Rows,
+  level: Level?,
+  groups: List<Group>,
+) {
+  usual = rows.filter(row => row.site != 2)
+  more = usual + groups.map(group => Row { group, site: 2, level })
+  expect pool_of(more).scores(Batch.of(allocation_of(more)))
+    == pool_of(usual).scores(Batch.of(allocation_of(usual)))
+}
