@@ -54,6 +54,12 @@ pub spec fn may_precede(a: Finding, b: Finding) -> Bool {
   a.strength > b.strength or (a.strength == b.strength and Int(a.aspect) <= Int(b.aspect))
 }
 
+// The shuffles in which some feature did as well as this one does with the sites pooled.
+spec fn pooled_count(column: Column, sites: [Site], real: Allocation, ranking: Ranking) -> Size {
+  opaque
+  matches_pooled(by_site.views(column, sites, real), sites, Batch.of(real), ranking)
+}
+
 // Returns each feature that separates the groups perfectly, and then each that does so better than
 // chance, in the whole trial, within sites or with the sites pooled.
 pub fn find(
@@ -155,12 +161,8 @@ pub fn find(
       if finding.way() is :pooled {
         not finding.is_perfect
           and luck.ranking is some(ranking)
-          and finding.matching_shuffles == matches_pooled(
-            by_site.views(features[finding.feature].column, sites, real),
-            sites,
-            Batch.of(real),
-            ranking,
-          )
+          and finding.matching_shuffles
+            == pooled_count(features[finding.feature].column, sites, real, ranking)
       }
     }
   }
@@ -170,14 +172,8 @@ pub fn find(
   claim any shuffles.count_matches returned luck {
     every at in 0..features.size {
       if luck.ranking is some(ranking)
-          and 100 * (
-            matches_pooled(
-              by_site.views(features[at].column, sites, real),
-              sites,
-              Batch.of(real),
-              ranking,
-            ) + 1
-          ) <= 5 * (plan.count + 1) {
+          and 100 * (pooled_count(features[at].column, sites, real, ranking) + 1)
+            <= 5 * (plan.count + 1) {
         any finding in result {
           finding.feature == at and (finding.way() is :whole_trial or not finding.could_be_chance)
         }
@@ -209,6 +205,26 @@ pub fn find(
       }
     }
 
+    invariant every kept in found {
+      if kept.way() is :pooled {
+        not kept.is_perfect
+          and kept.feature < features.size
+          and luck.ranking is some(ranking)
+          and kept.matching_shuffles
+            == pooled_count(features[kept.feature].column, sites, real, ranking)
+      }
+    }
+
+    invariant every done in 0..at {
+      if luck.ranking is some(ranking)
+          and 100 * (pooled_count(features[done].column, sites, real, ranking) + 1)
+            <= 5 * (plan.count + 1) {
+        any kept in found {
+          kept.feature == done and (kept.way() is :whole_trial or not kept.could_be_chance)
+        }
+      }
+    }
+
     finding = judge(at, feature, real, luck.counts[at], plan)
     if finding.is_reported() { found.push(finding) }
     if not finding.is_perfect and luck.ranking is some(ranking) {
@@ -217,10 +233,12 @@ pub fn find(
       if at_sites.is_reported() { found.push(at_sites) }
 
       // Pooling is for the leaks that the other two ways can't tell from chance.
+      together = matches_pooled(views, sites, real_batch, ranking)
+      prove together == pooled_count(feature.column, sites, real, ranking)
       if finding.could_be_chance
           and at_sites.could_be_chance
-          and not could_be_chance(matches_pooled(views, sites, real_batch, ranking), plan.count) {
-        found.push(judge_pooled(at, feature, views, real, sites, ranking, plan))
+          and not could_be_chance(together, plan.count) {
+        found.push(pooled_finding(at, feature, views, real, sites, ranking, together, plan))
       }
     }
   }
@@ -314,21 +332,23 @@ fn matches_within(views: [View], ranking: Ranking) -> Size {
   ranking.matches(:within_sites, by_site.score(views))
 }
 
-fn judge_pooled(
+fn pooled_finding(
   at: Size,
   feature: Feature,
   views: [View],
   real: Allocation,
   sites: [Site],
   ranking: Ranking,
+  matching_shuffles: Size,
   plan: shuffles.Plan,
 ) -> Finding {
   claim result.feature == at and result.way() is :pooled and result.strength >= 0.0
-  claim result.matching_shuffles == matches_pooled(views, sites, Batch.of(real), ranking)
+  claim not result.is_perfect and result.matching_shuffles == matching_shuffles
+  claim result.could_be_chance == could_be_chance(matching_shuffles, plan.count)
+  claim result.aspect == feature.aspect or result.aspect == :contents
 
   batch = Batch.of(real)
   strongest = Pool(views, sites).strongest_split(batch)
-  matching_shuffles = ranking.matches(:pooled, strongest.strength)
 
   // Would the finding stand among just the kits that have the file?
   holders = views.map(view => with_readings(sites[view.site], view))
