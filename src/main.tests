@@ -797,3 +797,41 @@ test "nor does a mostly active site with its own language, which doesn't tell" w
       == told_at_sites(200, 26, if gap > 0 { "partial separation" } else { none })
   })
 }
+
+// Lists 64 kits and makes their folders. `fill` is given each kit's number.
+fn make_kits(fill: fn(Int)) {
+  var list = "kit,group\n"
+  for at, group in planned[..32].repeat(2).bytes {
+    list.add("{1001 + at},{if group == 'p' { "placebo" } else { "active" }}\n")
+    io.make_folders("kits/{1001 + at}")
+    fill(1001 + at)
+  }
+
+  write_file("list.csv", list)
+}
+
+test "empty folders get no all-clear, and leave an earlier report alone" with scenarios {
+  (filled, options) = (each(48, 0), each("", "--so-far"))
+  with_tool(() => {
+    make_kits(kit => if kit <= 1000 + filled { deliver(kit, kit, _ => false) })
+    write_file("private.txt", "an earlier report")
+    expect run_command("kits list.csv --shuffles 199 --report private.txt {options}")
+      == refusal("kit {1001 + filled} has no document in its folder")
+    expect read_file("private.txt") == "an earlier report"
+  })
+}
+
+test "an answer that isn't an all-clear stands, though folders are empty" with scenarios {
+  with_tool(() => {
+    make_kits(kit => if planned[(kit - 1001) % 32] == 'p' { deliver(kit, kit, _ => false) })
+    told = run_command("kits list.csv --shuffles 199")
+    expect told.exit_code == 1 and told.stdout.contains("which files are there: perfect separation")
+
+    io.remove_tree("kits")
+    make_kits(_ => {})
+    io.remove("kits/1064")
+    waiting = run_command("kits list.csv --shuffles 199 --so-far --report private.txt")
+    expect waiting.exit_code == 2 and waiting.stdout.contains("Nothing tells so far.")
+    expect waiting.stderr == "" and read_file("private.txt") is not none
+  })
+}
