@@ -194,6 +194,13 @@ spec fn calls_perfect_either_way(text: [u8], aspect: Aspect) -> Bool {
   calls_perfect(text, aspect, false) or calls_perfect(text, aspect, true)
 }
 
+// Each kit's folder holds something, at some depth, that isn't a folder.
+spec fn are_filled(kits: [survey.Kit]) -> Bool {
+  every kit in kits {
+    any entry in kit.entries { entry.kind is not :folder }
+  }
+}
+
 fn check(options: Options) -> Outcome {
   // Whoever runs it is told of any measured feature that gives the groups away.
   claim if succeeds {
@@ -301,6 +308,24 @@ fn check(options: Options) -> Outcome {
           and (result == :all_clear) == (found.is_empty() and list.to_come.is_empty())
       }
     }
+  }
+
+  // There's no all-clear while a kit's folder holds no document, in the exit code or in either
+  // text.
+  claim if succeeds and result == :all_clear {
+    any survey.read_kits returned kits { are_filled(kits) }
+  }
+
+  claim before summary.text(summarized, counts, _) {
+    not summarized.is_empty()
+      or counts.to_come > 0
+      or any survey.read_kits returned kits { are_filled(kits) }
+  }
+
+  claim before report.text(reported, _, named, _) {
+    not reported.is_empty()
+      or not named.to_come.is_empty()
+      or any survey.read_kits returned kits { are_filled(kits) }
   }
 
   // Without --so-far, it can only end in those two ways, or fail.
