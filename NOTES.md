@@ -6,9 +6,6 @@
   Read strictly, it makes `label-*-v1.txt` and `label-*-v01.txt` two documents, and adds "which
   files are there" to an answer that the ticket gives as just "name lengths". So there it doesn't
   apply. README.md gives the cost, under "Which files are compared".
-- With `--so-far`, what should the exit code be if nothing tells and kits are still to come? The
-  ticket doesn't say, and rule 5 forbids an all-clear. So it's 2, as for any unfinished check, and
-  both texts say that it isn't an all-clear. Would a code of its own suit your scripts better?
 
 ## Rules that must always hold
 
@@ -30,6 +27,7 @@
    option changes nothing.
 10. Which files are compared never depends on the groups.
 11. With or without `--site`, about one harmless trial in 20, at most, gets a finding with no note.
+12. I never get an all-clear while a kit's folder holds no document.
 
 ## Other rules that a user would notice
 
@@ -74,6 +72,8 @@
   is. A private file at either place is refused.
 - The report can't be the list, a link or the file that the summary is redirected to.
 - If a check stops before the kits are judged, an earlier report is left as it was.
+- A link, a pipe or an empty file is a document, so its kit's folder isn't empty. If several kits
+  have no document, the error names the first, in the order of the names' bytes.
 
 With `--site`:
 - The check stops if that column is missing, a cell in it is empty, or no site has both groups.
@@ -103,5 +103,6 @@ With `--so-far`:
 - The findings are those of a list that has only the arrived kits' rows. But every row is checked.
 - The check stops unless both groups have arrived, and with `--site`, both at some one site. The
   message doesn't say which group is lacking.
+- While kits are still to come there's no all-clear, so an empty folder doesn't stop the check.
 - The summary only counts the kits that are still to come. The report names them on the next line,
   in the order of the names' bytes.

@@ -30,6 +30,9 @@ Build it with `stet release -o out/folder-tell`.
 - The seed is 1 and there are 10,000 shuffles, unless you choose others.
 - The exit code is 0 if nothing tells, 1 if something does, and 2 if the check couldn't be finished.
   It's also 2 if nothing tells so far, but kits are still to come.
+- If the answer would be an all-clear, but some kit's folder holds no document at any depth, the
+  check stops with exit code 2 and names one such kit. It prints no summary, and leaves any earlier
+  report as it was.
 
 In this trial, the placebo's labels are one byte longer:
 
@@ -239,8 +242,11 @@ that's measured in each kit, such as the label's size. These limits apply to eve
 - Only tested: that it makes that many shuffles from that seed, and that the order of the rows, the
   order in which files were made, a copy of the tree and the number of cores make no difference.
 
-**There's no all-clear if a kit was left out or couldn't be read.**
+**There's no all-clear if a kit was left out, couldn't be read or is empty.**
 - Proved: the exit code is 0 only if the check finished, found nothing and has no kit still to come.
+- Proved: it's 0 only if something other than a folder was read in every kit. If a kit has no such
+  thing, and nothing tells or is still to come, no summary is printed and no report is saved. An
+  empty folder stops no other answer.
 - Proved: a listed kit is still to come just if you gave `--so-far` and its name wasn't in `KITS`.
   Every other listed kit is read from its own folder, and keeps its group.
 - Proved: the check stops if the system reports a failure to read any part of a kit, or if `KITS`

@@ -86,6 +86,8 @@ pub fn find(
       }
   }
 
+  claim every finding in result { finding.way() is not :pooled or not finding.is_perfect }
+
   // With several sites, so is every feature that's perfect at each site where it varies.
   claim every at in 0..features.size {
     if sites.size > 1 and by_site.is_perfect_in(by_site.views(features[at].column, sites, real)) {
@@ -155,12 +157,11 @@ pub fn find(
     }
   }
 
-  // A pooled finding is partial, and has its own feature's count.
+  // A pooled finding has its own feature's count.
   claim any shuffles.count_matches returned luck {
     every finding in result {
       if finding.way() is :pooled {
-        not finding.is_perfect
-          and luck.ranking is some(ranking)
+        luck.ranking is some(ranking)
           and finding.matching_shuffles
             == pooled_count(features[finding.feature].column, sites, real, ranking)
       }

@@ -194,13 +194,6 @@ spec fn calls_perfect_either_way(text: [u8], aspect: Aspect) -> Bool {
   calls_perfect(text, aspect, false) or calls_perfect(text, aspect, true)
 }
 
-// Each kit's folder holds something, at some depth, that isn't a folder.
-spec fn are_filled(kits: [survey.Kit]) -> Bool {
-  every kit in kits {
-    any entry in kit.entries { entry.kind is not :folder }
-  }
-}
-
 fn check(options: Options) -> Outcome {
   // Whoever runs it is told of any measured feature that gives the groups away.
   claim if succeeds {
@@ -300,7 +293,7 @@ fn check(options: Options) -> Outcome {
   claim never uses Stdout except [io.write_stdout]
   claim never uses Log
 
-  // It gives an all-clear just if nothing was found and no kit is still to come.
+  // If it finishes, it gives an all-clear just if nothing was found and no kit is still to come.
   claim if succeeds {
     any findings.find returned found {
       any assignments.parse returned list {
@@ -313,19 +306,25 @@ fn check(options: Options) -> Outcome {
   // There's no all-clear while a kit's folder holds no document, in the exit code or in either
   // text.
   claim if succeeds and result == :all_clear {
-    any survey.read_kits returned kits { are_filled(kits) }
+    any survey.read_kits returned kits { survey.are_filled(kits) }
   }
 
   claim before summary.text(summarized, counts, _) {
     not summarized.is_empty()
       or counts.to_come > 0
-      or any survey.read_kits returned kits { are_filled(kits) }
+      or any survey.read_kits returned kits { survey.are_filled(kits) }
   }
 
   claim before report.text(reported, _, named, _) {
     not reported.is_empty()
       or not named.to_come.is_empty()
-      or any survey.read_kits returned kits { are_filled(kits) }
+      or any survey.read_kits returned kits { survey.are_filled(kits) }
+  }
+
+  // An empty folder stops only what would have been an all-clear.
+  claim before survey.check_filled(_) {
+    (any findings.find returned found { found.is_empty() })
+      and any assignments.parse returned list { list.to_come.is_empty() }
   }
 
   // Without --so-far, it can only end in those two ways, or fail.
@@ -371,6 +370,7 @@ fn check(options: Options) -> Outcome {
   measured = features.measure(kits)
   plan = shuffles.Plan { seed: options.seed, count: options.shuffles }
   found = findings.find(measured.features, Allocation(list.groups), list.sites, plan)
+  if found.is_empty() and list.to_come.is_empty() { survey.check_filled(kits) }
   if options.report is some(file) {
     io.save_private(file.path(), report.text(found, measured, list, plan))
   }

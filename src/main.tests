@@ -835,3 +835,26 @@ test "an answer that isn't an all-clear stands, though folders are empty" with s
     expect waiting.stderr == "" and read_file("private.txt") is not none
   })
 }
+
+test "folders inside a kit aren't documents, but a link or an empty file at any depth is"
+    with scenarios {
+  deepest = each<system.FileKind>(:folder, :link, :file)
+  with_tool(() => {
+    make_kits(kit => {
+      io.make_folders("kits/{kit}/docs/en")
+      path: Path = "kits/{kit}/docs/en/label"
+      match deepest {
+        :link => file_details.make_symlink("nowhere", path)
+        :file => io.save(path, "")
+        else => io.make_folders(path)
+      }
+    })
+
+    expect run_command("kits list.csv --shuffles 199")
+      == if deepest is :folder {
+        refusal("kit 1001 has no document in its folder")
+      } else {
+        all_clear("Checked 64 kits against 199 shuffled assignments (seed 1).")
+      }
+  })
+}

@@ -24,13 +24,14 @@ pub data Entry {
 // The kit's folder comes first, and the rest are in order of their names.
 pub data Kit { entries: List<Entry> }
 
-pub type Mismatch = no_folder(kit: Text) | not_listed(name: Text)
+pub type Mismatch = no_folder(kit: Text) | not_listed(name: Text) | no_document(kit: Text)
 
 Mismatch is Shown {
   fn text(self) -> LogLine {
     match self {
       :no_folder(kit) => "kit {kit} is in the list, but has no folder"
       :not_listed(name) => "{name} isn't in the list. If it's not a kit, name it with --ignore"
+      :no_document(kit) => "kit {kit} has no document in its folder"
     }
   }
 }
@@ -97,6 +98,24 @@ fn check_names(found: [Text], listed: [Text], ignored: [Text]) {
   listed_set = Set.of(listed)
   for name in found {
     if not listed_set.has(name) and not ignored.has(name) { fail Mismatch.not_listed(name) }
+  }
+}
+
+// Each kit's folder holds something, at some depth, that isn't a folder.
+pub spec fn are_filled(kits: [Kit]) -> Bool {
+  every kit in kits {
+    any entry in kit.entries { entry.kind is not :folder }
+  }
+}
+
+// A printer may make the folders before it fills them.
+pub fn check_filled(kits: [Kit]) {
+  claim succeeds == are_filled(kits)
+
+  for kit in kits {
+    if kit.entries.all(entry => entry.kind is :folder) {
+      fail Mismatch.no_document(kit.entries[0].name)
+    }
   }
 }
 
