@@ -858,3 +858,17 @@ test "folders inside a kit aren't documents, but a link or an empty file at any 
       }
   })
 }
+
+test "a mark between en dashes is noticed, as it is between hyphens" with scenarios {
+  joiner = each("-", "–", "\u{a0}", "＿")
+  with_tool(() => {
+    write_plan(24)
+    for at in 0..24 {
+      mark = if is_planned_placebo(1001 + at) { "P" } else { "A" }
+      name = ["label", code_of(at), mark, code_of(7 * at + 3)].join(joiner)
+      write_file("kits/{1001 + at}/{name}.txt", "label\n")
+    }
+
+    expect run_command("kits list.csv") == names_tell(24, "perfect")
+  })
+}
