@@ -231,7 +231,25 @@ type Words = List<Word> where it.size <= 3
 type Ragged = neither | start | end
 type Mark = own_word | starts_code | ends_code
 type Marked = file_name | folder_name | link_target
-data Template { before: Words, mark: Mark, after: Words, ragged: Ragged, marked: Marked }
+
+table Joiner  | text: Str {
+  hyphen      | "-"
+  en_dash     | "–"
+  bar         | "―"
+  no_break    | "\u{a0}"
+  ideographic | "\u{3000}"
+  wide_line   | "＿"
+  wide_stop   | "．"
+}
+
+data Template {
+  before: Words,
+  mark: Mark,
+  after: Words,
+  joiner: Joiner,
+  ragged: Ragged,
+  marked: Marked,
+}
 
 fn Template.entry(self, serial: Size, letter: Str) -> Entry {
   code = ["Qx7", "4mB", "kk2", "Z0a", "b9T", "é3w"][serial]
@@ -248,7 +266,7 @@ fn Template.entry(self, serial: Size, letter: Str) -> Entry {
   ragged = "{code}_".repeat(serial % 3)
   start = if @ragged is :start { ragged } else { "" }
   end = if @ragged is :end { ragged } else { "" }
-  text = "{start}{words.join("-")} {end}"
+  text = "{start}{words.join(@joiner.text)} {end}"
   match @marked {
     :file_name => samples.file("{text}.pdf")
     :folder_name => samples.file("{text}/label.pdf")
