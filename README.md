@@ -88,6 +88,12 @@ The rule has these limits:
   which is `customs-QXK.pdf` in some and `notice-BTM.pdf` in others, they're one document whose name
   varies.
 
+In names and link targets, **words** are parted by anything in ASCII but letters and digits, by the
+full-width forms of ASCII's punctuation, such as `＿`, by the dashes U+2010 to U+2015, and by
+Unicode's white space, such as a no-break space. Every other character stays in its word. That goes
+for letters of any alphabet, but also for `·`, `、`, `−` (the minus sign) and the zero-width space, so
+a mark between two of those can be missed.
+
 ## Checking within sites
 
 With `--site COLUMN`, every kit needs a site, and some site must have both groups. The shuffles stay

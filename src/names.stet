@@ -52,8 +52,16 @@ pub fn numbers(name: Str) -> List<Text> {
 expect numbers("label-0040-v00.2") == ["40", "0", "2"]
 expect numbers("label").is_empty()
 
+// The full-width forms of ASCII, from ! to ~, are this far above it.
+const full_width_offset = 0xfee0
+
 fn is_separator(char: Char) -> Bool {
-  Int(char) < 128 and char is not 'a'..='z' | 'A'..='Z' | '0'..='9'
+  code = if char is '！'..='～' { Int(char) - full_width_offset } else { Int(char) }
+  if u8.of(code) is some(byte) and byte < 128 {
+    return not byte.is_letter() and not byte.is_digit()
+  }
+
+  char.is_space() or char is '\u{2010}'..='\u{2015}'
 }
 
 // Returns where each word starts and ends. Words lie between the spaces and the punctuation.
