@@ -872,3 +872,31 @@ test "a mark between en dashes is noticed, as it is between hyphens" with scenar
     expect run_command("kits list.csv") == names_tell(24, "perfect")
   })
 }
+
+test "v01 doesn't pass for v1, though the kits' numbers differ in length too" with scenarios {
+  with_tool(() => {
+    var list = "kit,group\n"
+    for at, group in planned[..24].bytes {
+      (name, version) = if group == 'p' { ("placebo", "v01") } else { ("active", "v1") }
+      list.add("{88 + at},{name}\n")
+      write_file("kits/{88 + at}/label-{88 + at}-{version}.txt", "label\n")
+    }
+
+    write_file("list.csv", list)
+    expect run_command("kits list.csv") == CommandResult {
+      exit_code: 1,
+      stdout: """
+        Does the Folder Tell: shareable summary
+        Checked 24 kits against 10,000 shuffled assignments (seed 1).
+
+        What separates the groups, strongest first:
+
+        1. name lengths: perfect separation
+           Use one naming template, with numbers padded to one width.
+
+        Not examined: what the documents say, and the files that links lead to.
+
+        """,
+    }
+  })
+}
