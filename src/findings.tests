@@ -266,8 +266,11 @@ fn Template.entry(self, serial: Size, letter: Str) -> Entry {
   ragged = "{code}_".repeat(serial % 3)
   start = if @ragged is :start { ragged } else { "" }
   end = if @ragged is :end { ragged } else { "" }
-  text = "{start}{words.join(@joiner.text)} {end}"
-  match @marked {
+  @marked.entry("{start}{words.join(@joiner.text)} {end}")
+}
+
+fn Marked.entry(self, text: Str) -> Entry {
+  match self {
     :file_name => samples.file("{text}.pdf")
     :folder_name => samples.file("{text}/label.pdf")
     :link_target => Entry { ..samples.file("label.pdf"), kind: :link, target: "../{text}" }
@@ -321,6 +324,22 @@ test "odd and even tell, wherever the number is in a kit's name and however long
 
   expect found_in(kits, 19).any(finding => finding.is_perfect and finding.aspect == :name)
     == (first % 2 != second % 2)
+}
+
+// Each serial is used once in each group, with the same number, so only a leading zero can tell.
+test "how many digits a number has tells, wherever it is in a name or a link's target" (
+  name: KitName,
+  marked: Marked?,
+) {
+  more_zeros = each<u8>(1, 0)
+  kits = List.filled_by(12, kit => {
+    text = KitName { ..name, zeros: if kit % 2 == 0 { more_zeros } else { 0 } }.spell(kit / 2, 1)
+    if marked is some(place) { samples.kit([place.entry(text)]) } else { samples.kit([], text) }
+  })
+
+  aspect = if marked == :link_target { Aspect.link_target } else { Aspect.name_length }
+  expect found_in(kits, 19).any(finding => finding.is_perfect and finding.aspect == aspect)
+    == (more_zeros > 0)
 }
 
 type Second = u8 where it <= 2
