@@ -54,7 +54,9 @@
   tells. So does whether each number in that name is odd or even. The numbers are matched by their
   place from the start, and also from the end if some names have more of them than others.
 - A kit has to be a real folder. One that's a link or an archive stops the check.
-- A name's length is counted in characters.
+- A name's length is counted in characters. The count of digits in each of its numbers is a length
+  too. A number is matched by its place from the start, and for that count also from the end, if
+  some names have more numbers than others.
 - A perfect separation gives exit code 1 even if chance could explain it.
 - Perfect findings rank first. Then the whole trial's come before those within sites, and pooled
   ones come last. Among those, the stronger come first. A split by value is marked down for how many

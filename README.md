@@ -2,9 +2,9 @@
 
 In a blinded trial, the study sites mustn't be able to tell which kits are the placebo.
 `folder-tell` checks whether the kits' document folders give that away. It surveys names and their
-lengths, odd and even kit numbers, folders, sizes, modes, owners, time order, link targets and hard
-links, tests simple splits of each against shuffled assignments, and says what to make uniform. It
-runs on Linux.
+lengths, how many digits each number has, odd and even kit numbers, folders, sizes, modes, owners,
+time order, link targets and hard links, tests simple splits of each against shuffled assignments,
+and says what to make uniform. It runs on Linux.
 
 ## Running it
 

@@ -240,11 +240,37 @@ fn Features.add_texts(
   @add(aspect, "pattern of the {title}", patterns, pattern => :text(try pattern))
 
   numbers = texts.map(text => Subject { kit: text.kit, item: names.numbers(text.item else "") })
+  is_ragged = numbers.any(each => each.item.size != numbers[0].item.size)
   for at in 0..(numbers.map(each => each.item.size).max() else 0) {
-    @add(aspect, "number {at + 1} in the {title}", numbers, all => :digits(try all.get(at)))
+    @add(aspect, "number {at + 1} in the {title}", numbers, all => {
+      :digits(names.without_leading_zeros(try all.get(at)))
+    })
+
+    @add_digit_count(length_aspect, "number {at + 1} in the {title}", numbers, all => all.get(at))
+    if is_ragged {
+      @add_digit_count(
+        length_aspect,
+        "number {at + 1} from the end of the {title}",
+        numbers,
+        all => { all.get(all.size - 1 - at) },
+      )
+    }
   }
 
   if patterns.any(pattern => pattern.item != patterns[0].item) { @add_words(aspect, title, texts) }
+}
+
+// Only this tells v01 from v1, if other numbers blur the length of the whole name. Where the counts
+// are all alike, it would just repeat which kits have the number.
+fn Features.add_digit_count(
+  edit self,
+  aspect: Aspect,
+  title: Str,
+  numbers: [Subject<List<Text>>],
+  pick: fn([Text]) -> Text?,
+) {
+  counts = numbers.filter_map(each => Subject { kit: each.kit, item: (try pick(each.item)).size })
+  @add(aspect, "count of digits in {title}", counts, count => :amount(count))
 }
 
 // A code with letters in it, such as a hash, makes every pattern different. That would hide a mark

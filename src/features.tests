@@ -298,3 +298,14 @@ test "documents that only a word matches can't take the others over the limit on
   expect measure(kits).paired == :some_pairs
   expect compared_pairs(kits) == [`time: time of "one" compared with "two": newer older`]
 }
+
+test "digits are counted only where their counts differ" {
+  expect measured([kit([file("a-01-7")]), kit([file("a-1-70")])])
+      .filter(line => line.contains("digits"))
+    == [
+      `name_length: count of digits in number 1 in the name of "a-#-#": 2 1`,
+      `name_length: count of digits in number 2 in the name of "a-#-#": 1 2`,
+    ]
+
+  expect not changes(file("1")).any(line => line.contains("digits"))
+}

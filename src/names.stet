@@ -34,12 +34,11 @@ pub fn folder(path: Str) -> Text {
 expect folder("docs/v1/label.pdf") == "docs/v1"
 expect folder("label.pdf") == ""
 
-// Returns each run of digits without its leading zeros. They stay text, since they can be any size.
+// Returns each run of digits as it's written. They stay text, since they can be any size.
 pub fn numbers(name: Str) -> List<Text> {
   var found = List<Text>(), digits = ""
   for char in "{name} ".chars {
     if char.is_digit() {
-      if digits == "0" { digits.clear() }
       digits.push_char(char)
     } else if not digits.is_empty() {
       found.push(replace(edit digits, ""))
@@ -49,8 +48,14 @@ pub fn numbers(name: Str) -> List<Text> {
   found
 }
 
-expect numbers("label-0040-v00.2") == ["40", "0", "2"]
+expect numbers("label-0040-v00.2") == ["0040", "00", "2"]
 expect numbers("label").is_empty()
+
+pub fn without_leading_zeros(digits: Str) -> Str {
+  digits[digits.bytes.find_where(digit => digit != '0') else digits.size - 1..]
+}
+
+expect ["0040", "00", "2"].map(digits => without_leading_zeros(digits)) == ["40", "0", "2"]
 
 // The full-width forms of ASCII, from ! to ~, are this far above it.
 const full_width_offset = 0xfee0
