@@ -162,9 +162,10 @@ pub fn score(views: [View]) -> F64 {
 // Gives the score in each lane. `at_sites` has a batch for every site.
 pub fn scores(views: [View], at_sites: [Batch]) -> Lanes {
   strengths = views.map(view => batches.top_strengths(view.column, at_sites[view.site]))
-  var all = batches.zeros
+  var all = batches.zeros, log_picks = List<F64>()
   for lane in 0..batches.width {
-    all[lane] = combine(List.filled_by(views.size, at => views[at].surprise(strengths[at][lane])))
+    surprises = List.filled_by(views.size, at => views[at].surprise(strengths[at][lane]))
+    all[lane] = combine_with(surprises, edit log_picks)
   }
 
   all
@@ -175,13 +176,25 @@ pub fn scores(views: [View], at_sites: [Batch]) -> Lanes {
 fn combine(take surprises: List<F64>) -> F64 {
   claim result >= 0.0
 
+  var log_picks = List<F64>()
+  combine_with(surprises, edit log_picks)
+}
+
+// `log_picks` keeps the logarithm of the number of ways to pick one site, two and so on, for the
+// next call with as many sites.
+fn combine_with(take surprises: List<F64>, edit log_picks: List<F64>) -> F64 {
+  claim result >= 0.0
+
   site_count = surprises.size
   surprises.retain(surprise => surprise > 0.0)
   surprises.sort_by(surprise => -surprise)
-  var best = 0.0, log_picks = 0.0
+  var best = 0.0
   for at, least in surprises {
-    log_picks += log_next_choice(site_count, at)
-    together = F64(at + 1) * least - log_picks
+    if at == log_picks.size {
+      log_picks.push((log_picks.last() else 0.0) + log_next_choice(site_count, at))
+    }
+
+    together = F64(at + 1) * least - log_picks[at]
     if together > best { best = together }
   }
 

@@ -1,4 +1,5 @@
 // Decides which features are reported, and in what order.
+import parallel
 import ./aspects { Aspect }
 import ./assignments { Site }
 import ./batches { Batch }
@@ -194,6 +195,13 @@ pub fn find(
 
   luck = shuffles.count_matches(features.map(feature => feature.column), real, sites, plan)
   real_batch = Batch.of(real)
+
+  // Matching by word can make many small features, so all the cores sift them first.
+  stands_out = parallel.filled_by(features.size, at => {
+    luck.ranking is some(ranking)
+      and stands_out_at_sites(features[at].column, sites, real, real_batch, ranking, plan)
+  })
+
   var found = List<Finding>()
   for at, feature in features {
     invariant every done in 0..at {
@@ -228,7 +236,7 @@ pub fn find(
 
     finding = judge(at, feature, real, luck.counts[at], plan)
     if finding.is_reported() { found.push(finding) }
-    if not finding.is_perfect and luck.ranking is some(ranking) {
+    if not finding.is_perfect and stands_out[at] and luck.ranking is some(ranking) {
       views = by_site.views(feature.column, sites, real)
       at_sites = judge_within_sites(at, feature, views, real, sites, ranking, plan)
       if at_sites.is_reported() { found.push(at_sites) }
@@ -290,6 +298,34 @@ fn judge(
     matching_shuffles,
     could_be_chance: could_be_chance(matching_shuffles, plan.count),
   }
+}
+
+// Whether the feature is perfect within sites, or beats chance within sites or pooled.
+fn stands_out_at_sites(
+  column: Column,
+  sites: [Site],
+  real: Allocation,
+  real_batch: Batch,
+  ranking: Ranking,
+  plan: shuffles.Plan,
+) -> Bool {
+  claim result
+    == (by_site.is_perfect_in(by_site.views(column, sites, real))
+      or not could_be_chance(
+        matches_within(by_site.views(column, sites, real), ranking),
+        plan.count,
+      )
+      or not could_be_chance(
+        matches_pooled(by_site.views(column, sites, real), sites, real_batch, ranking),
+        plan.count,
+      ))
+
+  views = by_site.views(column, sites, real)
+  is_perfect =
+    not views.is_empty() and views.all(view => verdict_on(view.column, view.real).is_perfect)
+  is_perfect
+    or not could_be_chance(matches_within(views, ranking), plan.count)
+    or not could_be_chance(matches_pooled(views, sites, real_batch, ranking), plan.count)
 }
 
 fn judge_within_sites(
