@@ -49,7 +49,7 @@ pub simd fn top_strengths(column: Column, batch: Batch) -> Lanes {
   read_firsts = if missing > 0.0 { batch.firsts_among(readings) } else { [everyone.1; width] }
 
   var best = zeros, mixed = zeros, below_firsts = zeros, below = 0.0
-  var run = zeros, run_firsts = zeros
+  var first_run = zeros, second_run = zeros, longest_first = zeros, longest_second = zeros
   for sharing in readings.chunks_by(reading => reading.level) {
     (value, value_firsts) = (F64(sharing.size), batch.firsts_among(sharing))
 
@@ -61,17 +61,29 @@ pub simd fn top_strengths(column: Column, batch: Batch) -> Lanes {
       }
     }
 
+    // A value that only one kit has is part of a run.
+    if value > 1.0 {
+      for lane in 0..width {
+        mixed[lane] += mixed_pairs(value, value_firsts[lane])
+        best[lane] = larger(best[lane], strength(value, value_firsts[lane], everyone))
+      }
+    }
+
     below += value
     for lane in 0..width {
-      (longer, longer_firsts) = (run[lane] + value, run_firsts[lane] + value_firsts[lane])
-      is_broken = mixed_pairs(longer, longer_firsts) > 0.0
-      run[lane] = if is_broken { value } else { longer }
-      run_firsts[lane] = if is_broken { value_firsts[lane] } else { longer_firsts }
+      first_run[lane] = if value_firsts[lane] == value { first_run[lane] + value } else { 0.0 }
+      second_run[lane] = if value_firsts[lane] == 0.0 { second_run[lane] + value } else { 0.0 }
+      longest_first[lane] = larger(longest_first[lane], first_run[lane])
+      longest_second[lane] = larger(longest_second[lane], second_run[lane])
       below_firsts[lane] += value_firsts[lane]
-      mixed[lane] += mixed_pairs(value, value_firsts[lane])
-      best[lane] = larger(best[lane], strength(run[lane], run_firsts[lane], everyone))
       best[lane] = larger(best[lane], strength(below, below_firsts[lane], everyone))
     }
+  }
+
+  // Of one group's runs, the longest is the strongest.
+  for lane in 0..width {
+    best[lane] = larger(best[lane], strength(longest_first[lane], longest_first[lane], everyone))
+    best[lane] = larger(best[lane], strength(longest_second[lane], 0.0, everyone))
   }
 
   if column.has_repeats {
