@@ -45,6 +45,7 @@ pub fn slots(kits: [Kit]) -> List<Slot> {
   }
 
   // If every kit has just one label, then label-*-v1 and label-*-v01 aren't two documents.
+  if settled.size == all.size { return found }
   titles = Set.of(found.map(slot => slot.title))
   for slot in line_up_by_word(kits, all) {
     if seen.has(slot.members) or slot.members.all(member => settled.has(member)) { continue }
@@ -75,7 +76,7 @@ fn line_up(kits: [Kit], members: [Member], way: Match) -> List<Slot> {
 }
 
 // A path with one word left out. Folders are kept apart, so that one can't spoil a match of files.
-data Template { before: Text, after: Text, is_folder: Bool }
+data Template { before: Str, after: Str, is_folder: Bool }
 
 // Matches the entries that fit a template, unless some kit has two that do.
 fn line_up_by_word(kits: [Kit], members: [Member]) -> List<Slot> {
