@@ -67,8 +67,8 @@ explain this" means that in more than 5% of the shuffles, some feature was as st
 harmless trial in 20 gets a finding with no such note, and very small trials often get one with it.
 
 Mend the findings from the top and check again, since one cause often shows in several features.
-On four cores, 10,000 kits with random sizes and times take about 20 seconds with 10 files each, and
-about a minute with 20.
+On four cores, 10,000 kits with random sizes and times take about 2 seconds with 10 files each, and
+about 4 with 20. Codes or hashes in the names can make that up to four times as long.
 
 ## Which files are compared
 
@@ -145,8 +145,9 @@ is as good as the finding's. Equal ranks in different ways go by how far each is
 So all features, all sites and all three ways share the one allowance: about one harmless trial in
 20, at most, gets a finding with no note.
 
-With 10,000 kits at 200 sites, the check usually takes about twice as long as without `--site`, and
-up to about three times. slow/site_speed.py measures that.
+With 10,000 kits at 200 sites, the check usually takes up to about three times as long as without
+`--site`. slow/site_speed.py measures that. If the names hold short codes that many kits share, it
+can take five times as long, or about half a minute.
 
 ## Checking a batch at a time
 
@@ -201,8 +202,8 @@ The program reads the text of the kits' links, and follows none of them. So thes
 **The proofs cover how features are judged, and not how they're found.** A feature is one thing
 that's measured in each kit, such as the label's size. These limits apply to every rule below:
 - Matching files across kits and measuring them are only tested. **A leak can get an all-clear** if
-  no feature measures it, or if the wrong files are matched. "What an all-clear leaves out" and
-  REVIEWS.md list the known cases.
+  no feature measures it, or if the wrong files are matched. "Which files are compared", "What an
+  all-clear leaves out" and REVIEWS.md list the known cases.
 - Reading the list's CSV is only tested. So is reaching every file in a kit, and reading its size,
   mode, owner, time and target.
 - The proofs are about checks that finish. That a good list and tree are accepted is only tested.
@@ -224,15 +225,23 @@ that's measured in each kit, such as the label's size. These limits apply to eve
 
 **You're told when chance could explain a finding.**
 - Proved: a finding is marked as possible chance just when the count of shuffles that did as well is
-  over the 5% limit. A partial separation is reported just when its count is within that limit.
+  over the 5% limit. A partial separation is reported just when its count is within that limit,
+  except that a pooled one is left out if its feature has another finding with no note, or is
+  perfect in the whole trial.
 - Proved: the report gives the note on chance to just the marked findings. The summary shows the
   first finding of each kind, with the note if it's marked. It also shows a later one, unless an
   earlier one of that kind is at least as bad.
-- Proved: the report numbers perfect findings first, then the whole trial's, then the stronger ones.
+- Proved: the report numbers perfect findings first. Then it goes by the way of judging (the whole
+  trial, within sites, pooled), and then by strength.
 - Proved: a shuffle keeps the sizes of the groups. With `--site`, each site's shuffle does.
 - Only tested: the count itself, and so the rate of one false alarm in 20. That includes the
-  strengths, the fairness of the shuffles, and how the sites are combined.
+  strengths, the fairness of the shuffles, and how the sites are combined and pooled. So it's only
+  tested that a lopsided site doesn't drown out a leak.
 - Only tested: the order of the summary's entries, and that it has no others.
+
+**Which files are compared never depends on the groups.**
+- Proved: files are matched and measured from the surveyed folders alone, without the list.
+- Only tested: that the kits are taken in the order of their names, and not of the list's rows.
 
 **The summary shows no assignment, value or site.**
 - Proved: a check prints the summary once, and nothing else. It's written from these alone:
@@ -251,8 +260,8 @@ that's measured in each kit, such as the label's size. These limits apply to eve
 **There's no all-clear if a kit was left out, couldn't be read or is empty.**
 - Proved: the exit code is 0 only if the check finished, found nothing and has no kit still to come.
 - Proved: it's 0 only if something other than a folder was read in every kit. If a kit has no such
-  thing, and nothing tells or is still to come, no summary is printed and no report is saved. An
-  empty folder stops no other answer.
+  thing, and nothing tells or is still to come, no summary is printed and no report is saved. For
+  any other answer, the folders aren't checked for that.
 - Proved: a listed kit is still to come just if you gave `--so-far` and its name wasn't in `KITS`.
   Every other listed kit is read from its own folder, and keeps its group.
 - Proved: the check stops if the system reports a failure to read any part of a kit, or if `KITS`
@@ -270,10 +279,12 @@ out of the kits" for what can go unnoticed.
 - Only tested: that the report is saved whole or not at all, and that only you can read it. On a
   disk that ignores modes, such as FAT or many network shares, others may be able to.
 
-The tests compare the splits with brute force and the count of shuffles with a plain loop, count
-false alarms on noise, and check that two templates for a kit are told apart just if their listings
-differ. They hide marks among codes in names and odd numbers in kits' names, change the order of a
-kit's times or of two documents among others, and spell the private files' paths in many ways. They
-plant every kind of leak on a simulated disk, and most kinds on a real one. Among random sizes and
-times, they catch a leak at five of ten sites of 12 kits, one of 30 sites of 40, and one of 200
-sites of 50.
+The tests compare the splits and the pooled strengths with brute force and the count of shuffles
+with a plain loop, count false alarms on noise, and check that two templates for a kit are told
+apart just if their listings differ. They hide marks and leading zeros among codes in names, odd
+numbers in kits' names and a leaking document among optional ones. They change the order of a kit's
+times or of two documents among others, and spell the private files' paths in many ways. They plant
+every kind of leak on a simulated disk, and most kinds on a real one. Among random sizes and times,
+they catch a leak at five of ten sites of 12 kits, one of 30 sites of 40, and one of 200 sites of 50.
+They catch 15 relabeled kits at 25 sites of four, beside up to three sites of any balance that have
+their own labels, language and numbers.

@@ -1,5 +1,8 @@
 # Reviews
 
+Still open: bugs 2 and 3 of the first review, and the gaps in both, apart from empty folders. The
+other bugs are fixed, and have tests.
+
 ## 2027-01-07, at 62bb8fd
 
 ### Bugs, worst first
