@@ -6,6 +6,9 @@
   Read strictly, it makes `label-*-v1.txt` and `label-*-v01.txt` two documents, and adds "which
   files are there" to an answer that the ticket gives as just "name lengths". So there it doesn't
   apply. README.md gives the cost, under "Which files are compared".
+- Should a thin leak be found if each small site's label has a size of its own, say a byte more than
+  that site's usual size? Pooling splits the values as they are, so it's missed, with or without a
+  lopsided site. Another way of judging could find it, but would take a share of the 5%.
 
 ## Rules that must always hold
 

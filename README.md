@@ -91,8 +91,8 @@ The rule has these limits:
 In names and link targets, **words** are parted by anything in ASCII but letters and digits, by the
 full-width forms of ASCII's punctuation, such as `＿`, by the dashes U+2010 to U+2015, and by
 Unicode's white space, such as a no-break space. Every other character stays in its word. That goes
-for letters of any alphabet, but also for `·`, `、`, `−` (the minus sign) and the zero-width space, so
-a mark between two of those can be missed.
+for letters of any alphabet, but also for `·`, `、`, `−` (the minus sign) and the zero-width space,
+so a mark between two of those can be missed.
 
 ## Checking within sites
 
@@ -105,9 +105,9 @@ whole trial.
 A **perfect separation within sites** gets every kit right at each site where the feature varies.
 It's always reported, unless the feature is already perfect in the whole trial. A **partial
 separation within sites** is reported if it beats chance. Among the perfect findings, and among the
-partial, the whole trial's come before these. The summary names no site. The private report says at how
-many sites the feature varies, names each where it's perfect, and shows the three with the lowest
-rough chance, which is defined below.
+partial, the whole trial's come before these. The summary names no site. The private report says at
+how many sites the feature varies, names each where it's perfect, and shows the three with the
+lowest rough chance, which is defined below.
 
 **A leak at one small site can pass for chance.** Random sizes sort 12 kits perfectly about once in
 77 tries, and each feature at each site is a try. If the feature varies at no other site, you're
@@ -125,8 +125,8 @@ The sites' strengths are combined like this:
 3. The report's **combined strength** is minus the natural logarithm of the lowest of those, or 0 if
    that's negative. So quiet sites don't drown out a strong leak at one, or a weaker one at several.
 
-**A site with mostly one group doesn't drown out a leak at the others.** Its language or its range of
-kit numbers is strong in every shuffle of the whole trial. So the sites are also **pooled**: one
+**A site with mostly one group doesn't drown out a leak at the others.** Its language or its range
+of kit numbers is strong in every shuffle of the whole trial. So the sites are also **pooled**: one
 split is made at all the sites that have both groups and where the feature varies, and each kit is
 judged against its own site's share of the groups. That catches one relabeled placebo kit at each of
 15 small sites. It's reported last, as a **partial separation**, if the other two ways can't tell it
@@ -285,6 +285,6 @@ apart just if their listings differ. They hide marks and leading zeros among cod
 numbers in kits' names and a leaking document among optional ones. They change the order of a kit's
 times or of two documents among others, and spell the private files' paths in many ways. They plant
 every kind of leak on a simulated disk, and most kinds on a real one. Among random sizes and times,
-they catch a leak at five of ten sites of 12 kits, one of 30 sites of 40, and one of 200 sites of 50.
-They catch 15 relabeled kits at 25 sites of four, beside up to three sites of any balance that have
-their own labels, language and numbers.
+they catch a leak at five of ten sites of 12 kits, one of 30 sites of 40, and one of 200 sites of
+50. They catch 15 relabeled kits at 25 sites of four, beside up to three sites of any balance that
+have their own labels, language and numbers.
