@@ -100,7 +100,8 @@ inline fn Bests.improve(edit self, lane: Int, low: Int, high: Int, lean: F64, sp
   @highs[lane] = if is_better { high } else { @highs[lane] }
 }
 
-// Tries the same ranges as `splits.strongest_split`. A run's spread is the sum of its levels'.
+// Tries the same ranges as `splits.strongest_split`. A run's spread is the sum of its levels', so
+// a value can score more alone than in its run.
 simd fn Pool.bests(self, batch: Batch) -> Bests {
   var bests = Bests {}, all_leans = zeros
   if @lacks_some {
@@ -125,6 +126,7 @@ simd fn Pool.bests(self, batch: Batch) -> Bests {
       lean = firsts[lane] - step.expected
       below[lane] += lean
       bests.improve(lane, 0, at, below[lane], step.spread_up_to)
+      bests.improve(lane, at, at, lean, step.spread)
 
       goes_on = batches.mixed_pairs(run[lane] + count, run_firsts[lane] + firsts[lane]) == 0.0
       run[lane] = count + if goes_on { run[lane] } else { 0.0 }

@@ -125,3 +125,21 @@ test "a site whose kits all have one value changes no score" (
   expect pool_of(more).scores(Batch.of(allocation_of(more)))
     == pool_of(usual).scores(Batch.of(allocation_of(usual)))
 }
+
+// In some lane, the value 1 scores more alone than in the run that begins at 0.
+test "a value is tried alone, even if it carries on a run" {
+  rows = [
+    Row { group: :first, site: 1, level: none },
+    Row { group: :second, site: 0, level: none },
+    Row { group: :first, site: 0, level: none },
+    Row { group: :first, site: 0, level: 0 },
+    Row { group: :second, site: 1, level: none },
+    Row { group: :second, site: 1, level: 1 },
+    Row { group: :first, site: 0, level: 2 },
+    Row { group: :first, site: 1, level: 1 },
+  ]
+
+  for lane, score in pool_of(rows).scores(Batch(lane => allocation_of(turned(rows, lane)))) {
+    expect is_close(score, plain_best(turned(rows, lane)))
+  }
+}
