@@ -169,10 +169,10 @@ its own 5% allowance for chance, so checking after many batches gives more false
 
 These aren't looked for:
 - What the documents say, and the files that links lead to.
-- The order of two documents' times, **if the kits have more than 20 documents in common.** Then some
-  or all of the pairs are skipped, and only the private report says so. Up to 20, every two that all
-  the kits have are compared. A document is anything but a folder. Even with `--site`, a document
-  that only some sites have is in no pair.
+- The order of two documents' times, **if the kits have more than 20 documents in common.** Then
+  some or all of the pairs are skipped, and only the private report says so. Up to 20, every two
+  that all the kits have are compared. A document is anything but a folder. Even with `--site`, a
+  document that only some sites have is in no pair.
 - Rules about last digits, other than odd and even in the name of a kit's own folder.
 - Times rounded to milliseconds. Whole seconds are noticed.
 - Which of one kit's files are hard links to each other.

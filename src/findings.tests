@@ -672,11 +672,13 @@ fn OtherSite.files(self) -> List<Entry> {
   labels + [if @is_foreign { manual } else { samples.file("manual-en") }]
 }
 
-// The first group is spread evenly, so the kits' numbers don't tell within the site.
+// The first group is spread evenly from the middle, so the kits' numbers don't tell within the
+// site.
 fn OtherSite.groups(self) -> List<Group> {
   size = Int(@firsts) + @seconds
   List.filled_by(size, at => {
-    if (at + 1) * @firsts / size > at * @firsts / size { Group.first } else { Group.second }
+    (before, after) = ((at * @firsts + size / 2) / size, ((at + 1) * @firsts + size / 2) / size)
+    if after > before { Group.first } else { Group.second }
   })
 }
 
