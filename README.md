@@ -19,7 +19,7 @@ Build it with `stet release -o out/folder-tell`.
   in, write `/dev/stdin`, and not `<(…)`.
 - `--site` names the list's column that gives each kit's site. Use it if each site sees only its own
   kits. See "Checking within sites".
-- `--so-far` checks the kits that have arrived. See "Checking a batch at a time".
+- `--so-far` checks the kits that have arrived. See "Checking a delivery at a time".
 - The **shareable summary** is printed. It names only kinds of feature, such as "file sizes". It's
   for a sponsor or a monitor. **Don't give it to a site that holds uncorrected folders,** since it
   says where to look.
@@ -60,7 +60,7 @@ It prints:
 
 A **perfect separation** gets every kit right: a range of values picks out one group, or values
 repeat and none occurs in both groups. It's always reported. A **partial separation** is reported
-if it beats chance, as one relabeled batch of placebo kits can.
+if it beats chance, as one relabeled lot of placebo kits can.
 
 A split's **strength** is its squared correlation with the groups, from 0 to 1. "Chance could
 explain this" means that in more than 5% of the shuffles, some feature was as strong. So about one
@@ -149,21 +149,21 @@ With 10,000 kits at 200 sites, the check usually takes up to about three times a
 `--site`. slow/site_speed.py measures that. If the names hold short codes that many kits share, it
 can take five times as long, or about half a minute.
 
-## Checking a batch at a time
+## Checking a delivery at a time
 
 A listed kit with no folder usually stops the check. With `--so-far`, a listed kit whose name isn't
 in `KITS` is still to come, and the others are judged as if the list had only their rows. Both texts
 count just those kits and their sites, and the next line reads, say, `Still to come: 8 kits.` The
 private report names them. If every kit has arrived, the option changes nothing.
 
-**There's no all-clear until every kit has arrived,** since a later batch may differ from the
+**There's no all-clear until every kit has arrived,** since a later delivery may differ from the
 earlier ones. What tells is reported as usual, with exit code 1. If nothing does, both texts say
 "Nothing tells so far", and the exit code is 2.
 
 The check stops unless both groups have arrived, and with `--site`, both at some one site. A bad row
 stops it even if its kit is still to come, as does an unlisted folder, or a kit that's a link or a
 file. A folder that's only partly copied has arrived, so wait for the copying to end. Each check has
-its own 5% allowance for chance, so checking after many batches gives more false alarms in all.
+its own 5% allowance for chance, so checking after many deliveries gives more false alarms in all.
 
 ## What an all-clear leaves out
 

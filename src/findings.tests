@@ -49,7 +49,7 @@ test "nor is it blamed on its mode, owner or time" {
   }) == List.filled(5, Text("contents: perfect"))
 }
 
-test "one small batch from a single group is noticed" {
+test "one small lot from a single group is noticed" {
   expect found_with(400, kit => sized(if kit % 2 == 0 and kit < 40 { 4000 } else { kit * 20 }))
     == ["size: partial"]
 }
@@ -546,8 +546,8 @@ test "a leak at five of ten sites of 12 kits is caught, and so is one at one of 
 }
 
 // About 20 of these 400 trials should raise an alarm, give or take 4. If each way had an allowance
-// of its own, about 40 would.
-test "noise at several sites seldom passes for a leak, in both ways together" {
+// of its own, up to three times as many would.
+test "noise at several sites seldom passes for a leak, in all three ways together" {
   set_time_limit(120s)
   var rng = random.new(7), alarms = 0
   for trial in 0..400 {

@@ -84,7 +84,7 @@ fn Picks.add(edit self, more: [Placed], views: [View]) {
 }
 
 // The best split so far in each lane, as a range of steps.
-data Bests { scores: Lanes = zeros, lows: Steps = first_steps, highs: Steps = first_steps }
+data BestRanges { scores: Lanes = zeros, lows: Steps = first_steps, highs: Steps = first_steps }
 type Steps = [Int; batches.width]
 
 const first_steps: Steps = [0; batches.width]
@@ -92,7 +92,7 @@ const first_steps: Steps = [0; batches.width]
 // A lean is how many more of the picked kits are in the first group than expected. By Hoeffding's
 // bound, minus the logarithm of its chance is about 2 × lean² ÷ spread. The true variance would
 // make too much of a few kits from a site's rare group. A spread that isn't 0 is at least 1.
-inline fn Bests.improve(edit self, lane: Int, low: Int, high: Int, lean: F64, spread: F64) {
+inline fn BestRanges.improve(edit self, lane: Int, low: Int, high: Int, lean: F64, spread: F64) {
   score = 2.0 * lean * lean / larger(spread, 1.0)
   is_better = score > @scores[lane]
   @scores[lane] = if is_better { score } else { @scores[lane] }
@@ -102,8 +102,8 @@ inline fn Bests.improve(edit self, lane: Int, low: Int, high: Int, lean: F64, sp
 
 // Tries the same ranges as `splits.strongest_split`. A run's spread is the sum of its levels', so
 // a value can score more alone than in its run.
-simd fn Pool.bests(self, batch: Batch) -> Bests {
-  var bests = Bests {}, all_leans = zeros
+simd fn Pool.best_ranges(self, batch: Batch) -> BestRanges {
+  var best = BestRanges {}, all_leans = zeros
   if @lacks_some {
     (firsts, expected) = (batch.firsts_among(@readings), @steps.sum(step => step.expected))
     for lane in 0..batches.width { all_leans[lane] = firsts[lane] - expected }
@@ -118,15 +118,15 @@ simd fn Pool.bests(self, batch: Batch) -> Bests {
     // If every kit has a reading, then the levels from here up only mirror those below.
     if @lacks_some {
       for lane in 0..batches.width {
-        bests.improve(lane, at, @steps.size - 1, all_leans[lane] - below[lane], step.spread_from)
+        best.improve(lane, at, @steps.size - 1, all_leans[lane] - below[lane], step.spread_from)
       }
     }
 
     for lane in 0..batches.width {
       lean = firsts[lane] - step.expected
       below[lane] += lean
-      bests.improve(lane, 0, at, below[lane], step.spread_up_to)
-      bests.improve(lane, at, at, lean, step.spread)
+      best.improve(lane, 0, at, below[lane], step.spread_up_to)
+      best.improve(lane, at, at, lean, step.spread)
 
       goes_on = batches.mixed_pairs(run[lane] + count, run_firsts[lane] + firsts[lane]) == 0.0
       run[lane] = count + if goes_on { run[lane] } else { 0.0 }
@@ -134,11 +134,11 @@ simd fn Pool.bests(self, batch: Batch) -> Bests {
       run_lean[lane] = lean + if goes_on { run_lean[lane] } else { 0.0 }
       run_spread[lane] = step.spread + if goes_on { run_spread[lane] } else { 0.0 }
       run_low[lane] = if goes_on { run_low[lane] } else { at }
-      bests.improve(lane, run_low[lane], at, run_lean[lane], run_spread[lane])
+      best.improve(lane, run_low[lane], at, run_lean[lane], run_spread[lane])
     }
   }
 
-  bests
+  best
 }
 
 // More values give more splits to try, though neighbors are much alike.
@@ -149,7 +149,7 @@ fn Pool.marked_down(self, score: F64) -> F64 {
 }
 
 pub fn Pool.scores(self, batch: Batch) -> Lanes {
-  var scores = @bests(batch).scores
+  var scores = @best_ranges(batch).scores
   for edit score in scores { score = @marked_down(score) }
   scores
 }
@@ -159,9 +159,9 @@ pub fn Pool.strongest_split(self, batch: Batch) -> Scored {
   claim result.strength >= 0.0
 
   if @steps.is_empty() { return Scored { split: :range(0, 0), strength: 0.0 } }
-  bests = @bests(batch)
+  best = @best_ranges(batch)
   Scored {
-    split: :range(@steps[bests.lows[0]].level, @steps[bests.highs[0]].level),
-    strength: @marked_down(bests.scores[0]),
+    split: :range(@steps[best.lows[0]].level, @steps[best.highs[0]].level),
+    strength: @marked_down(best.scores[0]),
   }
 }

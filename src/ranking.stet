@@ -4,9 +4,9 @@
 pub type Way = whole_trial | within_sites | pooled
 
 // What the best feature got in one assignment, in each way.
-pub data Bests { whole_trial: F64, within_sites: F64, pooled: F64 }
+pub data BestScores { whole_trial: F64, within_sites: F64, pooled: F64 }
 
-fn Bests.of(self, way: Way) -> F64 {
+fn BestScores.of(self, way: Way) -> F64 {
   match way {
     :whole_trial => @whole_trial
     :within_sites => @within_sites
@@ -31,7 +31,7 @@ fn Scale.standing(self, score: F64) -> Standing {
 // the lowest.
 pub type Ranking { scales: List<Scale>, standings: List<Standing> }
 
-pub fn Ranking.new(real: Bests, shuffled: [Bests], whole_trial_weight: F64) -> Ranking {
+pub fn Ranking.new(real: BestScores, shuffled: [BestScores], whole_trial_weight: F64) -> Ranking {
   scales = Way.all.map(way => Scale {
     bests: (shuffled + [real]).map(bests => bests.of(way)).sorted_by(best => best),
     weight: if way is :whole_trial { whole_trial_weight } else { 1.0 },

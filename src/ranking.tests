@@ -2,11 +2,15 @@ type Small = u8 where it <= 9
 type Scores = [Small; 3]
 type Shuffled = List<Scores> where it.size <= 40
 
-fn bests_of(scores: Scores) -> Bests {
-  Bests { whole_trial: F64(scores[0]) / 10.0, within_sites: F64(scores[1]), pooled: F64(scores[2]) }
+fn bests_of(scores: Scores) -> BestScores {
+  BestScores {
+    whole_trial: F64(scores[0]) / 10.0,
+    within_sites: F64(scores[1]),
+    pooled: F64(scores[2]),
+  }
 }
 
-fn fewest_matches(real: Bests, shuffled: [Bests]) -> Size? {
+fn fewest_matches(real: BestScores, shuffled: [BestScores]) -> Size? {
   ranking = Ranking(real, shuffled, 7.0)
   Way.all.map(way => ranking.matches(way, real.of(way))).min()
 }
@@ -45,14 +49,14 @@ test "a way that's the same in every shuffle takes nothing from another" (
 }
 
 test "a plain leak beats all of 19 shuffles, in any way" {
-  shuffled = List.filled_by(19, at => Bests {
+  shuffled = List.filled_by(19, at => BestScores {
     whole_trial: F64(at) / 100.0,
     within_sites: F64(19 - at) / 10.0,
     pooled: F64(at * 7 % 19) / 10.0,
   })
 
-  usual = Bests { whole_trial: 0.1, within_sites: 1.0, pooled: 1.0 }
-  expect fewest_matches(Bests { ..usual, whole_trial: 0.9 }, shuffled) == 0
-  expect fewest_matches(Bests { ..usual, within_sites: 9.0 }, shuffled) == 0
-  expect fewest_matches(Bests { ..usual, pooled: 9.0 }, shuffled) == 0
+  usual = BestScores { whole_trial: 0.1, within_sites: 1.0, pooled: 1.0 }
+  expect fewest_matches(BestScores { ..usual, whole_trial: 0.9 }, shuffled) == 0
+  expect fewest_matches(BestScores { ..usual, within_sites: 9.0 }, shuffled) == 0
+  expect fewest_matches(BestScores { ..usual, pooled: 9.0 }, shuffled) == 0
 }

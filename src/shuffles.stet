@@ -5,7 +5,7 @@ import ./assignments { Group, Site }
 import ./batches { Batch, Lanes }
 import ./by_site { View }
 import ./pooled { Pool }
-import ./ranking { Bests, Ranking }
+import ./ranking { BestScores, Ranking }
 import ./splits { Allocation, Column, Reading }
 
 // With fewer shuffles, chance could explain anything.
@@ -81,7 +81,7 @@ fn bests_of(
   columns: [Column],
   views: [List<View>],
   pools: [Pool],
-) -> List<Bests> {
+) -> List<BestScores> {
   whole = Batch(lane => layouts[lane].whole)
   at_sites =
     List.filled_by(layouts[0].at_sites.size, site => Batch(lane => layouts[lane].at_sites[site]))
@@ -89,7 +89,7 @@ fn bests_of(
   whole_trial = best_strengths(columns, whole)
   within_sites = best_of(views, each => by_site.scores(each, at_sites))
   pooled_bests = best_of(pools, pool => pool.scores(whole))
-  List.filled_by(batches.width, lane => Bests {
+  List.filled_by(batches.width, lane => BestScores {
     whole_trial: whole_trial[lane],
     within_sites: within_sites[lane],
     pooled: pooled_bests[lane],

@@ -92,8 +92,8 @@ test "one site is shuffled just as the whole trial is" (groups: List<Group>, see
 }
 
 // Columns aren't merged here, and each site's allocation is read from the whole trial's.
-fn plain_bests(columns: [Column], sites: [Site], allocation: Allocation) -> Bests {
-  var bests = Bests { whole_trial: 0.0, within_sites: 0.0, pooled: 0.0 }
+fn plain_bests(columns: [Column], sites: [Site], allocation: Allocation) -> BestScores {
+  var bests = BestScores { whole_trial: 0.0, within_sites: 0.0, pooled: 0.0 }
   for column in columns {
     views = by_site.views(column, sites, allocation)
     score = by_site.score(views)

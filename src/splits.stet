@@ -228,7 +228,7 @@ fn is_all_read(column: Column, allocation: Allocation, group: Group) -> Bool {
 
 // A strength is the squared correlation between a split and the groups, from 0 for a split that
 // tells nothing to 1 for a perfect one. Unlike a count of right guesses, it's fair to groups of
-// unequal size, and notices one small batch that's all placebo.
+// unequal size, and notices one small lot that's all placebo.
 pub data Scored { split: Split, strength: F64 }
 
 // Some kits, and how many of them are in the first group.

@@ -24,14 +24,14 @@ pub data Entry {
 // The kit's folder comes first, and the rest are in order of their names.
 pub data Kit { entries: List<Entry> }
 
-pub type Mismatch = no_folder(kit: Text) | not_listed(name: Text) | no_document(kit: Text)
+// The list and the folder of kits disagree.
+pub type Mismatch = no_folder(kit: Text) | not_listed(name: Text)
 
 Mismatch is Shown {
   fn text(self) -> LogLine {
     match self {
       :no_folder(kit) => "kit {kit} is in the list, but has no folder"
       :not_listed(name) => "{name} isn't in the list. If it's not a kit, name it with --ignore"
-      :no_document(kit) => "kit {kit} has no document in its folder"
     }
   }
 }
@@ -108,13 +108,19 @@ pub spec fn are_filled(kits: [Kit]) -> Bool {
   }
 }
 
+pub data EmptyKit { name: Text }
+
+EmptyKit is Shown {
+  fn text(self) -> LogLine { "kit {@name} has no document in its folder" }
+}
+
 // A printer may make the folders before it fills them.
 pub fn check_filled(kits: [Kit]) {
   claim succeeds == are_filled(kits)
 
   for kit in kits {
     if kit.entries.all(entry => entry.kind is :folder) {
-      fail Mismatch.no_document(kit.entries[0].name)
+      fail EmptyKit { name: kit.entries[0].name }
     }
   }
 }

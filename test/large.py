@@ -1,6 +1,6 @@
 #!/usr/bin/env python3
-# Checks a trial of 10,000 kits with noisy sizes and times, in which one batch of 40 placebo kits
-# was relabeled a day later. The built program must find that batch, and nothing else.
+# Checks a trial of 10,000 kits with noisy sizes and times, in which one lot of 40 placebo kits
+# was relabeled a day later. The built program must find that lot, and nothing else.
 import os
 import random
 import subprocess

@@ -1,5 +1,5 @@
 #!/usr/bin/env python3
-# Delivers 10,000 kits at 200 sites in batches. After each, --so-far must find just what a list cut
+# Makes 10,000 kits at 200 sites in deliveries. After each, --so-far must find just what a list cut
 # down by hand does, and give no all-clear before the last.
 import os
 import random
@@ -54,7 +54,7 @@ rows = [(f"{kit:05}", rng.choice(["placebo", "active"]), str(kit // 50)) for kit
 write_list("list.csv", rows)
 rng.shuffle(rows)
 
-# The first batch is harmless, and leaves some sites with no kits or just one group.
+# The first delivery is harmless, and leaves some sites with no kits or just one group.
 for kit, _, _ in rows[:400]:
     write_kit(kit, 4000)
 compare(rows[:400], rows[400:], 2)
