@@ -45,7 +45,10 @@ fn is_matched(column: Column, columns: [Column], real: Allocation, other: Alloca
 test "the counts match a plain loop over every shuffle and feature" (rows: Rows, seed: Int) {
   columns = columns_of(rows)
   real = Allocation(rows.map(row => row.group))
-  plan = Plan { seed, count: each<Count>(19, 65) }  // Fewer shuffles than parts, and more.
+
+  // A part takes a batch in each turn. The last count has more batches than there are parts, so
+  // some part has to add up its turns.
+  plan = Plan { seed, count: each<Count>(19, 65, part_count * batches.width + 1) }
   all = List.filled_by(plan.count, index => shuffle_of(real, [], seed, index))
   expect count_matches(columns, real, [], plan).counts
     == columns.map(column => all.count(other => is_matched(column, columns, real, other)))
