@@ -2,12 +2,9 @@
 import system { FileTime }
 import server/scenarios { CommandResult, check_all_or_nothing, read_file, run_command, write_file }
 import ./aspects { Aspect }
+import ./expected { Checked, refusal }
 
 fn with_tool(scene: fn()) { scenarios.run(main, autostart: false, scene) }
-
-fn refusal(message: Str) -> CommandResult {
-  CommandResult { exit_code: 2, stderr: "folder-tell: {message}\n" }
-}
 
 test "a bad list is refused without quoting it" with scenarios {
   with_tool(() => {
@@ -39,39 +36,16 @@ fn label_by_group(kit: Int) -> (Text, Text) {
 test "uniform kits get an all-clear" with scenarios {
   with_tool(() => {
     write_trial(12, _ => ("label.pdf", "same"))
-    expect run_command("kits list.csv --shuffles 99") == CommandResult {
-      stdout: """
-        Does the Folder Tell: shareable summary
-        Checked 12 kits against 99 shuffled assignments (seed 1).
-
-        No feature separates the groups perfectly, or better than chance.
-
-        Not examined: what the documents say, and the files that links lead to.
-
-        """,
-    }
+    expect run_command("kits list.csv --shuffles 99")
+      == Checked { kits: 12, shuffles: "99" }.all_clear()
   })
 }
 
 test "a small trial's leak is reported with a note" with scenarios {
   with_tool(() => {
     write_trial(6, label_by_group)
-    expect run_command("kits list.csv --shuffles 999 --seed 5") == CommandResult {
-      exit_code: 1,
-      stdout: """
-        Does the Folder Tell: shareable summary
-        Checked 6 kits against 999 shuffled assignments (seed 5).
-
-        What separates the groups, strongest first:
-
-        1. file sizes: perfect separation
-           Note: chance could explain this.
-           Pad each document to one size in every kit.
-
-        Not examined: what the documents say, and the files that links lead to.
-
-        """,
-    }
+    expect run_command("kits list.csv --shuffles 999 --seed 5")
+      == Checked { kits: 6, shuffles: "999", seed: 5 }.tells([:sizes], has_note: true)
   })
 }
 
@@ -89,29 +63,11 @@ fn run_on_kits(names: [Text], is_in_placebo: fn(Int) -> Bool, options: Str = "")
 
 fn numbered(count: Size) -> List<Text> { List.filled_by(count, at => (at + 1).zero_pad(2)) }
 
-fn names_tell(kit_count: Size, degree: Str) -> CommandResult {
-  CommandResult {
-    exit_code: 1,
-    stdout: """
-      Does the Folder Tell: shareable summary
-      Checked {kit_count} kits against 10,000 shuffled assignments (seed 1).
-
-      What separates the groups, strongest first:
-
-      1. names: {degree} separation
-         Use one naming template, with no number but a randomized kit number.
-
-      Not examined: what the documents say, and the files that links lead to.
-
-      """,
-  }
-}
-
 test "odd kit numbers in one group are noticed, and only the report says which" with scenarios {
   (remainder, placebo, active) = each((1, "odd", "even"), (0, "even", "odd"))
   with_tool(() => {
     expect run_on_kits(numbered(24), kit => kit % 2 == remainder, "--report private.txt")
-      == names_tell(24, "perfect")
+      == Checked { kits: 24 }.tells([:names])
 
     private = read_file("private.txt") else panic("there's no report")
     expect private.contains("placebo: {placebo} in 12 kits\n")
@@ -126,7 +82,7 @@ test "so is an odd second number, or a very long one" with scenarios {
   )
 
   with_tool(() => {
-    expect run_on_kits(names, kit => kit % 2 == 0) == names_tell(24, "perfect")
+    expect run_on_kits(names, kit => kit % 2 == 0) == Checked { kits: 24 }.tells([:names])
   })
 }
 
@@ -140,7 +96,7 @@ test "in a small trial, odd kit numbers in one group get the note" with scenario
 test "mostly odd kit numbers in one group are a partial separation" with scenarios {
   with_tool(() => {
     expect run_on_kits(numbered(40), kit => (kit % 2 == 1 and kit != 11) or kit == 30)
-      == names_tell(40, "partial")
+      == Checked { kits: 40 }.tells([:names], "partial separation")
   })
 }
 
@@ -337,17 +293,7 @@ test "a report's path may start in KITS if it ends outside" with scenarios {
   with_tool(() => {
     allowed = run_on_kits(numbered(24), kit => placebo.has(kit), "--report kits/../report.txt")
     expect read_file("report.txt") is not none
-    expect allowed == CommandResult {
-      stdout: """
-        Does the Folder Tell: shareable summary
-        Checked 24 kits against 10,000 shuffled assignments (seed 1).
-
-        No feature separates the groups perfectly, or better than chance.
-
-        Not examined: what the documents say, and the files that links lead to.
-
-        """,
-    }
+    expect allowed == Checked { kits: 24 }.all_clear()
 
     expect run_command("kits list.csv --report ./kits/01/../02/report.txt")
       == refusal("./kits/01/../02/report.txt is private, so it can't be among the kits")
@@ -404,29 +350,6 @@ test "the check stops if the sites can't be used" with scenarios {
   })
 }
 
-// What a check of this many kits and sites prints, with the usual seed and shuffles.
-fn told_at_sites(kit_count: Size, site_count: Size, entry: Text?) -> CommandResult {
-  body = if entry is some(text) {
-    "What separates the groups, strongest first:\n\n1. file sizes: {text}\n"
-      + "   Pad each document to one size in every kit."
-  } else {
-    Text("No feature separates the groups perfectly, or better than chance.")
-  }
-
-  CommandResult {
-    exit_code: if entry is none { 0 } else { 1 },
-    stdout: """
-      Does the Folder Tell: shareable summary
-      Checked {kit_count} kits at {site_count} sites against 10,000 shuffled assignments (seed 1).
-
-      {body}
-
-      Not examined: what the documents say, and the files that links lead to.
-
-      """,
-  }
-}
-
 test "a language doesn't tell just because its site got more placebo" with scenarios {
   with_tool(() => {
     write_sites([
@@ -434,7 +357,7 @@ test "a language doesn't tell just because its site got more placebo" with scena
       site("Oslo", "apaaaaapaaapapaaaapaaapa", 15, "0".repeat(24)),
     ])
 
-    expect run_command("kits list.csv --site site") == told_at_sites(48, 2, none)
+    expect run_command("kits list.csv --site site") == Checked { kits: 48, sites: 2 }.all_clear()
     expect run_command("kits list.csv").stdout.contains("file sizes: partial separation\n")
   })
 }
@@ -449,7 +372,7 @@ test "the placebo may be larger at one site and smaller at another" with scenari
     ])
 
     expect run_command("kits list.csv --site site")
-      == told_at_sites(48, 4, "perfect separation within sites")
+      == Checked { kits: 48, sites: 4 }.tells([:sizes], "perfect separation within sites")
   })
 }
 
@@ -466,7 +389,7 @@ test "sites where nothing varies, or with one group, don't spoil a separation" w
     )
 
     expect run_command("kits list.csv --site centre --report private.txt")
-      == told_at_sites(51, 4, "perfect separation within sites")
+      == Checked { kits: 51, sites: 4 }.tells([:sizes], "perfect separation within sites")
 
     private = read_file("private.txt") else panic("there's no report")
     expect private.contains("Varies at 1 site. Perfect at 1: \"Oslo\".\n")
@@ -482,10 +405,10 @@ test "a leak at one tiny site is reported, with the note" with scenarios {
       site("Porto", "aappapappapa", 10, "0".repeat(12)),
     ])
 
-    expect run_command("kits list.csv --site site") == told_at_sites(
-      28,
-      3,
-      "perfect separation within sites\n   Note: chance could explain this.",
+    expect run_command("kits list.csv --site site") == Checked { kits: 28, sites: 3 }.tells(
+      [:sizes],
+      "perfect separation within sites",
+      has_note: true,
     )
   })
 }
@@ -502,7 +425,7 @@ test "a leak at most of the sites where a feature varies is partial" with scenar
     ])
 
     expect run_command("kits list.csv --site site")
-      == told_at_sites(72, 6, "partial separation within sites")
+      == Checked { kits: 72, sites: 6 }.tells([:sizes], "partial separation within sites")
   })
 }
 
@@ -515,7 +438,7 @@ test "what's perfect in the whole trial isn't reported again within sites" with 
     ])
 
     expect run_command("kits list.csv --site site --report private.txt")
-      == told_at_sites(36, 3, "perfect separation")
+      == Checked { kits: 36, sites: 3 }.tells([:sizes])
     expect read_file("private.txt") is some(private) and not private.contains("within sites")
   })
 }
@@ -557,31 +480,12 @@ fn deliver(first: Int, last: Int, has_long_label: fn(Int) -> Bool) {
 
 fn is_planned_placebo(kit: Int) -> Bool { planned[kit - 1001] == 'p' }
 
-fn sizes_tell(run: Str, degree: Str = "perfect separation") -> CommandResult {
-  CommandResult {
-    exit_code: 1,
-    stdout: """
-      Does the Folder Tell: shareable summary
-      {run}
-
-      What separates the groups, strongest first:
-
-      1. file sizes: {degree}
-         Pad each document to one size in every kit.
-
-      Not examined: what the documents say, and the files that links lead to.
-
-      """,
-  }
-}
-
 test "a leak in the kits that have arrived is reported, but only with --so-far" with scenarios {
   with_tool(() => {
     write_plan(32)
     deliver(1001, 1024, is_planned_placebo)
-    expect run_command("kits list.csv --so-far") == sizes_tell(
-      "Checked 24 kits against 10,000 shuffled assignments (seed 1).\nStill to come: 8 kits."
-    )
+    expect run_command("kits list.csv --so-far")
+      == Checked { kits: 24, to_come: "8 kits" }.tells([:sizes])
 
     expect run_command("kits list.csv") == refusal("kit 1025 is in the list, but has no folder")
   })
@@ -591,12 +495,12 @@ test "the first kit may be still to come, and only the report names it" with sce
   with_tool(() => {
     write_plan(25)
     deliver(1002, 1025, is_planned_placebo)
-    run = "Checked 24 kits against 999 shuffled assignments (seed 7).\nStill to come: 1 kit."
+    checked = Checked { kits: 24, to_come: "1 kit", shuffles: "999", seed: 7 }
     expect run_command("kits list.csv --so-far --seed 7 --shuffles 999 --report private.txt")
-      == sizes_tell(run)
+      == checked.tells([:sizes])
 
     private = read_file("private.txt") else panic("there's no report")
-    expect private.contains("{run}\nNot checked: \"1001\".\n")
+    expect private.contains("{checked.lines()}Not checked: \"1001\".\n")
     expect private.contains("   placebo: 12 in 12 kits\n   active: 6 in 12 kits\n")
   })
 }
@@ -605,11 +509,9 @@ test "only the sites whose kits have arrived are counted and judged" with scenar
   with_tool(() => {
     write_plan(36)
     deliver(1001, 1024, kit => is_planned_placebo(kit) == (kit <= 1012))
-    expect run_command("kits list.csv --so-far --site site") == sizes_tell(
-      "Checked 24 kits at 2 sites against 10,000 shuffled assignments (seed 1).\n"
-        + "Still to come: 12 kits.",
-      "perfect separation within sites",
-    )
+    checked = Checked { kits: 24, sites: 2, to_come: "12 kits" }
+    expect run_command("kits list.csv --so-far --site site")
+      == checked.tells([:sizes], "perfect separation within sites")
   })
 }
 
@@ -617,34 +519,13 @@ test "there's no all-clear until the last kit has arrived" with scenarios {
   with_tool(() => {
     write_plan(24)
     deliver(1001, 1023, _ => false)
-    expect run_command("kits list.csv --so-far --report private.txt") == CommandResult {
-      exit_code: 2,
-      stdout: """
-        Does the Folder Tell: shareable summary
-        Checked 23 kits against 10,000 shuffled assignments (seed 1).
-        Still to come: 1 kit.
-
-        Nothing tells so far. This isn't an all-clear, so check again when more kits have arrived.
-
-        Not examined: what the documents say, and the files that links lead to.
-
-        """,
-    }
+    expect run_command("kits list.csv --so-far --report private.txt")
+      == Checked { kits: 23, to_come: "1 kit" }.nothing_so_far()
 
     expect read_file("private.txt") is some(private) and private.contains("Not checked: \"1024\".")
 
     deliver(1024, 1024, _ => false)
-    expect run_command("kits list.csv --so-far") == CommandResult {
-      stdout: """
-        Does the Folder Tell: shareable summary
-        Checked 24 kits against 10,000 shuffled assignments (seed 1).
-
-        No feature separates the groups perfectly, or better than chance.
-
-        Not examined: what the documents say, and the files that links lead to.
-
-        """,
-    }
+    expect run_command("kits list.csv --so-far") == Checked { kits: 24 }.all_clear()
   })
 }
 
@@ -721,22 +602,6 @@ const codes = "QXK BTM ZRA HCW MPD EYN VJS KAF TLB CUG WEH GNR "
 
 fn code_of(at: Int) -> Text { codes.words().get(at % 24) else panic("there are 24 codes") }
 
-const checked_24 = "Checked 24 kits against 10,000 shuffled assignments (seed 1)."
-
-fn all_clear(run: Str) -> CommandResult {
-  CommandResult {
-    stdout: """
-      Does the Folder Tell: shareable summary
-      {run}
-
-      No feature separates the groups perfectly, or better than chance.
-
-      Not examined: what the documents say, and the files that links lead to.
-
-      """,
-  }
-}
-
 // In a name, C stands for the kit's code and N for its number.
 test "an optional document doesn't hide a leak in another" with scenarios {
   (customs, label, manual, title) = each(
@@ -757,8 +622,9 @@ test "an optional document doesn't hide a leak in another" with scenarios {
       }
     }
 
+    checked = Checked { kits: 24 }
     expect run_command("kits list.csv --report private.txt")
-      == if gap > 0 { sizes_tell(checked_24) } else { all_clear(checked_24) }
+      == if gap > 0 { checked.tells([:sizes]) } else { checked.all_clear() }
 
     private = read_file("private.txt") else panic("there's no report")
     expect private.contains("1. size of \"{title}\": perfect separation\n") == (gap > 0)
@@ -784,7 +650,8 @@ fn write_lopsided(groups: Str, manual: Str, number_of: fn(Int) -> Int, gap: Size
 test "a site of active kits with its own numbers doesn't hide a leak at the others" with scenarios {
   with_tool(() => {
     write_lopsided("a".repeat(40), "manual-en.txt", at => 1000 + 2 * at, 1)
-    expect run_command("kits list.csv --site site") == told_at_sites(140, 26, "partial separation")
+    expect run_command("kits list.csv --site site")
+      == Checked { kits: 140, sites: 26 }.tells([:sizes], "partial separation")
   })
 }
 
@@ -793,8 +660,9 @@ test "nor does a mostly active site with its own language, which doesn't tell" w
   with_tool(() => {
     groups = "aaaaaaaaaapaaaaaaaaa".repeat(5)
     write_lopsided(groups, "manual-fr.txt", at => 1000 + 4 * (at % 100) + 2 * (at / 100), gap)
+    checked = Checked { kits: 200, sites: 26 }
     expect run_command("kits list.csv --site site")
-      == told_at_sites(200, 26, if gap > 0 { "partial separation" } else { none })
+      == if gap > 0 { checked.tells([:sizes], "partial separation") } else { checked.all_clear() }
   })
 }
 
@@ -854,7 +722,7 @@ test "folders inside a kit aren't documents, but a link or an empty file at any 
       == if deepest is :folder {
         refusal("kit 1001 has no document in its folder")
       } else {
-        all_clear("Checked 64 kits against 199 shuffled assignments (seed 1).")
+        Checked { kits: 64, shuffles: "199" }.all_clear()
       }
   })
 }
@@ -869,7 +737,7 @@ test "a mark between en dashes is noticed, as it is between hyphens" with scenar
       write_file("kits/{1001 + at}/{name}.txt", "label\n")
     }
 
-    expect run_command("kits list.csv") == names_tell(24, "perfect")
+    expect run_command("kits list.csv") == Checked { kits: 24 }.tells([:names])
   })
 }
 
@@ -883,20 +751,6 @@ test "v01 doesn't pass for v1, though the kits' numbers differ in length too" wi
     }
 
     write_file("list.csv", list)
-    expect run_command("kits list.csv") == CommandResult {
-      exit_code: 1,
-      stdout: """
-        Does the Folder Tell: shareable summary
-        Checked 24 kits against 10,000 shuffled assignments (seed 1).
-
-        What separates the groups, strongest first:
-
-        1. name lengths: perfect separation
-           Use one naming template, with numbers padded to one width.
-
-        Not examined: what the documents say, and the files that links lead to.
-
-        """,
-    }
+    expect run_command("kits list.csv") == Checked { kits: 24 }.tells([:name_lengths])
   })
 }
