@@ -14,19 +14,33 @@ test "a bad list is refused without quoting it" with scenarios {
   })
 }
 
+data Row { kit: Text, group: Text, site: Text? = none }
+
+fn Row.new(kit: Str, is_placebo: Bool, take site: Text? = none) -> Row {
+  Row { kit, group: if is_placebo { "placebo" } else { "active" }, site }
+}
+
+// The list has a column of sites just if its rows have them.
+fn write_list(rows: [Row], path: Str = "list.csv", site_heading: Str = "site") {
+  has_sites = rows.any(row => row.site is not none)
+  var list = if has_sites { "kit,group,{site_heading}\n" } else { "kit,group\n" }
+  for Row { kit, group, site } in rows {
+    list.add(if site is some(name) { "{kit},{group},{name}\n" } else { "{kit},{group}\n" })
+  }
+
+  write_file(path, list)
+}
+
 // With five kits or more, no range or parity of their numbers gives this away.
 fn is_placebo(kit: Int) -> Bool { kit % 3 == 1 }
 
 // Writes the list, and gives each kit one file.
 fn write_trial(count: Size, file_of: fn(Int) -> (Text, Text)) {
-  var list = "kit,group\n"
+  write_list(List.filled_by(count, at => Row("{at + 1}", is_placebo(at + 1))))
   for kit in 1..=count {
     (name, contents) = file_of(kit)
     write_file("kits/{kit}/{name}", contents)
-    list.add("{kit},{if is_placebo(kit) { "placebo" } else { "active" }}\n")
   }
-
-  write_file("list.csv", list)
 }
 
 fn label_by_group(kit: Int) -> (Text, Text) {
@@ -51,13 +65,11 @@ test "a small trial's leak is reported with a note" with scenarios {
 
 // Gives these kits identical documents, and checks them. `is_in_placebo` counts them from 1.
 fn run_on_kits(names: [Text], is_in_placebo: fn(Int) -> Bool, options: Str = "") -> CommandResult {
-  var list = "kit,group\n"
-  for at, name in names {
+  write_list(List.filled_by(names.size, at => Row(names[at], is_in_placebo(at + 1))))
+  for name in names {
     write_file("kits/{name}/label.txt", "Take one tablet daily.\n")
-    list.add("{name},{if is_in_placebo(at + 1) { "placebo" } else { "active" }}\n")
   }
 
-  write_file("list.csv", list)
   run_command("kits list.csv {options}")
 }
 
@@ -180,13 +192,13 @@ test "the summary is the same whichever kits are the placebo, and whatever tells
     expect first.exit_code == 1 and first.stdout.contains("name lengths: perfect separation")
 
     // In this trial the placebo is in other kits, and the files have other names and sizes.
-    var list = "kit,group\n"
+    var rows = List<Row>()
     for index, kit in "kcmaeoigjbndfplh".char_list() {
       write_file("other/{kit}/{if index % 2 == 0 { "verum.txt" } else { "sugar-pill.txt" }}", "xyz")
-      list.add("{kit},{if index % 2 == 0 { "A" } else { "B" }}\n")
+      rows.push(Row { kit: "{kit}", group: if index % 2 == 0 { "A" } else { "B" } })
     }
 
-    write_file("other.csv", list)
+    write_list(rows, "other.csv")
     expect run_command("other other.csv --shuffles 99") == first
   })
 }
@@ -313,17 +325,17 @@ test "whatever fails, the report is the old one or the new one" with scenarios {
 data Sample { name: Str, groups: Str, base: Size, extra: Str }
 
 fn write_sites(sites: [Sample], heading: Str = "site") {
-  var list = "kit,group,{heading}\n", kit = 101
+  var rows = List<Row>()
   for site in sites {
     for at, group in site.groups.bytes {
+      kit = 101 + rows.size
       extra = site.extra[at].to_digit(16) else panic("that isn't a digit")
       write_file("kits/{kit}/label.txt", "x".repeat(site.base + extra))
-      list.add("{kit},{if group == 'p' { "placebo" } else { "active" }},{site.name}\n")
-      kit += 1
+      rows.push(Row("{kit}", group == 'p', Text(site.name)))
     }
   }
 
-  write_file("list.csv", list)
+  write_list(rows, site_heading: heading)
 }
 
 fn site(name: Str, groups: Str, base: Size, extra: Str) -> Sample {
@@ -405,11 +417,9 @@ test "a leak at one tiny site is reported, with the note" with scenarios {
       site("Porto", "aappapappapa", 10, "0".repeat(12)),
     ])
 
-    expect run_command("kits list.csv --site site") == Checked { kits: 28, sites: 3 }.tells(
-      [:sizes],
-      "perfect separation within sites",
-      has_note: true,
-    )
+    checked = Checked { kits: 28, sites: 3 }
+    expect run_command("kits list.csv --site site")
+      == checked.tells([:sizes], "perfect separation within sites", has_note: true)
   })
 }
 
@@ -460,13 +470,8 @@ const planned = "appapaapaappppaapaapappaappapaapaapp"
 
 // Lists that many of the planned kits.
 fn write_plan(count: Size) {
-  var list = "kit,group,site\n"
-  for at, group in planned[..count].bytes {
-    name = if group == 'p' { "placebo" } else { "active" }
-    list.add("{1001 + at},{name},{["Lyon", "Oslo", "Porto"][at / 12]}\n")
-  }
-
-  write_file("list.csv", list)
+  sites: List<Text> = ["Lyon", "Oslo", "Porto"]
+  write_list(List.filled_by(count, at => Row("{1001 + at}", planned[at] == 'p', sites[at / 12])))
 }
 
 fn deliver(first: Int, last: Int, has_long_label: fn(Int) -> Bool) {
@@ -634,17 +639,16 @@ test "an optional document doesn't hide a leak in another" with scenarios {
 // Lists 25 sites of four kits, two in each group, and a 26th with these groups and this manual. At
 // 15 of the small sites, one placebo kit's label is `gap` bytes longer.
 fn write_lopsided(groups: Str, manual: Str, number_of: fn(Int) -> Int, gap: Size) {
-  var list = "kit,group,site\n"
+  var rows = List<Row>()
   marked = [0, 5, 10, 21, 26, 31, 42, 47, 48, 63, 64, 69, 80, 85, 90]
   for at, group in ("papaapap".repeat(13)[..100] + groups).bytes {
     kit = number_of(at)
-    name = if group == 'p' { "placebo" } else { "active" }
-    list.add("{kit},{name},S{(min(at / 4, 25) + 1).zero_pad(2)}\n")
+    rows.push(Row("{kit}", group == 'p', "S{(min(at / 4, 25) + 1).zero_pad(2)}"))
     write_file("kits/{kit}/label.txt", "label\n" + "x".repeat(if marked.has(at) { gap } else { 0 }))
     write_file("kits/{kit}/{if at < 100 { "manual-en.txt" } else { manual }}", "manual\n")
   }
 
-  write_file("list.csv", list)
+  write_list(rows)
 }
 
 test "a site of active kits with its own numbers doesn't hide a leak at the others" with scenarios {
@@ -668,14 +672,11 @@ test "nor does a mostly active site with its own language, which doesn't tell" w
 
 // Lists 64 kits and makes their folders. `fill` is given each kit's number.
 fn make_kits(fill: fn(Int)) {
-  var list = "kit,group\n"
-  for at, group in planned[..32].repeat(2).bytes {
-    list.add("{1001 + at},{if group == 'p' { "placebo" } else { "active" }}\n")
-    io.make_folders("kits/{1001 + at}")
-    fill(1001 + at)
+  write_list(List.filled_by(64, at => Row("{1001 + at}", planned[at % 32] == 'p')))
+  for kit in 1001..=1064 {
+    io.make_folders("kits/{kit}")
+    fill(kit)
   }
-
-  write_file("list.csv", list)
 }
 
 test "empty folders get no all-clear, and leave an earlier report alone" with scenarios {
@@ -743,14 +744,12 @@ test "a mark between en dashes is noticed, as it is between hyphens" with scenar
 
 test "v01 doesn't pass for v1, though the kits' numbers differ in length too" with scenarios {
   with_tool(() => {
-    var list = "kit,group\n"
+    write_list(List.filled_by(24, at => Row("{88 + at}", planned[at] == 'p')))
     for at, group in planned[..24].bytes {
-      (name, version) = if group == 'p' { ("placebo", "v01") } else { ("active", "v1") }
-      list.add("{88 + at},{name}\n")
+      version = if group == 'p' { "v01" } else { "v1" }
       write_file("kits/{88 + at}/label-{88 + at}-{version}.txt", "label\n")
     }
 
-    write_file("list.csv", list)
     expect run_command("kits list.csv") == Checked { kits: 24 }.tells([:name_lengths])
   })
 }
