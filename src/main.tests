@@ -1,10 +1,23 @@
-// These tests run the real main on a simulated machine.
+// These tests run the real main on a simulated machine. They're in sections, by subject.
 import system { FileTime }
 import server/scenarios { CommandResult, check_all_or_nothing, read_file, run_command, write_file }
 import ./aspects { Aspect }
 import ./expected { Checked, refusal }
+import ./trials {
+  Row, deliver, is_placebo, is_planned_placebo, label_by_group, numbered, planned, run_on_kits,
+  write_list, write_plan, write_trial,
+}
 
 fn with_tool(scene: fn()) { scenarios.run(main, autostart: false, scene) }
+
+// ---- The command line and the list ----
+
+test "too few shuffles to rule out chance are refused" with scenarios {
+  with_tool(() => {
+    refused = run_command("kits list.csv --shuffles 18")
+    expect refused.exit_code == 2 and refused.stderr.contains("must be at least 19")
+  })
+}
 
 test "a bad list is refused without quoting it" with scenarios {
   with_tool(() => {
@@ -14,38 +27,33 @@ test "a bad list is refused without quoting it" with scenarios {
   })
 }
 
-data Row { kit: Text, group: Text, site: Text? = none }
+test "a kit that's missing from the list or the tree stops the check" with scenarios {
+  with_tool(() => {
+    write_trial(2, label_by_group)
+    write_file("kits/spare/label.pdf", "")
+    expect run_command("kits list.csv")
+      == refusal("\"spare\" isn't in the list. If it's not a kit, name it with --ignore")
+    expect run_command("kits list.csv --ignore spare --shuffles 19").exit_code == 1
 
-fn Row.new(kit: Str, is_placebo: Bool, take site: Text? = none) -> Row {
-  Row { kit, group: if is_placebo { "placebo" } else { "active" }, site }
+    write_file("list.csv", "kit,group\n1,a\n2,b\n3,a\n")
+    expect run_command("kits list.csv") == refusal("kit 3 is in the list, but has no folder")
+  })
 }
 
-// The list has a column of sites just if its rows have them.
-fn write_list(rows: [Row], path: Str = "list.csv", site_heading: Str = "site") {
-  has_sites = rows.any(row => row.site is not none)
-  var list = if has_sites { "kit,group,{site_heading}\n" } else { "kit,group\n" }
-  for Row { kit, group, site } in rows {
-    list.add(if site is some(name) { "{kit},{group},{name}\n" } else { "{kit},{group}\n" })
-  }
-
-  write_file(path, list)
+test "the order of the list's rows doesn't change the report" with scenarios {
+  with_tool(() => {
+    write_trial(6, label_by_group)
+    rows = (read_file("list.csv") else panic("there's no list")).lines()[1..].reversed().join("\n")
+    write_file("reversed.csv", "kit,group\n{rows}")
+    _ = run_command("kits list.csv --shuffles 500 --report first.txt")
+    _ = run_command("kits reversed.csv --shuffles 500 --report again.txt")
+    _ = run_command("kits list.csv --shuffles 500 --report other.txt --seed 2")
+    expect read_file("first.txt") is not none and read_file("first.txt") == read_file("again.txt")
+    expect read_file("first.txt") != read_file("other.txt")
+  })
 }
 
-// With five kits or more, no range or parity of their numbers gives this away.
-fn is_placebo(kit: Int) -> Bool { kit % 3 == 1 }
-
-// Writes the list, and gives each kit one file.
-fn write_trial(count: Size, file_of: fn(Int) -> (Text, Text)) {
-  write_list(List.filled_by(count, at => Row("{at + 1}", is_placebo(at + 1))))
-  for kit in 1..=count {
-    (name, contents) = file_of(kit)
-    write_file("kits/{kit}/{name}", contents)
-  }
-}
-
-fn label_by_group(kit: Int) -> (Text, Text) {
-  ("label.pdf", "x".repeat(if is_placebo(kit) { 777 } else { 700 }))
-}
+// ---- The summary and the report ----
 
 test "uniform kits get an all-clear" with scenarios {
   with_tool(() => {
@@ -60,55 +68,6 @@ test "a small trial's leak is reported with a note" with scenarios {
     write_trial(6, label_by_group)
     expect run_command("kits list.csv --shuffles 999 --seed 5")
       == Checked { kits: 6, shuffles: "999", seed: 5 }.tells([:sizes], has_note: true)
-  })
-}
-
-// Gives these kits identical documents, and checks them. `is_in_placebo` counts them from 1.
-fn run_on_kits(names: [Text], is_in_placebo: fn(Int) -> Bool, options: Str = "") -> CommandResult {
-  write_list(List.filled_by(names.size, at => Row(names[at], is_in_placebo(at + 1))))
-  for name in names {
-    write_file("kits/{name}/label.txt", "Take one tablet daily.\n")
-  }
-
-  run_command("kits list.csv {options}")
-}
-
-fn numbered(count: Size) -> List<Text> { List.filled_by(count, at => (at + 1).zero_pad(2)) }
-
-test "odd kit numbers in one group are noticed, and only the report says which" with scenarios {
-  (remainder, placebo, active) = each((1, "odd", "even"), (0, "even", "odd"))
-  with_tool(() => {
-    expect run_on_kits(numbered(24), kit => kit % 2 == remainder, "--report private.txt")
-      == Checked { kits: 24 }.tells([:names])
-
-    private = read_file("private.txt") else panic("there's no report")
-    expect private.contains("placebo: {placebo} in 12 kits\n")
-      and private.contains("active: {active} in 12 kits\n")
-  })
-}
-
-test "so is an odd second number, or a very long one" with scenarios {
-  names = each(
-    List.filled_by(24, at => "S{at / 8 + 1}-0{101 + 3 * at}"),
-    numbered(24).map(number => "10000000000000000000000{number}"),
-  )
-
-  with_tool(() => {
-    expect run_on_kits(names, kit => kit % 2 == 0) == Checked { kits: 24 }.tells([:names])
-  })
-}
-
-test "in a small trial, odd kit numbers in one group get the note" with scenarios {
-  with_tool(() => {
-    expect run_on_kits(numbered(6), kit => kit % 2 == 1).stdout
-      .contains("1. names: perfect separation\n   Note: chance could explain this.\n")
-  })
-}
-
-test "mostly odd kit numbers in one group are a partial separation" with scenarios {
-  with_tool(() => {
-    expect run_on_kits(numbered(40), kit => (kit % 2 == 1 and kit != 11) or kit == 30)
-      == Checked { kits: 40 }.tells([:names], "partial separation")
   })
 }
 
@@ -203,26 +162,6 @@ test "the summary is the same whichever kits are the placebo, and whatever tells
   })
 }
 
-test "a kit that's missing from the list or the tree stops the check" with scenarios {
-  with_tool(() => {
-    write_trial(2, label_by_group)
-    write_file("kits/spare/label.pdf", "")
-    expect run_command("kits list.csv")
-      == refusal("\"spare\" isn't in the list. If it's not a kit, name it with --ignore")
-    expect run_command("kits list.csv --ignore spare --shuffles 19").exit_code == 1
-
-    write_file("list.csv", "kit,group\n1,a\n2,b\n3,a\n")
-    expect run_command("kits list.csv") == refusal("kit 3 is in the list, but has no folder")
-  })
-}
-
-test "too few shuffles to rule out chance are refused" with scenarios {
-  with_tool(() => {
-    refused = run_command("kits list.csv --shuffles 18")
-    expect refused.exit_code == 2 and refused.stderr.contains("must be at least 19")
-  })
-}
-
 test "only the private report has the values" with scenarios {
   with_tool(() => {
     write_trial(12, label_by_group)
@@ -235,18 +174,177 @@ test "only the private report has the values" with scenarios {
   })
 }
 
-test "the order of the list's rows doesn't change the report" with scenarios {
+test "whatever fails, the report is the old one or the new one" with scenarios {
   with_tool(() => {
-    write_trial(6, label_by_group)
-    rows = (read_file("list.csv") else panic("there's no list")).lines()[1..].reversed().join("\n")
-    write_file("reversed.csv", "kit,group\n{rows}")
-    _ = run_command("kits list.csv --shuffles 500 --report first.txt")
-    _ = run_command("kits reversed.csv --shuffles 500 --report again.txt")
-    _ = run_command("kits list.csv --shuffles 500 --report other.txt --seed 2")
-    expect read_file("first.txt") is not none and read_file("first.txt") == read_file("again.txt")
-    expect read_file("first.txt") != read_file("other.txt")
+    write_trial(4, _ => ("label.pdf", "same"))
+    write_file("private.txt", "an earlier report")
+    check_all_or_nothing("kits list.csv --shuffles 19 --report private.txt")
   })
 }
+
+// ---- Kits' numbers ----
+
+test "odd kit numbers in one group are noticed, and only the report says which" with scenarios {
+  (remainder, placebo, active) = each((1, "odd", "even"), (0, "even", "odd"))
+  with_tool(() => {
+    expect run_on_kits(numbered(24), kit => kit % 2 == remainder, "--report private.txt")
+      == Checked { kits: 24 }.tells([:names])
+
+    private = read_file("private.txt") else panic("there's no report")
+    expect private.contains("placebo: {placebo} in 12 kits\n")
+      and private.contains("active: {active} in 12 kits\n")
+  })
+}
+
+test "so is an odd second number, or a very long one" with scenarios {
+  names = each(
+    List.filled_by(24, at => "S{at / 8 + 1}-0{101 + 3 * at}"),
+    numbered(24).map(number => "10000000000000000000000{number}"),
+  )
+
+  with_tool(() => {
+    expect run_on_kits(names, kit => kit % 2 == 0) == Checked { kits: 24 }.tells([:names])
+  })
+}
+
+test "in a small trial, odd kit numbers in one group get the note" with scenarios {
+  with_tool(() => {
+    expect run_on_kits(numbered(6), kit => kit % 2 == 1).stdout
+      .contains("1. names: perfect separation\n   Note: chance could explain this.\n")
+  })
+}
+
+test "mostly odd kit numbers in one group are a partial separation" with scenarios {
+  with_tool(() => {
+    expect run_on_kits(numbered(40), kit => (kit % 2 == 1 and kit != 11) or kit == 30)
+      == Checked { kits: 40 }.tells([:names], "partial separation")
+  })
+}
+
+// ---- Files' names ----
+
+// A code of letters for each of the first 24 planned kits.
+const codes = "QXK BTM ZRA HCW MPD EYN VJS KAF TLB CUG WEH GNR "
+  + "RDV AMZ PHT LSC DKE UBQ NWJ FOI XGU JZO SIY OFX"
+
+fn code_of(at: Int) -> Text { codes.words().get(at % 24) else panic("there are 24 codes") }
+
+// In a name, C stands for the kit's code and N for its number.
+test "an optional document doesn't hide a leak in another" with scenarios {
+  (customs, label, manual, title) = each(
+    ("customs-C.txt", "label-C.txt", "manual-C.txt", "label-*.txt"),
+    ("N-1.txt", "N-2.txt", "N-3.txt", "*-2.txt"),
+  )
+
+  gap = each(30, 0)
+  with_tool(() => {
+    write_plan(24)
+    for at in 0..24 {
+      kit = 1001 + at
+      label_size = 40 + at + if is_planned_placebo(kit) { gap } else { 0 }
+      for (name, size) in [(customs, 20), (label, label_size), (manual, 10 + 7 * at)] {
+        if name == customs and at >= 12 { continue }
+        filled = name.replace("N", "{kit}").replace("C", code_of(at))
+        write_file("kits/{kit}/{filled}", "x".repeat(size))
+      }
+    }
+
+    checked = Checked { kits: 24 }
+    expect run_command("kits list.csv --report private.txt")
+      == if gap > 0 { checked.tells([:sizes]) } else { checked.all_clear() }
+
+    private = read_file("private.txt") else panic("there's no report")
+    expect private.contains("1. size of \"{title}\": perfect separation\n") == (gap > 0)
+  })
+}
+
+test "a mark between en dashes is noticed, as it is between hyphens" with scenarios {
+  joiner = each("-", "–", "\u{a0}", "＿")
+  with_tool(() => {
+    write_plan(24)
+    for at in 0..24 {
+      mark = if is_planned_placebo(1001 + at) { "P" } else { "A" }
+      name = ["label", code_of(at), mark, code_of(7 * at + 3)].join(joiner)
+      write_file("kits/{1001 + at}/{name}.txt", "label\n")
+    }
+
+    expect run_command("kits list.csv") == Checked { kits: 24 }.tells([:names])
+  })
+}
+
+test "v01 doesn't pass for v1, though the kits' numbers differ in length too" with scenarios {
+  with_tool(() => {
+    write_list(List.filled_by(24, at => Row("{88 + at}", planned[at] == 'p')))
+    for at, group in planned[..24].bytes {
+      version = if group == 'p' { "v01" } else { "v1" }
+      write_file("kits/{88 + at}/label-{88 + at}-{version}.txt", "label\n")
+    }
+
+    expect run_command("kits list.csv") == Checked { kits: 24 }.tells([:name_lengths])
+  })
+}
+
+// ---- Empty kits ----
+
+// Lists 64 kits and makes their folders. `fill` is given each kit's number.
+fn make_kits(fill: fn(Int)) {
+  write_list(List.filled_by(64, at => Row("{1001 + at}", planned[at % 32] == 'p')))
+  for kit in 1001..=1064 {
+    io.make_folders("kits/{kit}")
+    fill(kit)
+  }
+}
+
+test "empty folders get no all-clear, and leave an earlier report alone" with scenarios {
+  (filled, options) = (each(48, 0), each("", "--so-far"))
+  with_tool(() => {
+    make_kits(kit => if kit <= 1000 + filled { deliver(kit, kit, _ => false) })
+    write_file("private.txt", "an earlier report")
+    expect run_command("kits list.csv --shuffles 199 --report private.txt {options}")
+      == refusal("kit {1001 + filled} has no document in its folder")
+    expect read_file("private.txt") == "an earlier report"
+  })
+}
+
+test "an answer that isn't an all-clear stands, though folders are empty" with scenarios {
+  with_tool(() => {
+    make_kits(kit => if planned[(kit - 1001) % 32] == 'p' { deliver(kit, kit, _ => false) })
+    told = run_command("kits list.csv --shuffles 199")
+    expect told.exit_code == 1 and told.stdout.contains("which files are there: perfect separation")
+
+    io.remove_tree("kits")
+    make_kits(_ => {})
+    io.remove("kits/1064")
+    waiting = run_command("kits list.csv --shuffles 199 --so-far --report private.txt")
+    expect waiting.exit_code == 2 and waiting.stdout.contains("Nothing tells so far.")
+    expect waiting.stderr == "" and read_file("private.txt") is not none
+  })
+}
+
+test "folders inside a kit aren't documents, but a link or an empty file at any depth is"
+    with scenarios {
+  deepest = each<system.FileKind>(:folder, :link, :file)
+  with_tool(() => {
+    make_kits(kit => {
+      io.make_folders("kits/{kit}/docs/en")
+      path: Path = "kits/{kit}/docs/en/label"
+      match deepest {
+        :link => file_details.make_symlink("nowhere", path)
+        :file => io.save(path, "")
+        else => io.make_folders(path)
+      }
+    })
+
+    expect run_command("kits list.csv --shuffles 199")
+      == if deepest is :folder {
+        refusal("kit 1001 has no document in its folder")
+      } else {
+        Checked { kits: 64, shuffles: "199" }.all_clear()
+      }
+  })
+}
+
+// ---- Where the private files may be ----
 
 test "private files can't be among the kits, and the list isn't replaced" with scenarios {
   with_tool(() => {
@@ -312,17 +410,24 @@ test "a report's path may start in KITS if it ends outside" with scenarios {
   })
 }
 
-test "whatever fails, the report is the old one or the new one" with scenarios {
+test "the report can't take the place of a kit that's still to come" with scenarios {
   with_tool(() => {
-    write_trial(4, _ => ("label.pdf", "same"))
-    write_file("private.txt", "an earlier report")
-    check_all_or_nothing("kits list.csv --shuffles 19 --report private.txt")
+    write_plan(8)
+    deliver(1001, 1004, is_planned_placebo)
+    expect run_command("kits list.csv --so-far --report kits/1005")
+      == refusal("kits/1005 is private, so it can't be among the kits")
   })
 }
+
+// ---- Sites ----
 
 // Each site has a name, a letter for each kit's group, and a hex digit for how much larger than
 // `base` each kit's label is. The kits are numbered from 101.
 data Sample { name: Str, groups: Str, base: Size, extra: Str }
+
+fn site(name: Str, groups: Str, base: Size, extra: Str) -> Sample {
+  Sample { name, groups, base, extra }
+}
 
 fn write_sites(sites: [Sample], heading: Str = "site") {
   var rows = List<Row>()
@@ -336,10 +441,6 @@ fn write_sites(sites: [Sample], heading: Str = "site") {
   }
 
   write_list(rows, site_heading: heading)
-}
-
-fn site(name: Str, groups: Str, base: Size, extra: Str) -> Sample {
-  Sample { name, groups, base, extra }
 }
 
 test "the check stops if the sites can't be used" with scenarios {
@@ -465,25 +566,41 @@ test "with one site, only the count of sites is new" with scenarios {
   })
 }
 
-// The groups of kits 1001 to 1036, which are at three sites of twelve.
-const planned = "appapaapaappppaapaapappaappapaapaapp"
-
-// Lists that many of the planned kits.
-fn write_plan(count: Size) {
-  sites: List<Text> = ["Lyon", "Oslo", "Porto"]
-  write_list(List.filled_by(count, at => Row("{1001 + at}", planned[at] == 'p', sites[at / 12])))
-}
-
-fn deliver(first: Int, last: Int, has_long_label: fn(Int) -> Bool) {
-  for kit in first..=last {
-    write_file(
-      "kits/{kit}/label.txt",
-      if has_long_label(kit) { "label, long\n" } else { "label\n" },
-    )
+// Lists 25 sites of four kits, two in each group, and a 26th with these groups and this manual. At
+// 15 of the small sites, one placebo kit's label is `gap` bytes longer.
+fn write_lopsided(groups: Str, manual: Str, number_of: fn(Int) -> Int, gap: Size) {
+  var rows = List<Row>()
+  marked = [0, 5, 10, 21, 26, 31, 42, 47, 48, 63, 64, 69, 80, 85, 90]
+  for at, group in ("papaapap".repeat(13)[..100] + groups).bytes {
+    kit = number_of(at)
+    rows.push(Row("{kit}", group == 'p', "S{(min(at / 4, 25) + 1).zero_pad(2)}"))
+    write_file("kits/{kit}/label.txt", "label\n" + "x".repeat(if marked.has(at) { gap } else { 0 }))
+    write_file("kits/{kit}/{if at < 100 { "manual-en.txt" } else { manual }}", "manual\n")
   }
+
+  write_list(rows)
 }
 
-fn is_planned_placebo(kit: Int) -> Bool { planned[kit - 1001] == 'p' }
+test "a site of active kits with its own numbers doesn't hide a leak at the others" with scenarios {
+  with_tool(() => {
+    write_lopsided("a".repeat(40), "manual-en.txt", at => 1000 + 2 * at, 1)
+    expect run_command("kits list.csv --site site")
+      == Checked { kits: 140, sites: 26 }.tells([:sizes], "partial separation")
+  })
+}
+
+test "nor does a mostly active site with its own language, which doesn't tell" with scenarios {
+  gap = each<Size>(1, 0)
+  with_tool(() => {
+    groups = "aaaaaaaaaapaaaaaaaaa".repeat(5)
+    write_lopsided(groups, "manual-fr.txt", at => 1000 + 4 * (at % 100) + 2 * (at / 100), gap)
+    checked = Checked { kits: 200, sites: 26 }
+    expect run_command("kits list.csv --site site")
+      == if gap > 0 { checked.tells([:sizes], "partial separation") } else { checked.all_clear() }
+  })
+}
+
+// ---- Kits that are still to come ----
 
 test "a leak in the kits that have arrived is reported, but only with --so-far" with scenarios {
   with_tool(() => {
@@ -589,167 +706,5 @@ test "the check stops until both groups have arrived, and at one site with --sit
     deliver(1013, 1013, _ => false)
     expect run_command("kits list.csv --so-far --site site")
       == refusal("list.csv: kits of both groups must have arrived for some one site")
-  })
-}
-
-test "the report can't take the place of a kit that's still to come" with scenarios {
-  with_tool(() => {
-    write_plan(8)
-    deliver(1001, 1004, is_planned_placebo)
-    expect run_command("kits list.csv --so-far --report kits/1005")
-      == refusal("kits/1005 is private, so it can't be among the kits")
-  })
-}
-
-// A code of letters for each of the first 24 planned kits.
-const codes = "QXK BTM ZRA HCW MPD EYN VJS KAF TLB CUG WEH GNR "
-  + "RDV AMZ PHT LSC DKE UBQ NWJ FOI XGU JZO SIY OFX"
-
-fn code_of(at: Int) -> Text { codes.words().get(at % 24) else panic("there are 24 codes") }
-
-// In a name, C stands for the kit's code and N for its number.
-test "an optional document doesn't hide a leak in another" with scenarios {
-  (customs, label, manual, title) = each(
-    ("customs-C.txt", "label-C.txt", "manual-C.txt", "label-*.txt"),
-    ("N-1.txt", "N-2.txt", "N-3.txt", "*-2.txt"),
-  )
-
-  gap = each(30, 0)
-  with_tool(() => {
-    write_plan(24)
-    for at in 0..24 {
-      kit = 1001 + at
-      label_size = 40 + at + if is_planned_placebo(kit) { gap } else { 0 }
-      for (name, size) in [(customs, 20), (label, label_size), (manual, 10 + 7 * at)] {
-        if name == customs and at >= 12 { continue }
-        filled = name.replace("N", "{kit}").replace("C", code_of(at))
-        write_file("kits/{kit}/{filled}", "x".repeat(size))
-      }
-    }
-
-    checked = Checked { kits: 24 }
-    expect run_command("kits list.csv --report private.txt")
-      == if gap > 0 { checked.tells([:sizes]) } else { checked.all_clear() }
-
-    private = read_file("private.txt") else panic("there's no report")
-    expect private.contains("1. size of \"{title}\": perfect separation\n") == (gap > 0)
-  })
-}
-
-// Lists 25 sites of four kits, two in each group, and a 26th with these groups and this manual. At
-// 15 of the small sites, one placebo kit's label is `gap` bytes longer.
-fn write_lopsided(groups: Str, manual: Str, number_of: fn(Int) -> Int, gap: Size) {
-  var rows = List<Row>()
-  marked = [0, 5, 10, 21, 26, 31, 42, 47, 48, 63, 64, 69, 80, 85, 90]
-  for at, group in ("papaapap".repeat(13)[..100] + groups).bytes {
-    kit = number_of(at)
-    rows.push(Row("{kit}", group == 'p', "S{(min(at / 4, 25) + 1).zero_pad(2)}"))
-    write_file("kits/{kit}/label.txt", "label\n" + "x".repeat(if marked.has(at) { gap } else { 0 }))
-    write_file("kits/{kit}/{if at < 100 { "manual-en.txt" } else { manual }}", "manual\n")
-  }
-
-  write_list(rows)
-}
-
-test "a site of active kits with its own numbers doesn't hide a leak at the others" with scenarios {
-  with_tool(() => {
-    write_lopsided("a".repeat(40), "manual-en.txt", at => 1000 + 2 * at, 1)
-    expect run_command("kits list.csv --site site")
-      == Checked { kits: 140, sites: 26 }.tells([:sizes], "partial separation")
-  })
-}
-
-test "nor does a mostly active site with its own language, which doesn't tell" with scenarios {
-  gap = each<Size>(1, 0)
-  with_tool(() => {
-    groups = "aaaaaaaaaapaaaaaaaaa".repeat(5)
-    write_lopsided(groups, "manual-fr.txt", at => 1000 + 4 * (at % 100) + 2 * (at / 100), gap)
-    checked = Checked { kits: 200, sites: 26 }
-    expect run_command("kits list.csv --site site")
-      == if gap > 0 { checked.tells([:sizes], "partial separation") } else { checked.all_clear() }
-  })
-}
-
-// Lists 64 kits and makes their folders. `fill` is given each kit's number.
-fn make_kits(fill: fn(Int)) {
-  write_list(List.filled_by(64, at => Row("{1001 + at}", planned[at % 32] == 'p')))
-  for kit in 1001..=1064 {
-    io.make_folders("kits/{kit}")
-    fill(kit)
-  }
-}
-
-test "empty folders get no all-clear, and leave an earlier report alone" with scenarios {
-  (filled, options) = (each(48, 0), each("", "--so-far"))
-  with_tool(() => {
-    make_kits(kit => if kit <= 1000 + filled { deliver(kit, kit, _ => false) })
-    write_file("private.txt", "an earlier report")
-    expect run_command("kits list.csv --shuffles 199 --report private.txt {options}")
-      == refusal("kit {1001 + filled} has no document in its folder")
-    expect read_file("private.txt") == "an earlier report"
-  })
-}
-
-test "an answer that isn't an all-clear stands, though folders are empty" with scenarios {
-  with_tool(() => {
-    make_kits(kit => if planned[(kit - 1001) % 32] == 'p' { deliver(kit, kit, _ => false) })
-    told = run_command("kits list.csv --shuffles 199")
-    expect told.exit_code == 1 and told.stdout.contains("which files are there: perfect separation")
-
-    io.remove_tree("kits")
-    make_kits(_ => {})
-    io.remove("kits/1064")
-    waiting = run_command("kits list.csv --shuffles 199 --so-far --report private.txt")
-    expect waiting.exit_code == 2 and waiting.stdout.contains("Nothing tells so far.")
-    expect waiting.stderr == "" and read_file("private.txt") is not none
-  })
-}
-
-test "folders inside a kit aren't documents, but a link or an empty file at any depth is"
-    with scenarios {
-  deepest = each<system.FileKind>(:folder, :link, :file)
-  with_tool(() => {
-    make_kits(kit => {
-      io.make_folders("kits/{kit}/docs/en")
-      path: Path = "kits/{kit}/docs/en/label"
-      match deepest {
-        :link => file_details.make_symlink("nowhere", path)
-        :file => io.save(path, "")
-        else => io.make_folders(path)
-      }
-    })
-
-    expect run_command("kits list.csv --shuffles 199")
-      == if deepest is :folder {
-        refusal("kit 1001 has no document in its folder")
-      } else {
-        Checked { kits: 64, shuffles: "199" }.all_clear()
-      }
-  })
-}
-
-test "a mark between en dashes is noticed, as it is between hyphens" with scenarios {
-  joiner = each("-", "–", "\u{a0}", "＿")
-  with_tool(() => {
-    write_plan(24)
-    for at in 0..24 {
-      mark = if is_planned_placebo(1001 + at) { "P" } else { "A" }
-      name = ["label", code_of(at), mark, code_of(7 * at + 3)].join(joiner)
-      write_file("kits/{1001 + at}/{name}.txt", "label\n")
-    }
-
-    expect run_command("kits list.csv") == Checked { kits: 24 }.tells([:names])
-  })
-}
-
-test "v01 doesn't pass for v1, though the kits' numbers differ in length too" with scenarios {
-  with_tool(() => {
-    write_list(List.filled_by(24, at => Row("{88 + at}", planned[at] == 'p')))
-    for at, group in planned[..24].bytes {
-      version = if group == 'p' { "v01" } else { "v1" }
-      write_file("kits/{88 + at}/label-{88 + at}-{version}.txt", "label\n")
-    }
-
-    expect run_command("kits list.csv") == Checked { kits: 24 }.tells([:name_lengths])
   })
 }
