@@ -6,10 +6,11 @@ pub fn refusal(message: Str) -> CommandResult {
   CommandResult { exit_code: 2, stderr: "folder-tell: {message}\n" }
 }
 
-pub table Kind | title: Str     | advice: Str {
-  name_lengths | "name lengths" | "Use one naming template, with numbers padded to one width."
-  names        | "names"        | "Use one naming template, with no number but a randomized kit number."
-  sizes        | "file sizes"   | "Pad each document to one size in every kit."
+pub table Kind | title: Str              | advice: Str {
+  which_files  | "which files are there" | "Give every kit the same set of files."
+  name_lengths | "name lengths"          | "Use one naming template, with numbers padded to one width."
+  names        | "names"                 | "Use one naming template, with no number but a randomized kit number."
+  sizes        | "file sizes"            | "Pad each document to one size in every kit."
 }
 
 // What a summary says was checked. Without `--site`, it has no count of sites.

@@ -40,6 +40,39 @@ test "a kit that's missing from the list or the tree stops the check" with scena
   })
 }
 
+test "a file and a folder in KITS can both be ignored" with scenarios {
+  with_tool(() => {
+    write_plan(24)
+    deliver(1001, 1024, is_planned_placebo)
+    write_file("kits/packing.txt", "24 kits\n")
+    write_file("kits/spare/label.txt", "label\n")
+    expect run_command("kits list.csv --ignore packing.txt --ignore spare")
+      == Checked { kits: 24 }.tells([:sizes])
+  })
+}
+
+test "the list may come from a spreadsheet, with its own order and other columns" with scenarios {
+  with_tool(() => {
+    deliver(1001, 1024, _ => false)
+    rows = List.filled_by(24, at => {
+      kit = 1024 - at
+      if is_planned_placebo(kit) { "LP; placebo ;{kit}\r\n" } else { "LA; active ;{kit}\r\n" }
+    })
+
+    write_file("list.csv", "\u{feff}Lot;Group; Kit\r\n" + rows.join(""))
+    expect run_command("kits list.csv") == Checked { kits: 24 }.all_clear()
+  })
+}
+
+test "a kit that's listed again stops the check" with scenarios {
+  with_tool(() => {
+    write_plan(24)
+    deliver(1001, 1024, _ => false)
+    io.append_lines("list.csv", "1003,placebo,Lyon\n")
+    expect run_command("kits list.csv") == refusal("list.csv: line 26: this kit is already listed")
+  })
+}
+
 test "the order of the list's rows doesn't change the report" with scenarios {
   with_tool(() => {
     write_trial(6, label_by_group)
@@ -255,6 +288,20 @@ test "an optional document doesn't hide a leak in another" with scenarios {
 
     private = read_file("private.txt") else panic("there's no report")
     expect private.contains("1. size of \"{title}\": perfect separation\n") == (gap > 0)
+  })
+}
+
+test "an extension that goes with one group tells in two ways" with scenarios {
+  with_tool(() => {
+    write_plan(24)
+    for kit in 1001..=1024 {
+      write_file(
+        "kits/{kit}/label.{if is_planned_placebo(kit) { "rtf" } else { "txt" }}",
+        "label\n",
+      )
+    }
+
+    expect run_command("kits list.csv") == Checked { kits: 24 }.tells([:which_files, :names])
   })
 }
 
@@ -634,6 +681,15 @@ test "only the sites whose kits have arrived are counted and judged" with scenar
     checked = Checked { kits: 24, sites: 2, to_come: "12 kits" }
     expect run_command("kits list.csv --so-far --site site")
       == checked.tells([:sizes], "perfect separation within sites")
+  })
+}
+
+test "nothing tells so far among uniform kits" with scenarios {
+  with_tool(() => {
+    write_plan(26)
+    deliver(1001, 1024, _ => false)
+    expect run_command("kits list.csv --so-far")
+      == Checked { kits: 24, to_come: "2 kits" }.nothing_so_far()
   })
 }
 

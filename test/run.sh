@@ -68,6 +68,11 @@ level_times
 expect_exit 1 kits list.csv --report report.txt
 grep -qF 'placebo: 5368709121 in 10 kits' report.txt || fail "the report misses a large size"
 
+# A list that's piped in, with tabs for its commas, gives the same summary.
+mv out usual
+tr , '\t' < list.csv | expect_exit 1 kits /dev/stdin
+diff usual out
+
 echo label > shared.pdf
 expect_leak "name lengths" 'length of the name of "*.pdf"' 'mv label-$kit.pdf label-$kit-p.pdf'
 expect_leak "file sizes" 'size of "label-#.pdf"' 'echo >> label-$kit.pdf'
