@@ -1,30 +1,13 @@
 import ./assignments { Group }
+import ./drawn { Row, allocation_of, column_of, is_close, levels_of, site_count, sites_of }
 
-type Level = u8 where it <= 3
-data Row { group: Group, site: Level, level: Level? }
 type Rows = List<Row> where it.size <= 14
 
-fn places(count: Size) -> List<Size> { List.filled_by(count, place => Size(place)) }
-
-fn levels_of(rows: [Row]) -> List<Level> {
-  Set.of(rows.filter_map(row => row.level)).keys().sorted()
-}
-
-fn column_of(rows: [Row]) -> Column {
-  holders = levels_of(rows).map(level => places(rows.size).filter(kit => rows[kit].level == level))
-  Column(holders, rows.size)
-}
-
 test "a view is the column that its site's kits would have alone" (rows: Rows) {
-  sites = [0, 1, 2, 3].map(site => Site {
-    name: "{site}",
-    kits: places(rows.size).filter(kit => rows[kit].site == site),
-  })
-
-  found = views(column_of(rows), sites, Allocation(rows.map(row => row.group)))
-  for site in 0..4 {
+  found = views(column_of(rows), sites_of(rows), allocation_of(rows))
+  for site in 0..site_count {
     own = rows.filter(row => row.site == site)
-    allocation = Allocation(own.map(row => row.group))
+    allocation = allocation_of(own)
     is_judged =
       Set.of(own.map(row => row.group)).size == 2 and Set.of(own.map(row => row.level)).size > 1
 
@@ -42,11 +25,10 @@ test "a view is the column that its site's kits would have alone" (rows: Rows) {
   }
 }
 
-fn is_close(a: F64, b: F64) -> Bool { (a - b).abs() < 1e-9 }
-
 // The score of a site whose first kits are in the first group, and have these levels.
 fn score_alone(first_size: Size, seen: [Size?]) -> F64 {
-  groups = places(seen.size).map(kit => if kit < first_size { Group.first } else { Group.second })
+  groups =
+    List.filled_by(seen.size, kit => if kit < first_size { Group.first } else { Group.second })
   score([view_of(0, seen, Allocation(groups))])
 }
 
@@ -55,7 +37,10 @@ fn all_different(count: Size) -> List<Size?> { List.filled_by(count, kit => some
 // There are 924 ways to choose six kits of twelve.
 test "one perfect site scores by how rare that is" {
   expect is_close(score_alone(6, all_different(12)), (924.0 / 12.0).ln())
-  expect is_close(score_alone(6, places(12).map(kit => some(Size(kit / 6)))), (924.0 / 2.0).ln())
+  expect is_close(
+    score_alone(6, List.filled_by(12, kit => some(Size(kit / 6)))),
+    (924.0 / 2.0).ln(),
+  )
 }
 
 test "a site that would be perfect in any shuffle scores nothing" {

@@ -1,4 +1,4 @@
-import ./samples { file, kit }
+import ./samples { file, file_at, kit }
 
 // Lists each feature with every kit's value, or a dash if it has none.
 fn measured(kits: [Kit]) -> List<Text> {
@@ -119,10 +119,6 @@ test "levels follow the order of the values" {
   expect feature.values == [:amount(4), :amount(30), :amount(200)]
   expect feature.column.readings.map(reading => (reading.kit, reading.level))
     == [(1, 0), (0, 1), (2, 1), (3, 2)]
-}
-
-fn file_at(path: Str, seconds: Int, nanos: Int = 0) -> Entry {
-  Entry { ..file(path), modified: FileTime.from_seconds(seconds, nanos) }
 }
 
 test "times are compared between kits, and within each" {

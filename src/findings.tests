@@ -80,7 +80,7 @@ test "a mark that follows a code of letters is noticed, in a name or in a link's
 // Replacing a file after a kit was put together makes the folder newer than all that's in it.
 test "a folder's place in the order of times is noticed" {
   kits = List.filled_by(20, kit => {
-    var built = samples.kit([made_at("a", 100 * kit), made_at("b", 100 * kit + 2)])
+    var built = samples.kit([samples.file_at("a", 100 * kit), samples.file_at("b", 100 * kit + 2)])
     built.entries[0].modified = FileTime.from_seconds(100 * kit + if kit % 2 == 0 { 5 } else { 1 })
     built
   })
@@ -97,16 +97,12 @@ test "the order of two documents' times is noticed among others" {
     rng.shuffle(edit seconds)
     if (seconds[0] < seconds[1]) != (kit % 2 == 0) { seconds.swap(0, 1) }
     paths = ["label", "carton", "a", "b", "c", "d", "e", "f", "g", "h"]
-    samples.kit(List.filled_by(10, at => made_at(paths[at], seconds[at])))
+    samples.kit(List.filled_by(10, at => samples.file_at(paths[at], seconds[at])))
   })
 
   found = found_in(kits, 99)
   expect found.first() is some(finding) and finding.is_perfect and not finding.could_be_chance
   expect found[0].aspect == :time
-}
-
-fn made_at(path: Str, seconds: Int) -> Entry {
-  Entry { ..samples.file(path), modified: FileTime.from_seconds(seconds) }
 }
 
 // About 10 of these 200 trials should raise an alarm. Without the allowance for trying many
@@ -133,7 +129,7 @@ test "random orders of many documents seldom pass for a leak" {
   var rng = random.new(7), alarms = 0
   for trial in 0..100 {
     kits = List.filled_by(24, _ => {
-      samples.kit(List.filled_by(20, at => made_at("f{at}", rng.below(1000))))
+      samples.kit(List.filled_by(20, at => samples.file_at("f{at}", rng.below(1000))))
     })
 
     if found_in(kits, 39, seed: trial).any(finding => not finding.could_be_chance) { alarms += 1 }
@@ -523,7 +519,7 @@ fn noisy_files(edit rng: random.Rng, site: Int, is_marked: Bool?) -> List<Entry>
       else => rng.below(1000)
     }
 
-    Entry { ..made_at(path, rng.below(1000)), size: 5000 * site + size }
+    Entry { ..samples.file_at(path, rng.below(1000)), size: 5000 * site + size }
   })
 }
 
@@ -616,7 +612,7 @@ fn Papers.kit(self, kit: Int, leak: Leak) -> survey.Kit {
       .replace("C", "x{Char(u8(97 + kit))}")
       .replace("N", "{100 + 2 * kit}")
 
-    usual = Entry { ..made_at(path, 100 * pair), size: 100 * pair, mode: 100 * pair }
+    usual = Entry { ..samples.file_at(path, 100 * pair), size: 100 * pair, mode: 100 * pair }
     if at != @before.size {
       if holders[pair] { entries.push(usual) }
       continue
@@ -660,7 +656,7 @@ type OtherSites = List<OtherSite> where it.size <= 3
 
 // Its kits all have the same documents.
 fn OtherSite.files(self) -> List<Entry> {
-  manual = Entry { ..made_at("manual-fr", 5), size: 7, mode: 0o600 }
+  manual = Entry { ..samples.file_at("manual-fr", 5), size: 7, mode: 0o600 }
   labels: List<Entry> = match @label {
     :shorter => [sized(9)]
     :usual => [sized(10)]

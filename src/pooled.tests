@@ -1,27 +1,11 @@
 import ./assignments { Group }
-import ./splits { Allocation, Column }
+import ./drawn { Level, Row, allocation_of, column_of, is_close, levels_of, sites_of }
 
-type Level = u8 where it <= 4
-type SiteNumber = u8 where it <= 2
-data Row { group: Group, site: SiteNumber, level: Level? }
 type Rows = List<Row> where it.size <= 16
 
-fn kits_where(rows: [Row], test: fn(Row) -> Bool) -> List<Size> {
-  List.filled_by(rows.size, kit => Size(kit)).filter(kit => test(rows[kit]))
-}
-
-fn levels_of(rows: [Row]) -> List<Level> {
-  Set.of(rows.filter_map(row => row.level)).keys().sorted()
-}
-
-fn allocation_of(rows: [Row]) -> Allocation { Allocation(rows.map(row => row.group)) }
-
 fn pool_of(rows: [Row]) -> Pool {
-  holders = levels_of(rows).map(level => kits_where(rows, row => row.level == level))
-  sites =
-    [0, 1, 2].map(site => Site { name: "{site}", kits: kits_where(rows, row => row.site == site) })
-
-  Pool(by_site.views(Column(holders, rows.size), sites, allocation_of(rows)), sites)
+  sites = sites_of(rows)
+  Pool(by_site.views(column_of(rows), sites, allocation_of(rows)), sites)
 }
 
 // The rows of each site that has both groups and more than one value.
@@ -31,13 +15,13 @@ fn judged_sites(rows: [Row]) -> List<List<Row>> {
   })
 }
 
-fn Row.is_in(self, low: Level, high: Level) -> Bool {
-  @level is some(level) and low <= level <= high
+fn is_in(row: Row, low: Level, high: Level) -> Bool {
+  row.level is some(level) and low <= level <= high
 }
 
 fn lean_of(sites: [List<Row>], low: Level, high: Level) -> F64 {
   sites.sum(own => {
-    picked = own.filter(row => row.is_in(low, high))
+    picked = own.filter(row => is_in(row, low, high))
     share = F64(own.count(row => row.group == :first)) / F64(own.size)
     F64(picked.count(row => row.group == :first)) - share * F64(picked.size)
   })
@@ -45,7 +29,7 @@ fn lean_of(sites: [List<Row>], low: Level, high: Level) -> F64 {
 
 fn spread_of(sites: [List<Row>], low: Level, high: Level) -> F64 {
   sites.sum(own => {
-    picked = own.count(row => row.is_in(low, high))
+    picked = own.count(row => is_in(row, low, high))
     F64(picked * (own.size - picked)) / F64(own.size - 1)
   })
 }
@@ -55,7 +39,7 @@ fn plain_score(rows: [Row], low: Level, high: Level) -> F64 {
   sites = judged_sites(rows)
   judged = sites.flat_map(own => own)
   levels = levels_of(judged)
-  picked = judged.filter(row => row.is_in(low, high))
+  picked = judged.filter(row => is_in(row, low, high))
   var spreads = List<F64>()
   if low == high or low == levels.first() or high == levels.last() {
     spreads.push(spread_of(sites, low, high))
@@ -84,13 +68,10 @@ fn plain_best(rows: [Row]) -> F64 {
   best
 }
 
-fn is_close(a: F64, b: F64) -> Bool { (a - b).abs() < 1e-9 }
-
 // Moves each site's groups along by this many of its kits.
 fn turned(rows: [Row], by: Size) -> List<Row> {
   var moved = copy rows
-  for site in 0..3 {
-    kits = kits_where(rows, row => row.site == site)
+  for Site { kits, .. } in sites_of(rows) {
     for at, kit in kits { moved[kit].group = rows[kits[(at + by) % kits.size]].group }
   }
 

@@ -1,4 +1,3 @@
-import system { FileTime }
 import ./samples
 import ./splits { Allocation }
 import ./survey { Entry }
@@ -87,7 +86,7 @@ test "the kits that are still to come are named, and there's no all-clear" {
 fn timed_files(kit: Int, count: Size) -> List<Entry> {
   var files = List.filled_by(count - 2, at => samples.file("other-{at}"))
   for (path, seconds) in [("label", [0, 1, 0, 2][kit % 4]), ("carton", 1)] {
-    files.push(Entry { ..samples.file(path), modified: FileTime.from_seconds(seconds) })
+    files.push(samples.file_at(path, seconds))
   }
 
   files

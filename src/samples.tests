@@ -19,6 +19,10 @@ pub fn file(path: Str) -> Entry {
   }
 }
 
+pub fn file_at(path: Str, seconds: Int, nanos: Int = 0) -> Entry {
+  Entry { ..file(path), modified: FileTime.from_seconds(seconds, nanos) }
+}
+
 pub fn kit(entries: [Entry], name: Str = "kit") -> Kit {
   var all: List<Entry> = [Entry { ..file(""), name, kind: :folder, mode: 0o755 }]
   all.extend(entries)

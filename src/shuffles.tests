@@ -1,3 +1,5 @@
+import ./drawn { Level, Row }
+
 fn shuffle_of(real: Allocation, sites: [Site], seed: Int, index: Int) -> Allocation {
   Layout(real, sites).shuffled(sites, seed, index).whole
 }
@@ -23,18 +25,22 @@ test "luck grows with the number of different features" {
   expect perfect_count([halves], 2) != perfect_count([halves], 1)
 }
 
-type Level = u8 where it <= 3
+// A kit's row, with its values of two more features.
+data WideRow { row: Row, more: [Level?; 2] }
+type WideRows = List<WideRow> where it.size <= 10
 
-// One kit's group, its site, and its values of three features.
-data Row { group: Group, site: Level, levels: [Level?; 3] }
-type Rows = List<Row> where it.size <= 10
+fn columns_of(rows: [WideRow]) -> List<Column> {
+  [0, 1, 2].map(feature => drawn.column_of(rows.map(wide => Row {
+    ..wide.row,
+    level: if feature == 0 { wide.row.level } else { wide.more[feature - 1] },
+  })))
+}
 
-fn columns_of(rows: [Row]) -> List<Column> {
-  kits = List.filled_by(rows.size, kit => Size(kit))
-  [0, 1, 2].map(feature => {
-    holders = [0, 1, 2, 3].map(level => kits.filter(kit => rows[kit].levels[feature] == level))
-    Column(holders.filter(holding => not holding.is_empty()), rows.size)
-  })
+fn real_of(rows: [WideRow]) -> Allocation { drawn.allocation_of(rows.map(wide => wide.row)) }
+
+// As in a real list, every site has some kits.
+fn sites_of(rows: [WideRow]) -> List<Site> {
+  drawn.sites_of(rows.map(wide => wide.row)).filter(site => not site.kits.is_empty())
 }
 
 fn is_matched(column: Column, columns: [Column], real: Allocation, other: Allocation) -> Bool {
@@ -42,9 +48,9 @@ fn is_matched(column: Column, columns: [Column], real: Allocation, other: Alloca
   columns.any(rival => splits.strongest_split(rival, other).strength >= strength)
 }
 
-test "the counts match a plain loop over every shuffle and feature" (rows: Rows, seed: Int) {
+test "the counts match a plain loop over every shuffle and feature" (rows: WideRows, seed: Int) {
   columns = columns_of(rows)
-  real = Allocation(rows.map(row => row.group))
+  real = real_of(rows)
 
   // A part takes a batch in each turn. The last count has more batches than there are parts, so
   // some part has to add up its turns.
@@ -62,20 +68,13 @@ test "every assignment is as likely as any other" {
   expect counts.size == 10 and counts.all((_, count) => 420 <= count <= 580)
 }
 
-fn sites_of(rows: [Row]) -> List<Site> {
-  List
-    .filled_by(rows.size, kit => Size(kit))
-    .group_by(kit => rows[kit].site)
-    .map((site, kits) => Site { name: "{site}", kits })
-}
-
-test "a shuffle keeps each site's group sizes" (rows: Rows, seed: Int, index: u16) {
+test "a shuffle keeps each site's group sizes" (rows: WideRows, seed: Int, index: u16) {
   sites = sites_of(rows)
-  layout = Layout(Allocation(rows.map(row => row.group)), sites).shuffled(sites, seed, index)
+  layout = Layout(real_of(rows), sites).shuffled(sites, seed, index)
   expect layout == Layout(layout.whole, sites)
   for site in sites {
     expect site.kits.count(kit => layout.whole.groups[kit] == :first)
-      == site.kits.count(kit => rows[kit].group == :first)
+      == site.kits.count(kit => rows[kit].row.group == :first)
   }
 }
 
@@ -110,11 +109,11 @@ fn plain_bests(columns: [Column], sites: [Site], allocation: Allocation) -> Best
 }
 
 test "with several sites, every shuffle and feature is ranked in every way" (
-  rows: Rows,
+  rows: WideRows,
   seed: Int,
 ) {
   (columns, sites) = (columns_of(rows), sites_of(rows))
-  real = Allocation(rows.map(row => row.group))
+  real = real_of(rows)
   plan = Plan { seed, count: each<Count>(19, 32) }  // With a short last batch, and without.
   luck = count_matches(columns, real, sites, plan)
   if sites.size <= 1 {
