@@ -5,4 +5,5 @@ stet 55 sha384:26ddffcae810c9e652173bd82c143449b901fbec22662ef3d37be99e9c436ea6b
 limits src/main.stet
   may read args, /dev/stdout, .folder-tell-unused, $PWD/.folder-tell-unused
   may edit $--report
-  only src/main, src/survey may use files
+  only src/main may use files except files.read
+  only src/main, src/private_files, src/survey may use files.read

@@ -2,15 +2,13 @@
 import cli
 import file_details
 import io
-import settings
 import system
-import unix { FileInfo }
 import ./aspects { Aspect }
 import ./assignments
 import ./by_site
 import ./features
 import ./findings
-import ./links
+import ./private_files { Files }
 import ./report
 import ./shuffles
 import ./splits { Allocation }
@@ -41,142 +39,18 @@ table Outcome | exit_code: u8 {
   unfinished  | 2
 }
 
-data Refusal { message: Text }
+// What's wrong with the list, after its path.
+data BadList { message: Text }
 
-Refusal is Shown {
+BadList is Shown {
   fn text(self) -> Text { @message }
 }
 
 fn read_list(options: Options) -> assignments.Assignments {
-  path = options.list.path()
-  if io.is_within(path, options.kits.path()) { fail among_kits(options.list) }
-  text = io.read_text(path)
+  text = io.read_text(options.list.path())
   arrived: Set<Text>? = if options.so_far { survey.names_in(options.kits.path()) } else { none }
   assignments.parse(text, options.site, arrived) catch e {
-    fail Refusal { message: "{options.list.text()}: {e}" }
-  }
-}
-
-// Whatever is among the kits will be sent out with them.
-fn among_kits(file: cli.File) -> Refusal {
-  Refusal { message: "{file.text()} is private, so it can't be among the kits" }
-}
-
-// Leads to the file that the summary is printed to, if there is one.
-fn summary_path() -> Path { "/dev/stdout" }
-
-fn check_report_place(file: cli.File, options: Options) {
-  // A link to a file that doesn't exist yet could lead among the kits, and is_within wouldn't know.
-  if file_details.metadata(file.path(), follow: false)?.kind == :link {
-    fail Refusal { message: "the report can't be saved through a link" }
-  }
-
-  if io.is_within(file.path(), options.kits.path()) { fail among_kits(file) }
-  if io.is_same_file(file.path(), options.list.path()) {
-    fail Refusal { message: "the report would replace the list of assignments" }
-  }
-
-  if io.is_same_file(file.path(), summary_path()) {
-    fail Refusal { message: "the report is private, so it can't go where the summary does" }
-  }
-}
-
-// A private file is also among the kits if its path runs into them, or one of their links leads to
-// it. Each path is judged where it really leads, and as it was written.
-fn check_paths(kits: [survey.Kit], options: Options) {
-  // However the two were written, the report's path doesn't run into KITS.
-  claim if succeeds and options.report is some(report_file) {
-    any paths_of(top, _) returned tops {
-      any paths_of(file, _) returned paths {
-        identical(top, options.kits) and identical(file, report_file) and are_apart(paths, tops)
-      }
-    }
-  }
-
-  tops = paths_of(options.kits, io.real_path(options.kits.path()))
-  check_apart(options.list, paths_of(options.list, real_list_path(options.list)), tops, kits)
-  if options.report is some(file) {
-    check_apart(file, paths_of(file, real_report_path(file)), tops, kits)
-  }
-}
-
-spec fn are_apart(paths: [Text], tops: [Text]) -> Bool {
-  every path in paths {
-    every top in tops { not links.is_within(path, top) }
-  }
-}
-
-fn check_apart(file: cli.File, paths: [Text], tops: [Text], kits: [survey.Kit]) {
-  claim if succeeds { are_apart(paths, tops) }
-
-  for path in paths {
-    for top in tops {
-      if links.first_to(path, top, kits) is some(link) { fail linked_from(link, file) }
-      if links.is_within(path, top) { fail among_kits(file) }
-    }
-  }
-}
-
-fn linked_from(link: Str, file: cli.File) -> Refusal {
-  Refusal { message: "{file.text()} is private, but the link {link} leads to it" }
-}
-
-// Returns the file's real path, if it has one, and then its path as written, made absolute.
-fn paths_of(file: cli.File, real: Text?) -> List<Text> {
-  claim if succeeds and file.text().starts_with("/") { result.has(file.text()) }
-  claim if succeeds and not file.text().starts_with("/") {
-    any real_folder_of(name) returned folder {
-      name == unused_name() and result.has("{folder}/{file.text()}")
-    }
-  }
-
-  var paths = List<Text>()
-  if real is some(path) { paths.push(path) }
-  if file.text().starts_with("/") {
-    paths.push_unique(file.text())
-  } else {
-    for folder in current_folders() { paths.push_unique("{folder}/{file.text()}") }
-  }
-
-  paths
-}
-
-// Returns the current folder's real path, and the shell's path for it if that goes through a link.
-// Asking about "." would need the right to read all that's in it, so this asks which folder holds a
-// made-up name. Nothing of that name is opened, and it needn't exist.
-fn current_folders() -> List<Text> {
-  real = real_folder_of(unused_name())
-  shown = Env.get("PWD") else return [real]
-  if shown == real or not shown.starts_with("/") { return [real] }
-
-  // PWD is out of date if another program changed folders, and then it may lead nowhere.
-  inside = settings.path("PWD/.folder-tell-unused") else return [real]
-  reached = real_folder_of(inside) catch io.Error(_) { return [real] }
-  if reached == real { [real, "{shown}"] } else { [real] }
-}
-
-fn unused_name() -> Path { ".folder-tell-unused" }
-
-// A list that comes through a pipe has no path.
-fn real_list_path(file: cli.File) -> Text? {
-  io.real_path(file.path()) catch io.Error { reason: :missing, .. } { return none }
-}
-
-// The report may not exist yet, so this asks about the folder that it will be saved in.
-fn real_report_path(file: cli.File) -> Text {
-  (whole, last) = file.text().cut_last('/')
-  "{real_folder_of(file.path())}/{last else whole}"
-}
-
-fn real_folder_of(path: Path) -> Text {
-  parent = match FileInfo.open_parent(path, :read) {
-    :ok(parent) => parent
-    :failed(reason) => fail io.error(path, reason)
-  }
-
-  match FileInfo.real_path_of(parent) {
-    :ok(folder) => folder
-    :failed(reason) => fail io.error(path, reason)
+    fail BadList { message: "{options.list.text()}: {e}" }
   }
 }
 
@@ -349,24 +223,31 @@ fn check(options: Options) -> Outcome {
   }
 
   // Whatever it saves is private, so it never goes where the summary does, by any name.
-  claim before io.save_private(path, _) { io.is_same_file(path, summary_path()) returned false }
+  claim before io.save_private(path, _) {
+    io.is_same_file(path, private_files.summary_path()) returned false
+  }
 
   // The list is read only once it was found to be outside the kits.
   claim before io.read_text(path, _) { io.is_within(path, options.kits.path()) returned false }
 
   // Nothing is saved or printed until the private files' paths have been checked.
-  claim before io.save_private(_, _) { check_paths returned _ }
-  claim before io.write_stdout(_) { check_paths returned _ }
-  claim before check_paths(checked, asked) {
-    identical(asked, options) and any survey.read_kits returned kits { checked == kits }
+  claim before io.save_private(_, _) { private_files.check_paths returned _ }
+  claim before io.write_stdout(_) { private_files.check_paths returned _ }
+  claim before private_files.check_paths(asked, checked) {
+    identical(asked.kits, options.kits)
+      and identical(asked.list, options.list)
+      and identical(asked.report, options.report)
+      and any survey.read_kits returned kits { checked == kits }
   }
 
-  if options.report is some(file) { check_report_place(file, options) }
+  named_files = Files { kits: options.kits, list: options.list, report: options.report }
+  private_files.check_report_place(named_files)
+  private_files.check_list_place(named_files)
   list = read_list(options)
 
   // A kit that arrives from now on waits for the next check.
   kits = survey.read_kits(options.kits.path(), list.kits, options.ignore + list.to_come)
-  check_paths(kits, options)
+  private_files.check_paths(named_files, kits)
   measured = features.measure(kits)
   plan = shuffles.Plan { seed: options.seed, count: options.shuffles }
   found = findings.find(measured.features, Allocation(list.groups), list.sites, plan)
