@@ -33,11 +33,14 @@ Options is cli.Cli {
   kits as "KITS", list as "LIST", site as "--site COLUMN", ignore as "--ignore NAME"
 }
 
-table Outcome | exit_code: u8 {
-  all_clear   | 0
-  tells       | 1
-  unfinished  | 2
+// How a check ends if it doesn't fail.
+table Outcome    | exit_code: u8 {
+  all_clear      | 0
+  tells          | 1
+  nothing_so_far | 2
 }
+
+const failure_exit_code: u8 = 2
 
 // What's wrong with the list, after its path.
 data BadList { message: Text }
@@ -122,9 +125,9 @@ fn check(options: Options) -> Outcome {
     }
   }
 
-  claim before survey.read_kits(top, names, ignored) {
+  claim before survey.read_kits(top, names, ignored, to_come) {
     top == options.kits.path() and any assignments.parse returned list {
-      names == list.kits and ignored == options.ignore + list.to_come
+      names == list.kits and ignored == options.ignore and to_come == list.to_come
     }
   }
 
@@ -202,7 +205,7 @@ fn check(options: Options) -> Outcome {
   }
 
   // Without --so-far, it can only end in those two ways, or fail.
-  claim if succeeds and not options.so_far { result != :unfinished }
+  claim if succeeds and not options.so_far { result != :nothing_so_far }
 
   // The report is all that it writes, and it's saved if it was asked for.
   claim never uses files except [files.read, io.save_private]
@@ -244,9 +247,7 @@ fn check(options: Options) -> Outcome {
   private_files.check_report_place(named_files)
   private_files.check_list_place(named_files)
   list = read_list(options)
-
-  // A kit that arrives from now on waits for the next check.
-  kits = survey.read_kits(options.kits.path(), list.kits, options.ignore + list.to_come)
+  kits = survey.read_kits(options.kits.path(), list.kits, options.ignore, list.to_come)
   private_files.check_paths(named_files, kits)
   measured = features.measure(kits)
   plan = shuffles.Plan { seed: options.seed, count: options.shuffles }
@@ -267,7 +268,7 @@ fn check(options: Options) -> Outcome {
 
   io.write_stdout(shareable)
   if not found.is_empty() { return :tells }
-  if list.to_come.is_empty() { :all_clear } else { :unfinished }
+  if list.to_come.is_empty() { :all_clear } else { :nothing_so_far }
 }
 
 fn main() -> u8 {
@@ -288,7 +289,7 @@ fn main() -> u8 {
   options = cli.read<Options>("folder-tell") catch e { return cli.report(e) }
   outcome = check(options) catch e {
     message = system.unquoted_line("{e}")
-    return io.report(Outcome.unfinished.exit_code, "folder-tell: {message}")
+    return io.report(failure_exit_code, "folder-tell: {message}")
   }
 
   outcome.exit_code

@@ -50,7 +50,10 @@ pub fn names_in(top: Path) -> Set<Text> {
 
 // Surveys the named kits in that order. It fails if any part of one can't be read, or if the folder
 // holds something else that isn't `ignored`, since that could be a kit that the list left out.
-pub fn read_kits(top: Path, names: [Text], ignored: [Text]) -> List<Kit> {
+//
+// The kits `to_come` weren't there when the list was read, but one may have arrived since. It's
+// neither surveyed nor refused, and waits for the next check.
+pub fn read_kits(top: Path, names: [Text], ignored: [Text], to_come: [Text] = []) -> List<Kit> {
   // Each listed kit is surveyed in its place in the list, which is how it's tied to its group.
   claim if succeeds {
     result.size == names.size
@@ -67,11 +70,12 @@ pub fn read_kits(top: Path, names: [Text], ignored: [Text]) -> List<Kit> {
     every read_kit returned kit { result.has(kit) }
   }
 
-  // Whatever else the folder holds was ignored by name.
+  // Whatever else the folder holds was ignored by name, or has only just arrived.
   claim before io.Folder.open_to_read(opened) { opened == top }
   claim if succeeds {
     any io.Folder.list_names(_, below) returned found {
-      below == "" and every name in found { names.has(name) or ignored.has(name) }
+      below == ""
+        and every name in found { names.has(name) or ignored.has(name) or to_come.has(name) }
     }
   }
 
@@ -81,14 +85,14 @@ pub fn read_kits(top: Path, names: [Text], ignored: [Text]) -> List<Kit> {
   }
 
   folder = io.Folder.open_to_read(top)
-  check_names(folder.list_names(), names, ignored)
+  check_names(folder.list_names(), names, may_be_there: ignored + to_come)
   names.map(name => read_kit(folder.subfolder(name), name))
 }
 
-fn check_names(found: [Text], listed: [Text], ignored: [Text]) {
+fn check_names(found: [Text], listed: [Text], may_be_there: [Text]) {
   claim succeeds
     == (listed.all(name => found.has(name))
-      and found.all(name => listed.has(name) or ignored.has(name)))
+      and found.all(name => listed.has(name) or may_be_there.has(name)))
 
   found_set = Set.of(found)
   for name in listed {
@@ -97,7 +101,7 @@ fn check_names(found: [Text], listed: [Text], ignored: [Text]) {
 
   listed_set = Set.of(listed)
   for name in found {
-    if not listed_set.has(name) and not ignored.has(name) { fail Mismatch.not_listed(name) }
+    if not listed_set.has(name) and not may_be_there.has(name) { fail Mismatch.not_listed(name) }
   }
 }
 

@@ -64,6 +64,11 @@ test "the list and the folders have to agree" {
   expect read_kits("kits", ["1"], ["2"]).size == 1
 }
 
+test "a kit that arrives after it was set aside is neither surveyed nor refused" {
+  expect read_kits("kits", ["1"], [], to_come: ["2", "3"]) == read_kits("kits", ["1"], ["2"])
+  expect read_kits("kits", ["1"], [], to_come: ["3"]) fails Mismatch.not_listed("2")
+}
+
 test "a kit that's a link or a file is refused" {
   file_details.make_symlink("1", "kits/3")
   io.save("kits/4", "an archive")
