@@ -168,20 +168,14 @@ fn Features.measure_links(edit self, title: Str, entries: [Subject<Entry>], kits
 
 // No range of kit numbers picks out a group that was given every second one.
 fn Features.measure_kit_numbers(edit self, kits: [Kit]) {
-  title = "the name of the kit's folder"
   numbers = List.filled_by(kits.size, kit => Subject {
     kit,
     item: names.numbers(kits[kit].entries[0].name),
   })
 
-  is_ragged = numbers.any(each => each.item.size != numbers[0].item.size)
-  for at in 0..(numbers.map(each => each.item.size).max() else 0) {
-    @add(:name, "parity of number {at + 1} in {title}", numbers, all => parity(try all.get(at)))
-    if is_ragged {
-      @add(:name, "parity of number {at + 1} from the end of {title}", numbers, all => {
-        parity(try all.get(all.size - 1 - at))
-      })
-    }
+  for place in places_in(numbers) {
+    title = place.title("number", "the name of the kit's folder")
+    @add(:name, "parity of {title}", numbers, all => parity(try place.pick(all)))
   }
 }
 
@@ -239,67 +233,74 @@ fn Features.add_texts(
 
   @add(aspect, "pattern of the {title}", patterns, pattern => :text(try pattern))
 
-  numbers = texts.map(text => Subject { kit: text.kit, item: names.numbers(text.item else "") })
-  is_ragged = numbers.any(each => each.item.size != numbers[0].item.size)
-  for at in 0..(numbers.map(each => each.item.size).max() else 0) {
-    @add(aspect, "number {at + 1} in the {title}", numbers, all => {
-      :digits(names.without_leading_zeros(try all.get(at)))
-    })
-
-    @add_digit_count(length_aspect, "number {at + 1} in the {title}", numbers, all => all.get(at))
-    if is_ragged {
-      @add_digit_count(
-        length_aspect,
-        "number {at + 1} from the end of the {title}",
-        numbers,
-        all => { all.get(all.size - 1 - at) },
-      )
-    }
-  }
-
+  @add_numbers(aspect, length_aspect, title, texts)
   if patterns.any(pattern => pattern.item != patterns[0].item) { @add_words(aspect, title, texts) }
 }
 
-// Only this tells v01 from v1, if other numbers blur the length of the whole name. Where the counts
-// are all alike, it would just repeat which kits have the number.
-fn Features.add_digit_count(
+fn Features.add_numbers(
   edit self,
   aspect: Aspect,
+  length_aspect: Aspect,
   title: Str,
-  numbers: [Subject<List<Text>>],
-  pick: fn([Text]) -> Text?,
+  texts: [Subject<Text?>],
 ) {
-  counts = numbers.filter_map(each => Subject { kit: each.kit, item: (try pick(each.item)).size })
-  @add(aspect, "count of digits in {title}", counts, count => :amount(count))
+  numbers = texts.map(text => Subject { kit: text.kit, item: names.numbers(text.item else "") })
+  for place in places_in(numbers) {
+    number = place.title("number", "the {title}")
+    if not place.is_from_end {
+      @add(
+        aspect,
+        number,
+        numbers,
+        all => :digits(names.without_leading_zeros(try place.pick(all))),
+      )
+    }
+
+    // Only this tells v01 from v1, if other numbers blur the length of the whole name. Where the
+    // counts are all alike, it would just repeat which kits have the number.
+    counts =
+      numbers.filter_map(each => Subject { kit: each.kit, item: (try place.pick(each.item)).size })
+    @add(length_aspect, "count of digits in {number}", counts, count => :amount(count))
+  }
 }
 
 // A code with letters in it, such as a hash, makes every pattern different. That would hide a mark
 // that comes after it, as in label-QXK-P.pdf.
 fn Features.add_words(edit self, aspect: Aspect, title: Str, texts: [Subject<Text?>]) {
   words = texts.map(text => Subject { kit: text.kit, item: names.words(text.item else "") })
-  is_ragged = words.any(each => each.item.size != words[0].item.size)
-  for at in 0..(words.map(each => each.item.size).max() else 0) {
-    @add_word(aspect, "word {at + 1} in the {title}", words, all => all.get(at))
-    if is_ragged {
-      @add_word(aspect, "word {at + 1} from the end of the {title}", words, all => {
-        all.get(all.size - 1 - at)
-      })
-    }
+  for place in places_in(words) {
+    word = place.title("word", "the {title}")
+    @add(aspect, word, words, all => :text(try place.pick(all)))
+
+    // A mark at the start of a word shows in its order, but one at its end has to be measured.
+    @add(aspect, "last character of {word}", words, all => {
+      :text("{try (try place.pick(all)).char_list().last()}")
+    })
   }
 }
 
-// A mark at the start of a word shows in its order, but one at its end has to be measured.
-fn Features.add_word(
-  edit self,
-  aspect: Aspect,
-  title: Str,
-  words: [Subject<List<Text>>],
-  pick: fn([Text]) -> Text?,
-) {
-  @add(aspect, title, words, all => :text(try pick(all)))
-  @add(aspect, "last character of {title}", words, all => {
-    :text("{try (try pick(all)).char_list().last()}")
-  })
+// Where a number or a word is among those of its text, counting from 0.
+data Place { at: Int, is_from_end: Bool }
+
+// Returns each place from the start. If some texts have more parts than others, each is followed by
+// the same place from the end.
+fn places_in(parts: [Subject<List<Text>>]) -> List<Place> {
+  is_ragged = parts.any(each => each.item.size != parts[0].item.size)
+  var places = List<Place>()
+  for at in 0..(parts.map(each => each.item.size).max() else 0) {
+    places.push(Place { at, is_from_end: false })
+    if is_ragged { places.push(Place { at, is_from_end: true }) }
+  }
+
+  places
+}
+
+fn Place.pick(self, parts: [Text]) -> read Text? {
+  parts.get(if @is_from_end { parts.size - 1 - @at } else { @at })
+}
+
+fn Place.title(self, noun: Str, whole: Str) -> Text {
+  "{noun} {@at + 1} {if @is_from_end { "from the end of" } else { "in" }} {whole}"
 }
 
 // If all the subjects have the same value, it tells no more than their presence does.
