@@ -111,30 +111,47 @@ data Document { slot: Slot, times: List<FileTime> }
 // A file that's matched by word may be in another slot too. So the documents are listed both
 // without those matches and with them, and each list has its own pairs and its own limit.
 fn Features.measure_pairs(edit self, documents: [Document]) -> Paired {
+  without_words = pairs_among(without_matches_by_word(documents))
+  with_words = pairs_among(with_matches_by_word(documents))
+  pairs = Set.of((without_words else []) + (with_words else []))
+
+  kits = List.filled_by(@kit_count, kit => Subject { kit, item: kit })
+  for (a, b) in pairs.keys().sorted() {
+    (one, other) = (documents[a], documents[b])
+    @add(:time, "time of {one.slot.title} compared with {other.slot.title}", kits, kit => {
+      :order(Order.of(one.times[kit], other.times[kit]))
+    })
+  }
+
+  match (without_words, with_words) {
+    (some(_), some(_)) => :every_pair
+    (none, none) => :no_pairs
+    else => :some_pairs
+  }
+}
+
+// Returns the positions of the documents that weren't matched by word.
+fn without_matches_by_word(documents: [Document]) -> List<Int> {
+  List.filled_by(documents.size, at => at).filter(at => documents[at].slot.basis is not :by_word)
+}
+
+// Returns the positions of those that were, and of the others that share no file with them.
+fn with_matches_by_word(documents: [Document]) -> List<Int> {
   var by_word = Set<Member>()
   for document in documents {
     if document.slot.basis is :by_word { by_word.extend(document.slot.members) }
   }
 
-  lists = [
-    documents.map(each => each.slot.basis is not :by_word),
-    documents.map(each => {
-      each.slot.basis is :by_word or not each.slot.members.any(member => by_word.has(member))
-    }),
-  ].filter(is_listed => is_listed.count(each => each) <= max_paired_documents)
+  List.filled_by(documents.size, at => at).filter(at => {
+    slot = documents[at].slot
+    slot.basis is :by_word or not slot.members.any(member => by_word.has(member))
+  })
+}
 
-  if lists.is_empty() { return :no_pairs }
-  kits = List.filled_by(@kit_count, kit => Subject { kit, item: kit })
-  for a, one in documents {
-    for b, other in documents {
-      if a >= b or not lists.any(is_listed => is_listed[a] and is_listed[b]) { continue }
-      @add(:time, "time of {one.slot.title} compared with {other.slot.title}", kits, kit => {
-        :order(Order.of(one.times[kit], other.times[kit]))
-      })
-    }
-  }
-
-  if lists.size == 2 { :every_pair } else { :some_pairs }
+// Returns every two of these positions, or none if there are too many documents to compare.
+fn pairs_among(positions: [Int]) -> List<(Int, Int)>? {
+  if positions.size > max_paired_documents { return none }
+  positions.flat_map(a => positions.filter(b => a < b).map(b => (a, b)))
 }
 
 // Returns the times of all but the folders, from the oldest.
