@@ -47,8 +47,8 @@ What's measured:
   others, then a word, a count of digits and odd or even are also matched from the end.
 - An entry's place in the order of times is how many of its kit's files are older, and how many of
   its folders, counting the kit's own.
-- Whether one document is older than, as old as or newer than another is judged to the nanosecond.
-  An entry that's a folder in any kit is in no such pair.
+- For every two documents that all the kits have, whether the one is older than, as old as or newer
+  than the other is a feature, to the nanosecond. An entry that's a folder in any kit is in no pair.
 - For the limit of 20 on those pairs, the documents in common are counted twice: without the matches
   by word, and with those in place of any that share a file with them. Each list that's within the
   limit has its pairs compared.
@@ -80,7 +80,7 @@ With `--site`:
 - Within sites or pooled, a missing file gets the blame if the finding wouldn't stand among just the
   kits that have the file. A perfect one stands if some site still has both groups and differing
   values, and a partial one if it still beats chance.
-- The report shows a finding's sites from the lowest rough chance. Chances that agree to nine digits
+- The report shows a finding's three sites from the lowest rough chance. Chances that agree to nine digits
   are tied. Ties go in the order of the names' bytes, so `10` comes before `9`.
 
 With `--so-far`:

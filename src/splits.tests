@@ -58,7 +58,7 @@ fn trial_of(first: Digit?, second: Digit?, rest: [Sample]) -> (Text, Text) {
   (values, groups)
 }
 
-// The definition in NOTES.md, tried by brute force.
+// The definition in README.md, tried by brute force.
 fn is_separable(values: Str, groups: Str) -> Bool {
   kits = List.filled_by(values.size, kit => kit)
   for low in "123456".bytes {
