@@ -69,7 +69,7 @@ pub fn check_paths(files: Files, kits: [Kit]) {
 
 spec fn are_apart(paths: [Text], tops: [Text]) -> Bool {
   every path in paths {
-    every top in tops { not is_within(path, top) }
+    every top in tops { not is_spelled_within(path, top) }
   }
 }
 
@@ -79,7 +79,7 @@ fn check_apart(file: cli.File, paths: [Text], tops: [Text], kits: [Kit]) {
   for path in paths {
     for top in tops {
       if first_link_to(path, top, kits) is some(link) { fail linked_from(link, file) }
-      if is_within(path, top) { fail among_kits(file) }
+      if is_spelled_within(path, top) { fail among_kits(file) }
     }
   }
 }
@@ -164,14 +164,14 @@ fn first_link_to(file: Str, top: Str, kits: [Kit]) -> Text? {
   none
 }
 
-// Whether `path` is `folder` or lies below it. Both have to be absolute.
-fn is_within(path: Str, folder: Str) -> Bool {
+// Whether `path` is `folder` or lies below it, by their text alone. Both have to be absolute.
+fn is_spelled_within(path: Str, folder: Str) -> Bool {
   above = route(folder)
   route(path).first_items(above.size) == above
 }
 
-expect is_within("/kits", "/kits/") and is_within("/a/../kits/1/x", "/kits")
-expect not is_within("/kits/../x", "/kits") and not is_within("/kits-2/x", "/kits")
+expect is_spelled_within("/kits", "/kits/") and is_spelled_within("/a/../kits/1/x", "/kits")
+expect not is_spelled_within("/kits/../x", "/kits") and not is_spelled_within("/kits-2/x", "/kits")
 
 // Returns the names that lead from the root to this path. It goes by the text alone, since the
 // program may not look outside the kits.
