@@ -80,8 +80,8 @@ With `--site`:
 - Within sites or pooled, a missing file gets the blame if the finding wouldn't stand among just the
   kits that have the file. A perfect one stands if some site still has both groups and differing
   values, and a partial one if it still beats chance.
-- The report shows a finding's three sites from the lowest rough chance. Chances that agree to nine digits
-  are tied. Ties go in the order of the names' bytes, so `10` comes before `9`.
+- The report shows a finding's three sites from the lowest rough chance. Chances that agree to nine
+  digits are tied. Ties go in the order of the names' bytes, so `10` comes before `9`.
 
 With `--so-far`:
 - A listed kit whose name is in `KITS` has arrived, even if its folder is empty or it's also named
