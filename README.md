@@ -121,9 +121,9 @@ A check that stops for this, or before the kits are judged, prints no summary an
 report as it was.
 
 On four cores, 10,000 kits with random sizes and times take about 2 seconds with 10 files each, and
-about 4 with 20. Codes or hashes in the names can make that up to four times as long. With 200
-sites, `--site` usually takes up to about three times as long, which slow/site_speed.py measures. If
-the names hold short codes that many kits share, it can take five times as long, or half a minute.
+about 4 with 20. Codes or hashes in the names can make that up to six times as long. With 200 sites,
+`--site` usually takes up to about three times as long, which slow/site_speed.py measures. If the
+names hold short codes that many kits share, it can take seven times as long, or about 40 seconds.
 
 ### Reading the findings
 
